@@ -1,0 +1,36 @@
+fn capitals_of(text: Str) -> List<Capital> {
+  pen(words.parse(text)[0]) else panic("the alphabet can't letter this")
+}
+
+test "a line is as wide as its letters and spaces" {
+  // N is 14 wide and O is 16, and each has 5 beside it, or 7 in bold.
+  expect line_width(words.parse("no")) == 40
+  expect line_width(words.parse("No *no*")) == 40 + 11 + 44
+  expect line_width([]) == 0
+}
+
+test "a line is centered" {
+  expect set_line(words.parse("no no no")).map(set => set.x) == [-71, -20, 31]
+}
+
+test "only the pronoun gets an I with crossbars" {
+  expect capitals_of("I'm")[0].glyph == alphabet.crossbar_i
+  expect capitals_of("“I")[1].glyph == alphabet.crossbar_i
+  expect capitals_of("It")[0].glyph != alphabet.crossbar_i
+  expect capitals_of("ski")[2].glyph != alphabet.crossbar_i
+}
+
+test "accents sit on their letters" {
+  expect capitals_of("café").map(capital => capital.accents.is_empty()) == [true, true, true, false]
+  expect capitals_of("ß") == capitals_of("ss")
+}
+
+test "each letter and digit has its own drawing" {
+  capitals = capitals_of("abcdefghijklmnopqrstuvwxyz0123456789")
+  expect Set.of(capitals.map(capital => capital.glyph.strokes)).size == 36
+}
+
+test "a word in another script is left to the device's font" {
+  set = set_line(words.parse("Привет"))[0]
+  expect set.setting == :device_font and set.width == 120
+}
