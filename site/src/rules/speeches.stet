@@ -1,0 +1,136 @@
+// A speech is what the writer wrote, and how the letterer has set it. The words are kept once, in
+// its text. Its balloons only say where to cut that, so they can't disagree with it.
+import diff
+import json { Json }
+import ./layouts { Spot }
+import ./pieces
+import ./stacks { Stack }
+import ./words { Word }
+
+pub table Voice | label: Str  | has_tail: Bool {
+  spoken        | "Speech"    | true
+  whisper       | "Whisper"   | true
+  thought       | "Thought"   | true
+  narration     | "Narration" | false
+}
+
+Voice is Json
+
+// `first_word` counts from the start of the speech, and `breaks` from the start of the balloon.
+pub data Balloon is Json {
+  first_word: Size = 0,
+  spot: Spot = layouts.middle,
+  breaks: List<Int> = [],
+  is_hand_stacked: Bool = false,
+}
+
+pub type Balloons = List<Balloon> where it.size >= 1
+
+// `tail` is where the letterer has put the tail's tip. Until she does, it follows the speaker's
+// face.
+pub data Speech is Json {
+  key id: Int,
+  speaker: Text,
+  text: Text = "",
+  voice: Voice = :spoken,
+  balloons: Balloons = [Balloon {}],
+  tail: Spot? = none,
+}
+
+pub fn Speech.new(id: Int, speaker: Str, text: Str) -> Speech {
+  var speech = Speech { id, speaker }
+  speech.rewrite(text)
+  speech
+}
+
+pub fn Speech.words(self) -> List<Word> { words.parse(@text) }
+
+pub fn Speech.words_by_balloon(self) -> List<List<Word>> {
+  claim result.flat_map(part => part) == @words() and result.size == @balloons.size
+
+  pieces.cut(@words(), @balloons[1..].map(balloon => Int(balloon.first_word)))
+}
+
+// The saved breaks are only trusted if they still make an oval of these words.
+pub fn Balloon.stack(self, said: [Word]) -> Stack {
+  stacks.with_breaks(said, @breaks) else stacks.best(said)
+}
+
+// Changes the words. Each split stays between the words that it was between, and a balloon whose
+// words have all gone goes too.
+pub fn Speech.rewrite(edit self, text: Str) {
+  claim self == Speech { ..old self, text, balloons: @balloons }
+  claim every balloon in @balloons { (old @balloons).any(before => before.spot == balloon.spot) }
+
+  parts_before = @words_by_balloon()
+  changes =
+    diff.items(@words().map(word => word.text()), words.parse(text).map(word => word.text()))
+  cuts = @balloons[1..].map(balloon => follow(balloon.first_word, changes))
+  var kept = List<Balloon>(), first_word: Size = 0
+  for at, part in pieces.cut(words.parse(text), cuts) {
+    if part.is_empty() { continue }
+    breaks = breaks_after_edit(@balloons[at], parts_before[at], part)
+    kept.push(Balloon { ..@balloons[at], first_word, breaks })
+    first_word += part.size
+  }
+
+  if kept.is_empty() { kept.push(Balloon { spot: @balloons[0].spot }) }
+  @balloons = kept
+  @text = text
+}
+
+// Where a cut before the word at `position` belongs after an edit. New words that are typed at the
+// cut go to the earlier balloon.
+fn follow(position: Int, changes: [diff.ItemChange]) -> Int {
+  var drift = 0
+  for change in changes {
+    :same(before, after) = change else continue
+    if before == position { return after }
+    if before > position { return min(position + drift, after) }
+    drift = after - before
+  }
+
+  position + drift
+}
+
+// A shape that the letterer chose is kept as nearly as the new words allow.
+fn breaks_after_edit(balloon: Balloon, before: [Word], after: [Word]) -> List<Int> {
+  if after == before { return balloon.breaks }
+  if balloon.is_hand_stacked {
+    if after.size == before.size and stacks.with_breaks(after, balloon.breaks) is not none {
+      return balloon.breaks
+    }
+
+    for stack in stacks.alternatives(after) {
+      if stack.breaks.size == balloon.breaks.size { return stack.breaks }
+    }
+  }
+
+  stacks.best(after).breaks
+}
+
+pub fn Speech.restack(edit self, part: Int, breaks: [Int]) {
+  @balloons[part].breaks = breaks
+  @balloons[part].is_hand_stacked = true
+}
+
+// Leaves a balloon its first `count` words, and gives the rest to a new one in the same spot.
+pub fn Speech.split(edit self, part: Int, count: Size) {
+  claim @text == old @text and @balloons.size == old @balloons.size + 1
+
+  said = @words_by_balloon()[part]
+  (first_word, spot) = (@balloons[part].first_word, @balloons[part].spot)
+  @balloons[part] = Balloon { first_word, spot, breaks: stacks.best(said[..count]).breaks }
+  rest = Balloon { first_word: first_word + count, spot, breaks: stacks.best(said[count..]).breaks }
+  @balloons.insert(part + 1, rest)
+}
+
+// Gives a balloon the words of the one after it.
+pub fn Speech.join(edit self, part: Int) {
+  require 0 <= part < @balloons.size - 1
+  claim @text == old @text and @balloons.size == old @balloons.size - 1
+
+  _ = @balloons.remove(part + 1)
+  @balloons[part].breaks = stacks.best(@words_by_balloon()[part]).breaks
+  @balloons[part].is_hand_stacked = false
+}
