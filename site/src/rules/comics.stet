@@ -1,0 +1,142 @@
+// The document: a script in pages and panels, together with where everything has been put. It's
+// one value, so Undo can't bring back the words without their positions.
+import json { Json }
+import unicode
+import ./geometry { Rect }
+import ./layouts { Layout, Spot }
+import ./speeches { Speech }
+
+pub const least_radius = 30
+pub const most_radius = 220
+
+pub type Radius = Int where least_radius <= it <= most_radius
+pub type Panels = List<Panel> where 1 <= it.size <= layouts.most_panels
+pub type Pages = List<Page> where it.size >= 1
+
+// Pages, panels, faces and speeches all take their ids from one series.
+pub data Face is Json { key id: Int, name: Text, spot: Spot, radius: Radius = 70 }
+
+pub data Panel is Json {
+  key id: Int,
+  description: Text = "",
+  faces: List<Face> = [],
+  speeches: List<Speech> = [],
+}
+
+pub data Page is Json { key id: Int, panels: Panels, chosen_layout: Layout = :splash }
+pub data Comic is Json { title: Text, pages: Pages }
+
+// Where a panel is, counting from zero.
+pub data Place { page: Int, panel: Int }
+
+pub fn blank() -> Comic {
+  Comic { title: "", pages: [Page { id: 1, panels: [Panel { id: 2 }] }] }
+}
+
+pub fn is_same_name(a: Str, b: Str) -> Bool {
+  unicode.equals_no_case(unicode.trim(a), unicode.trim(b))
+}
+
+// What the page calls a speaker or a face.
+pub fn display_name(name: Str) -> Text {
+  if name.is_blank() { "SOMEONE" } else { unicode.upper(unicode.trim(name)) }
+}
+
+pub fn Panel.face_of(self, speaker: Str) -> Face? {
+  @faces.first_where(face => is_same_name(face.name, speaker))
+}
+
+fn Panel.ids(self) -> List<Int> {
+  [@id] + @faces.map(face => face.id) + @speeches.map(speech => speech.id)
+}
+
+// The chosen layout is remembered while it doesn't suit, in case a panel is put back.
+pub fn Page.layout(self) -> Layout {
+  suitable = layouts.suiting(@panels.size)
+  if suitable.has(@chosen_layout) { @chosen_layout } else { suitable[0] }
+}
+
+pub fn Comic.frame_at(self, place: Place) -> Rect {
+  @pages[place.page].layout().frames()[place.panel]
+}
+
+pub fn Comic.panel_at(self, place: Place) -> edit Panel { @pages[place.page].panels[place.panel] }
+
+pub fn Comic.ids(self) -> List<Int> {
+  @pages.flat_map(page => [page.id] + page.panels.flat_map(panel => panel.ids()))
+}
+
+pub fn Comic.unused_id(self) -> Int { (@ids().max() else 0) + 1 }
+
+// Finds the panel that has this id, or that holds the face or the speech that has.
+pub fn Comic.place_of(self, id: Int) -> Place? {
+  for at, page in @pages {
+    if page.panels.find_where(panel => panel.ids().has(id)) is some(found) {
+      return Place { page: at, panel: found }
+    }
+  }
+
+  none
+}
+
+pub fn Comic.speech(self, id: Int) -> Speech? {
+  @panel_at(try @place_of(id)).speeches.first_where(speech => speech.id == id)
+}
+
+pub fn Comic.face(self, id: Int) -> Face? {
+  @panel_at(try @place_of(id)).faces.first_where(face => face.id == id)
+}
+
+// Everyone who speaks or is drawn, in order of appearance.
+pub fn Comic.cast(self) -> List<Text> {
+  var cast = List<Text>()
+  for page in @pages {
+    for panel in page.panels {
+      for name in panel.speeches.map(speech => speech.speaker)
+          + panel.faces.map(face => face.name) {
+        if not name.is_blank() and not cast.any(known => is_same_name(known, name)) {
+          cast.push(name)
+        }
+      }
+    }
+  }
+
+  cast
+}
+
+// Whether two pages differ in nothing but the speech with this id.
+spec fn differs_only_in(id: Int, before: Page, after: Page) -> Bool {
+  after.chosen_layout == before.chosen_layout
+    and after.panels.size == before.panels.size
+    and every at, panel in before.panels {
+      after.panels[at].faces == panel.faces
+        and after.panels[at].speeches.size == panel.speeches.size
+        and every turn, speech in panel.speeches {
+          speech.id == id or after.panels[at].speeches[turn] == speech
+        }
+    }
+}
+
+// Replaces the speech that has the same id. Every edit of a speech ends here.
+pub fn Comic.put_speech(edit self, place: Place, edited: Speech) {
+  claim @pages.size == old @pages.size
+  claim every at, page in old @pages { differs_only_in(edited.id, page, @pages[at]) }
+  claim @pages[place.page].panels[place.panel].speeches.has(edited)
+
+  edit held = @pages[place.page].panels[place.panel].speeches
+  turn = held.find_where(speech => speech.id == edited.id) else panic("the speech isn't there")
+  held[turn] = edited
+}
+
+// Removes whatever has this id, unless it's the comic's only page or a page's only panel.
+pub fn Comic.remove(edit self, id: Int) {
+  if @pages.size > 1 and @pages.find_where(page => page.id == id) is some(at) {
+    _ = @pages.remove(at)
+  }
+
+  place = @place_of(id) else return
+  edit panels = @pages[place.page].panels
+  panels[place.panel].faces.retain(face => face.id != id)
+  panels[place.panel].speeches.retain(speech => speech.id != id)
+  if panels.size > 1 and panels[place.panel].id == id { _ = panels.remove(place.panel) }
+}
