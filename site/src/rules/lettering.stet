@@ -34,6 +34,8 @@ pub data Scene {
 
 pub fn Lettered.words(self) -> List<Word> { @lines.flat_map(line => line) }
 
+spec fn words_in(balloon: Lettered) -> [Word] { balloon.lines.flat_map(line => line) }
+
 pub fn letter_page(page: Page) -> List<Scene> {
   frames = page.layout().frames()
   List.filled_by(page.panels.size, at => letter_panel(page.panels[at], frames[at]))
@@ -41,8 +43,7 @@ pub fn letter_page(page: Page) -> List<Scene> {
 
 pub fn letter_panel(panel: Panel, frame: Rect) -> Scene {
   // Every scripted word appears exactly once, in order, with its emphasis.
-  claim result.balloons.flat_map(balloon => balloon.words())
-    == panel.speeches.flat_map(speech => speech.words())
+  claim result.balloons.flat_map(words_in) == panel.speeches.flat_map(speech => speech.words())
   claim every balloon in result.balloons { stacks.bulges(balloon.lines) }
 
   var balloons = List<Lettered>(), tails = List<Tail>()
@@ -64,7 +65,7 @@ pub fn letter_panel(panel: Panel, frame: Rect) -> Scene {
 
 // This isn't given the other speeches, so nothing that's done to them can move these balloons.
 pub fn letter_speech(speech: Speech, frame: Rect) -> List<Lettered> {
-  claim result.flat_map(balloon => balloon.words()) == speech.words()
+  claim result.flat_map(words_in) == speech.words()
   claim every balloon in result {
     balloon.speech == speech.id
       and 0 <= balloon.part < speech.balloons.size
@@ -72,8 +73,11 @@ pub fn letter_speech(speech: Speech, frame: Rect) -> List<Lettered> {
       and stacks.bulges(balloon.lines)
   }
 
+  parts = speech.words_by_balloon()
   var lettered = List<Lettered>()
-  for part, said in speech.words_by_balloon() {
+  for part, said in parts {
+    invariant lettered.flat_map(words_in) == parts[..part].flat_map(done => done)
+
     if said.is_empty() { continue }
     stack = speech.balloons[part].stack(said)
     lettered.push(Lettered {

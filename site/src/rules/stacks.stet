@@ -42,16 +42,20 @@ pub fn with_breaks(said: [Word], breaks: [Int]) -> Stack? {
   widths = lines.map(line => typesetting.line_width(line))
   middle = max(widths[(widths.size - 1) / 2], widths[widths.size / 2])
   if widths.any(width => width > middle) { return none }
-  (half_width, half_height) = fit_oval(widths)
+  fitted(breaks, lines)
+}
+
+fn fitted(breaks: [Int], take lines: List<List<Word>>) -> Stack {
+  (half_width, half_height) = fit_oval(lines.map(line => typesetting.line_width(line)))
   Stack { breaks, lines, half_width, half_height }
 }
 
+// If the search finds no oval, the words go on one line.
 pub fn best(said: [Word]) -> Stack {
   claim result.lines.flat_map(line => line) == said and bulges(result.lines)
 
   breaks = candidates(said).min_by(ugliness)?.breaks else []
-  with_breaks(said, breaks)
-    else panic("a candidate has passed this check, and one line always does")
+  with_breaks(said, breaks) else fitted([], pieces.cut(said, []))
 }
 
 // The stacks for a letterer to choose among, from the widest to the tallest. They're the best for
