@@ -1,0 +1,81 @@
+import ./speeches { Speech }
+import ./staging { face_at, scene_of, speech_at, spot }
+
+fn said(scene: Scene) -> List<Text> {
+  find(scene).map(flag => "{flag.problem.title}: {flag.detail}")
+}
+
+test "a well-staged panel has no flags, and nor has a silent one" {
+  speeches = [speech_at(1, "Odo", "Who?", 200, 100), speech_at(2, "Wren", "Me.", 800, 100)]
+  expect said(scene_of(speeches, faces: [
+    face_at(3, "Odo", 200, 700), face_at(4, "Wren", 800, 700),
+  ])).is_empty()
+  expect said(scene_of([])).is_empty()
+}
+
+test "an answer is flagged if it's left of its question, or above it" {
+  (x, y) = each((200, 300), (900, 100))
+  scene = scene_of([speech_at(1, "Odo", "Who?", 600, 300), speech_at(2, "Wren", "Me.", x, y)])
+  expect said(scene) == ["Answer before question: WREN replies, then ODO asks"]
+}
+
+test "other swaps are only out of order" {
+  scene = scene_of([speech_at(1, "Odo", "Go.", 600, 300), speech_at(2, "Wren", "Why?", 200, 300)])
+  expect said(scene) == ["Read out of order: WREN is read before ODO"]
+  alone = scene_of([speech_at(1, "Odo", "Who?", 600, 300), speech_at(2, "odo", "Oh.", 200, 300)])
+  expect said(alone) == ["Read out of order: ODO’s balloons are swapped"]
+}
+
+test "there's a flag for the order just when it isn't the script's" (places: List<(u8, u8, Bool)>) {
+  var speeches = List<Speech>()
+  for id, (x, y, asks) in places {
+    speeches.push(
+      speech_at(id, "{id % 3}", if asks { "Eh?" } else { "Oh." }, 4 * Int(x), 4 * Int(y))
+    )
+  }
+
+  scene = scene_of(speeches)
+  expect misreadings(scene).is_empty() == (reading_order(scene) == reading_order(scene).sorted())
+}
+
+test "tails cross when the speakers stand the wrong way round" {
+  speeches = [speech_at(1, "Odo", "Oh.", 200, 100), speech_at(2, "Wren", "Oh.", 800, 100)]
+  scene = scene_of(speeches, faces: [face_at(3, "Odo", 800, 700), face_at(4, "Wren", 200, 700)])
+  expect said(scene) == ["Crossed tails: ODO’s and WREN’s"]
+  expect find(scene)[0].at.distance_to(Point { x: 500, y: 400 }) < 3.0
+}
+
+test "a covered face is named" {
+  faces = [face_at(3, "Odo", 200, 700), face_at(4, "Wren", 500, 380)]
+  expect said(scene_of([speech_at(1, "Odo", "Oh.", 500, 300)], faces: faces))
+    == ["Covered face: A balloon hides WREN"]
+}
+
+test "overflow is flagged on every side, and says if the balloon can't fit" {
+  (x, y) = each((10, 500), (990, 500), (500, 10), (500, 990))
+  expect said(scene_of([speech_at(1, "Odo", "Oh.", x, y)]))
+    == ["Overflow: ODO’s balloon breaks the border"]
+  expect said(scene_of([speech_at(1, "Odo", "A".repeat(60), x, y)]))
+    == ["Overflow: ODO’s balloon is too big to fit"]
+}
+
+test "linked balloons may touch, but two speeches may not" {
+  var linked = speech_at(1, "Odo", "Oh. Oh.", 300, 300)
+  linked.split(0, 1)
+  expect said(scene_of([linked])) == ["Balloons overlap: Two of ODO’s"]
+  x = 300 + 2 * scene_of([linked]).balloons[0].oval.half_width - 10
+  linked.balloons[1].spot = spot(x, 300)
+  expect said(scene_of([linked])).is_empty()
+  two = [speech_at(1, "Odo", "Oh.", 300, 300), speech_at(2, "Wren", "Oh.", x, 300)]
+  expect said(scene_of(two)) == ["Balloons overlap: ODO’s and WREN’s"]
+}
+
+test "a panel is crowded once its balloons fill over 35%" {
+  var scene = scene_of([speech_at(1, "Odo", "Oh.", 500, 500)])
+
+  // These circles have areas of 350,464 and 361,035, in a panel of 1,000,000.
+  scene.balloons[0].oval = geometry.circle(scene.frame.center(), 334)
+  expect crowding.percent(scene) == 35 and said(scene).is_empty()
+  scene.balloons[0].oval = geometry.circle(scene.frame.center(), 339)
+  expect said(scene) == ["Crowded panel: Balloons fill 36% of it"]
+}
