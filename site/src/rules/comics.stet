@@ -14,7 +14,7 @@ pub type Panels = List<Panel> where 1 <= it.size <= layouts.most_panels
 pub type Pages = List<Page> where it.size >= 1
 
 // Pages, panels, faces and speeches all take their ids from one series.
-pub data Face is Json { key id: Int, name: Text, spot: Spot, radius: Radius = 70 }
+pub data Face is Json { key id: Int, name: Text, spot: Spot, radius: Radius = 60 }
 
 pub data Panel is Json {
   key id: Int,

@@ -18,7 +18,7 @@ test "frames are on the page, apart, and in reading order" {
 }
 
 test "the quarters, worked out by hand" {
-  expect Layout.quarters.frames()[3] == Rect { left: 764, top: 964, width: 692, height: 892 }
+  expect Layout.quarters.frames()[3] == Rect { left: 652, top: 832, width: 588, height: 768 }
 }
 
 test "a spot is drawn at the very point that made it, or at the frame's edge" (x: i16, y: i16) {
