@@ -83,7 +83,7 @@ fn lights_out() -> Page {
     description: "Midnight. Wren has a hand on the big switch.",
     faces: [face(211, "Wren", at(36, 72)), face(212, "Odo", at(86, 72))],
     speeches: [
-      line(213, "", "Midnight.", at(9, 12), voice: :narration),
+      line(213, "", "Midnight.", at(11, 12), voice: :narration),
       line(
         214,
         "Wren",
@@ -106,19 +106,19 @@ fn lights_out() -> Page {
   tilt = Panel {
     id: 230,
     description: "The whole room tilts.",
-    faces: [face(231, "Wren", at(16, 76), radius: 55), face(232, "Odo", at(44, 80), radius: 50)],
+    faces: [face(231, "Wren", at(17, 74), radius: 50), face(232, "Odo", at(40, 81), radius: 45)],
     speeches: [
       line(
         233,
         "Wren",
         "I just felt the floor move. I am really very sure that I did. Why is the island *breathing*?",
-        at(37, 24),
+        at(35, 26),
       ),
       line(
         234,
         "Odo",
         "I did try to tell you about this. It's not, strictly speaking, an *island*.",
-        at(78, 58),
+        at(74, 61),
       ),
     ],
   }

@@ -1,0 +1,1 @@
+#sheet { display: block; width: 100%; background: white; user-select: none }
