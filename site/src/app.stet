@@ -1,10 +1,10 @@
 // A script editor for comics, with a live proof of the lettering.
 import widgets/tabs
 import ./editor
-import ./proof/sheet { Sheet }
+import ./proof/graphic { Graphic }
 
 view Page() {
-  <main class="light">
+  <div class="app light">
     <tabs.Tabs
       id="pages"
       aria-label="Pages"
@@ -14,6 +14,6 @@ view Page() {
     >
       view label(index) { "Page {index + 1}" }
     </tabs.Tabs>
-    <tabs.Panel id="pages"><Sheet/></tabs.Panel>
-  </main>
+    <main><tabs.Panel id="pages" class="workspace"><Graphic/></tabs.Panel></main>
+  </div>
 }

@@ -13,3 +13,23 @@ test "the proof letters every word of a page, with its emphasis" {
   expect tab.texts(css("#sheet tspan.bold")) == ["ON!", "ESSENTIAL"]
   expect tab.count(css("#sheet path.bold")) == "ON!ESSENTIAL".size
 }
+
+test "the thread numbers the balloons as they'd be read, and marks where that's wrong" {
+  tab = open_tab("/")
+  scripted = [113, 114, 123, 124, 133, 134, 142, 153, 154]
+  expect scripted.flat_map(id => tab.texts(css(".pin[data-speech='{id}']"))).join(" ")
+    == "1 2 3 5 4 6 7 8 9 10"
+  expect tab.texts(css(".pin.misplaced")) == ["4", "5"]
+  expect tab.count(css(".thread .backward")) == 1
+}
+
+test "each snag has a callout, and the headline counts them" {
+  tab = open_tab("/")
+  expect tab.texts(css("#headline")) == ["Page 1 has 4 snags for a reader"]
+  expect tab.texts(css(".callout .title"))
+    == ["Answer before question", "Crossed tails", "Covered face", "Crowded panel"]
+  tab.click("Annotations")
+  expect tab.count(css(".callout, .pin, .thread")) == 0
+  tab.click("Page 3")
+  expect tab.texts(css("#headline")) == ["Page 3 reads cleanly"]
+}

@@ -1,1 +1,1 @@
-#sheet { display: block; width: 100%; background: white; user-select: none }
+#sheet { display: block; overflow: visible; user-select: none }

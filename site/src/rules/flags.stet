@@ -46,9 +46,9 @@ fn misreadings(scene: Scene) -> List<Flag> {
   var found = List<Flag>()
   for step, at in order {
     (balloon, unread) = (scene.balloons[at], order[step + 1..])
-    rim = balloon.oval.edge_at(70)
+    rim = balloon.oval.grown(10).edge_at(50)
     if unread.first_where(other => answers(scene.balloons, at, other)) is some(question) {
-      detail = "{balloon.speaker} replies, then {scene.balloons[question].speaker} asks"
+      detail = "{scene.balloons[question].speaker} hasn’t asked yet"
       found.push(Flag { problem: :early_answer, detail, at: rim, balloon: at })
     } else if unread.has(at - 1) {
       skipped = scene.balloons[at - 1].speaker

@@ -16,7 +16,7 @@ test "a well-staged panel has no flags, and nor has a silent one" {
 test "an answer is flagged if it's left of its question, or above it" {
   (x, y) = each((200, 300), (900, 100))
   scene = scene_of([speech_at(1, "Odo", "Who?", 600, 300), speech_at(2, "Wren", "Me.", x, y)])
-  expect said(scene) == ["Answer before question: WREN replies, then ODO asks"]
+  expect said(scene) == ["Answer before question: ODO hasn’t asked yet"]
 }
 
 test "other swaps are only out of order" {

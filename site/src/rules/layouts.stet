@@ -4,10 +4,10 @@ import ./geometry { Point, Rect }
 
 pub const page_width = 1280
 pub const page_height = 1640
+pub const gutter = 24
 pub const most_panels = 9
 
 const margin = 40
-const gutter = 24
 const whole = 10_000
 
 pub type PanelCount = Int where 1 <= it <= most_panels

@@ -35,7 +35,7 @@ fn arrival() -> Page {
   stairs = Panel {
     id: 120,
     description: "The spiral stairs. Odo leads.",
-    faces: [face(121, "Odo", at(20, 72)), face(122, "Wren", at(78, 74))],
+    faces: [face(121, "Odo", at(13, 66), radius: 50), face(122, "Wren", at(88, 68), radius: 50)],
     speeches: [
       line(123, "Wren", "When did a ship last come by?", at(73, 22)),
       line(124, "Odo", "Nineteen eighty-six. It was *lost*.", at(25, 20)),

@@ -1,0 +1,14 @@
+.graphic { display: flex; flex-direction: column; height: 100%; background: white }
+
+header { display: flex; align-items: center; justify-content: space-between; gap: 12px; padding: 10px 18px 0 }
+h2 { margin: 0; font: bold 20px/1.25 var(--font-heading); white-space: nowrap }
+h2 em { color: var(--flag); font-style: normal }
+
+.legend { display: flex; gap: 14px; margin: 2px 0 0; color: var(--muted-foreground); font-size: 12px }
+.legend span { display: flex; align-items: center; gap: 4px; white-space: nowrap }
+.dot { width: 10px; height: 10px; border-radius: 50%; background: #55534e }
+.dot.flagged { background: var(--flag) }
+.dots { width: 14px; border-top: 2px dotted var(--pencil) }
+
+.tools { display: flex; align-items: center; gap: 10px }
+.desk { flex: 1; min-height: 0 }

@@ -1,0 +1,50 @@
+// The proof as a newspaper would run it, under a headline and a key.
+import extra/zoomable { Zoomable }
+import ../editor
+import ../rules/flags
+import ./sheet { Sheet }
+
+pub view Graphic() {
+  var is_annotated = true
+
+  <section class="graphic" aria-label="Proof">
+    <header>
+      <div>
+        <Headline/>
+        <Legend/>
+      </div>
+      <div class="tools">
+        <label>
+          <input type="checkbox" role="switch" checked={edit @is_annotated}/>"Annotations"
+        </label>
+      </div>
+    </header>
+    <div class="desk">
+      <Zoomable label="Page {editor.page_index + 1}" fills most={4.0}>
+        <Sheet is_annotated={@is_annotated}/>
+      </Zoomable>
+    </div>
+  </section>
+}
+
+view Headline() {
+  live count = editor.scenes.sum(scene => flags.find(scene).size)
+
+  <h2 id="headline">
+    "Page {editor.page_index + 1} "
+    if editor.scenes.all(scene => scene.balloons.is_empty()) {
+      "has no dialogue yet"
+    } else if @count == 0 {
+      "reads cleanly"
+    } else {
+      "has " <em>{@count.with_noun("snag", "snags")}</em> " for a reader"
+    }
+  </h2>
+}
+
+view Legend() {
+  <p class="legend">
+    <span><i class="dot"></i><i class="dots"></i>"Likely reading order"</span>
+    <span><i class="dot flagged"></i>"Not as scripted"</span>
+  </p>
+}

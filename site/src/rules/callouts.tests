@@ -1,0 +1,15 @@
+import ./staging { face_at, scene_of, speech_at, stage }
+
+test "labels keep off the balloons, the faces and each other when there's room" {
+  scene = scene_of(
+    [speech_at(1, "Odo", "Who?", 600, 500), speech_at(2, "Wren", "Me.", 560, 500)],
+    faces: [face_at(3, "Odo", 580, 570)],
+  )
+
+  labels = place(scene).map(callout => callout.label)
+  expect labels.size == 3
+  for at, label in labels {
+    expect stage.holds(label)
+    expect (obstacles(scene) + labels[..at]).all(other => other.shared_area(label) == 0)
+  }
+}
