@@ -1,19 +1,41 @@
 // A script editor for comics, with a live proof of the lettering.
+import widgets/shortcuts
 import widgets/tabs
+import widgets/tooltips
 import ./editor
+import ./masthead { Masthead }
 import ./proof/graphic { Graphic }
 
+type Command = undo | redo
+
+const commands: List<shortcuts.Command<Command>> = [
+  shortcuts.Command { id: Command.undo, label: "Undo", keys: "mod+z" },
+  shortcuts.Command { id: Command.redo, label: "Redo", keys: "mod+shift+z" },
+  shortcuts.Command { id: Command.redo, label: "Redo", keys: "mod+y" },
+]
+
 view Page() {
-  <div class="app light">
-    <tabs.Tabs
-      id="pages"
-      aria-label="Pages"
-      items={List.filled_by(editor.comic.pages.size, at => Int(at))}
-      selected={editor.page_index}
-      on.select={editor.show_page(value)}
-    >
-      view label(index) { "Page {index + 1}" }
-    </tabs.Tabs>
+  var listener = shortcuts.Listener()
+
+  fn hear(key: KeyEvent) {
+    if key.key == "Escape" { editor.put_back() }
+
+    // A field's own undo would bring back words without their positions, so ours works there too.
+    command = @listener.press(KeyEvent { ..key, in_text_field: false }, commands) else return
+    match command {
+      :undo => editor.undo_step()
+      :redo => editor.redo_step()
+    }
+  }
+
+  <div class="app light" on.keydown={hear(event)}>
+    <Masthead/>
+    if editor.is_save_unreadable {
+      <p class="alert danger" role="alert">
+        "The comic that this browser saved couldn't be read, so this is the sample."
+      </p>
+    }
     <main><tabs.Panel id="pages" class="workspace"><Graphic/></tabs.Panel></main>
+    <tooltips.Tooltips/>
   </div>
 }

@@ -1,10 +1,117 @@
-// The comic that's open.
+// The comic that's open, its history, and what's selected in it. Every change goes through
+// `change`, which saves it and makes it a step that can be undone.
+import storage
+import extra/undo
+import ./rules/comics { Comic, Page }
+import ./rules/geometry { Point }
+import ./rules/handles { Handle }
 import ./rules/lettering
 import ./rules/sample
 
-pub var comic = sample.story()
-pub var page_index = 0
+const undo_steps = 200
+const burst_pause = 2s
 
-pub live scenes = lettering.letter_page(@comic.pages[@page_index])
+// Small changes that follow each other closely, and that are undone together.
+pub type Burst = nudging(Handle)
 
-pub fn show_page(index: Int) { @page_index = index }
+live store = storage.slot(
+  "comic",
+  sample.story(),
+  from_text: comics.from_json,
+  on.outside_change: forget_history(),
+)
+
+var history = undo.History<Comic>.new(undo_steps)
+var burst: Burst? = none
+var wanted_page = 0
+
+// Where the thing that's being dragged has got to. The comic doesn't change until it's dropped.
+var carried: (Handle, Point)? = none
+
+pub var selected: Handle? = none
+
+pub live comic = @store.value
+pub live is_save_unreadable = @store.is_unreadable
+pub live can_undo = @history.can_undo()
+pub live can_redo = @history.can_redo()
+pub live page_index = min(@wanted_page, @comic.pages.size - 1)
+pub live page = @comic.pages[@page_index]
+pub live scenes = lettering.letter_page(with_carried(@page, @carried))
+
+fn with_carried(take shown: Page, load: (Handle, Point)?) -> Page {
+  if load is some((handle, point)) { handles.move(edit shown, handle, point) }
+  shown
+}
+
+pub fn show_page(index: Int) {
+  if index != @page_index { (@selected, @carried) = (none, none) }
+  @wanted_page = index
+}
+
+pub fn select(handle: Handle?) { @selected = handle }
+
+pub fn change(make_change: fn(edit Comic), part_of: Burst? = none) {
+  @store.read_again()
+  var changed = copy @comic
+  make_change(edit changed)
+  if changed == @comic { return }
+  if part_of is none or part_of != @burst { @history.record(@comic) }
+  @carried = none
+  @store.set(changed)
+  keep_burst(part_of)
+}
+
+action keep_burst(latest: Burst?) {
+  restart if running
+
+  @burst = latest
+  await sleep(burst_pause)
+  @burst = none
+}
+
+pub fn undo_step() {
+  var restored = copy @comic
+  if @history.undo(edit restored) { restore(restored) }
+}
+
+pub fn redo_step() {
+  var restored = copy @comic
+  if @history.redo(edit restored) { restore(restored) }
+}
+
+// This turns to the page that changes, so that nothing is undone out of sight.
+fn restore(restored: Comic) {
+  (@burst, @carried) = (none, none)
+  if comics.first_changed_page(@comic, restored) is some(index) { show_page(index) }
+  @store.set(restored)
+}
+
+// Undo would otherwise erase what another tab has just saved.
+fn forget_history() {
+  @history.clear()
+  (@burst, @carried) = (none, none)
+}
+
+pub fn pick_up(handle: Handle) {
+  @carried = handle.position(@scenes).map(point => (handle, point))
+}
+
+pub fn carry_to(point: Point) {
+  if @carried is some((handle, _)) { @carried = (handle, point) }
+}
+
+pub fn put_back() { @carried = none }
+
+pub fn put_down() {
+  if @carried.take() is some((handle, point)) { move(handle, point, none) }
+}
+
+pub fn nudge(handle: Handle, dx: Int, dy: Int) {
+  from = handle.position(@scenes) else return
+  move(handle, from.shifted(dx, dy), :nudging(handle))
+}
+
+fn move(handle: Handle, to: Point, part_of: Burst?) {
+  index = @page_index
+  change(it => handles.move(edit it.pages[index], handle, to), part_of: part_of)
+}

@@ -3,6 +3,7 @@ import ../editor
 import ../rules/layouts { page_height, page_width }
 import ./annotations
 import ./balloons { Balloons }
+import ./grips
 import ./panels { BlankPanel }
 import ./thread
 
@@ -17,9 +18,11 @@ pub view Sheet(is_annotated: Bool) {
     role="group"
     aria-label="Lettered page"
   >
+    <rect id="paper" width={page_width} height={page_height} fill="white"/>
     for at, scene in editor.scenes { <BlankPanel scene={scene} number={at + 1}/> }
     if is_annotated { <annotations.Thread stops={@stops}/> }
     for scene in editor.scenes { <Balloons scene={scene}/> }
+    <grips.Grips/>
     if is_annotated {
       for scene in editor.scenes { <annotations.Callouts scene={scene}/> }
       <annotations.Pins stops={@stops}/>

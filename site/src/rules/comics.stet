@@ -117,7 +117,7 @@ spec fn differs_only_in(id: Int, before: Page, after: Page) -> Bool {
     }
 }
 
-// Replaces the speech that has the same id. Every edit of a speech ends here.
+// Replaces the speech that has the same id. Every edit of a speech, other than a drag, ends here.
 pub fn Comic.put_speech(edit self, place: Place, edited: Speech) {
   claim @pages.size == old @pages.size
   claim every at, page in old @pages { differs_only_in(edited.id, page, @pages[at]) }
@@ -139,4 +139,19 @@ pub fn Comic.remove(edit self, id: Int) {
   panels[place.panel].faces.retain(face => face.id != id)
   panels[place.panel].speeches.retain(speech => speech.id != id)
   if panels.size > 1 and panels[place.panel].id == id { _ = panels.remove(place.panel) }
+}
+
+pub fn first_changed_page(before: Comic, after: Comic) -> Int? {
+  for at, page in after.pages {
+    if before.pages.get(at) != page { return at }
+  }
+
+  none
+}
+
+// Reads a saved comic. It's refused if two things share an id, or if an id is out of all reason.
+pub fn from_json(text: Str) -> Comic? {
+  comic = try json.try_decode<Comic>(text)
+  ids = comic.ids()
+  if Set.of(ids).size == ids.size and ids.all(id => u32.of(id) is not none) { comic } else { none }
 }

@@ -1,0 +1,7 @@
+.masthead { display: flex; align-items: center; gap: 0 20px; padding: 4px 14px; border-bottom: 1px solid var(--ink); background: white }
+
+h1 { display: flex; align-items: center; gap: 7px; margin: 0; font: bold 19px var(--font-heading); white-space: nowrap }
+
+.pages { display: flex; flex: 1; align-items: center; gap: 8px; min-width: 0 }
+.pages :global([role=tablist]) { border: 0; box-shadow: none }
+.commands { display: flex; align-items: center; gap: 2px }

@@ -1,0 +1,43 @@
+// The bar along the top, with the pages and the commands that apply to the whole comic.
+import icons { Icon }
+import widgets/tabs
+import ./editor
+
+pub view Masthead() {
+  live indexes = List.filled_by(editor.comic.pages.size, at => Int(at))
+
+  <header class="masthead">
+    <h1><Icon name={icons.message_circle}/>"Balloon Script"</h1>
+    <div class="pages">
+      <tabs.Tabs
+        id="pages"
+        aria-label="Pages"
+        items={@indexes}
+        selected={editor.page_index}
+        on.select={editor.show_page(value)}
+      >
+        view label(index) { "Page {index + 1}" }
+      </tabs.Tabs>
+    </div>
+    <div class="commands">
+      <button
+        class="ghost icon"
+        aria-label="Undo"
+        data-tip="Undo"
+        disabled={not editor.can_undo}
+        on.click={editor.undo_step()}
+      >
+        <Icon name={icons.undo_2}/>
+      </button>
+      <button
+        class="ghost icon"
+        aria-label="Redo"
+        data-tip="Redo"
+        disabled={not editor.can_redo}
+        on.click={editor.redo_step()}
+      >
+        <Icon name={icons.redo_2}/>
+      </button>
+    </div>
+  </header>
+}

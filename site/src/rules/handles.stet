@@ -1,0 +1,59 @@
+// The things on a proof that can be picked up and moved.
+import ./comics { Page, Panel }
+import ./geometry { Point }
+import ./layouts { Spot }
+import ./lettering { Scene }
+
+pub type Handle = balloon(speech: Int, part: Int) | tail(speech: Int) | face(id: Int)
+
+// The id of its speech or its face.
+pub fn Handle.owner(self) -> Int {
+  match self {
+    :balloon(id, _) | :tail(id) | :face(id) => id
+  }
+}
+
+pub fn Handle.position(self, scenes: [Scene]) -> Point? {
+  for scene in scenes {
+    for balloon in scene.balloons {
+      if self == :balloon(balloon.speech, balloon.part) { return balloon.oval.center }
+    }
+
+    for tail in scene.tails {
+      if self == :tail(tail.speech) { return tail.line.to }
+    }
+
+    for head in scene.heads {
+      if self == :face(head.face) { return head.oval.center }
+    }
+  }
+
+  none
+}
+
+// Moves a thing as near to a point as its panel allows.
+pub fn move(edit page: Page, handle: Handle, to: Point) {
+  for at, frame in page.layout().frames() {
+    put(edit page.panels[at], handle, layouts.spot_at(to, frame))
+  }
+}
+
+fn put(edit panel: Panel, handle: Handle, spot: Spot) {
+  // A drag changes no words, and no other speech.
+  claim panel.speeches.size == old panel.speeches.size
+  claim every at, before in old panel.speeches {
+    panel.speeches[at].text == before.text
+      and (before.id == handle.owner() or panel.speeches[at] == before)
+  }
+
+  if handle is :face(id) {
+    if panel.faces.find_where(face => face.id == id) is some(at) { panel.faces[at].spot = spot }
+    return
+  }
+
+  turn = panel.speeches.find_where(speech => speech.id == handle.owner()) else return
+  match handle {
+    :balloon(_, part) => panel.speeches[turn].balloons[part].spot = spot
+    else => panel.speeches[turn].tail = spot
+  }
+}

@@ -1,0 +1,40 @@
+import test_tabs { open_blank_tab, open_tab, role }
+import ./driving { answer, center_of, question }
+
+with test_tabs
+
+test "work outlasts a reload" {
+  tab = open_tab("/")
+  (x, y) = center_of(tab, answer)
+  tab.press_in(answer, "down")
+  tab.reload()
+  expect center_of(tab, answer) == (x, y + 4)
+}
+
+test "two tabs share a comic, and neither can undo over the other's work" {
+  (first, second) = (open_tab("/"), open_tab("/"))
+  (answer_y, question_y) = (center_of(first, answer).1, center_of(first, question).1)
+  first.press_in(answer, "down")
+  second.press_in(question, "up")
+  for tab in [first, second] {
+    expect (center_of(tab, answer).1, center_of(tab, question).1) == (answer_y + 4, question_y - 4)
+  }
+
+  expect first.is_disabled("Undo") and second.is_enabled("Undo")
+}
+
+test "a damaged save is reported" {
+  tab = open_blank_tab()
+  tab.store(:local, "comic", `{"title": "Lost", "pages": []}`)
+  tab.visit("/")
+  expect tab.has_text(role(:alert), "couldn't be read") and tab.is_visible(answer)
+}
+
+test "work goes on when storage is full, with a warning" {
+  tab = open_tab("/")
+  (x, y) = center_of(tab, answer)
+  tab.set_storage_full(true)
+  tab.press_in(answer, "down")
+  tab.press("down")
+  expect center_of(tab, answer) == (x, y + 8) and tab.has_text(role(:alert), "save")
+}
