@@ -105,7 +105,7 @@ pub fn Comic.cast(self) -> List<Text> {
 }
 
 // Whether two pages differ in nothing but the speech with this id.
-spec fn differs_only_in(id: Int, before: Page, after: Page) -> Bool {
+pub spec fn differs_only_in(id: Int, before: Page, after: Page) -> Bool {
   after.chosen_layout == before.chosen_layout
     and after.panels.size == before.panels.size
     and every at, panel in before.panels {

@@ -1,0 +1,54 @@
+// The changes that the page makes to a comic's speeches.
+import ./comics { Comic, Place }
+import ./seating
+import ./speeches { Speech }
+
+pub fn change_speech(edit comic: Comic, id: Int, change: fn(edit Speech)) {
+  place = comic.place_of(id) else return
+  var speech = comic.speech(id) else return
+  change(edit speech)
+  comic.put_speech(place, speech)
+}
+
+pub fn rewrite(edit comic: Comic, id: Int, text: Str) {
+  // Editing one speech leaves every other balloon where it was.
+  claim comic.pages.size == old comic.pages.size
+  claim every at, page in old comic.pages { comics.differs_only_in(id, page, comic.pages[at]) }
+
+  change_speech(edit comic, id, speech => speech.rewrite(text))
+}
+
+// Moves one balloon to the best free place in its panel.
+pub fn seat(edit comic: Comic, id: Int, part: Int) {
+  place = comic.place_of(id) else return
+  spot = seating.find_room(comic.panel_at(place), comic.frame_at(place), id, part) else return
+  change_speech(edit comic, id, speech => speech.balloons[part].spot = spot)
+}
+
+// Adds an empty speech as number `turn` of a panel.
+pub fn add_speech(edit comic: Comic, place: Place, turn: Int, id: Int) {
+  speaker = next_speaker(comic, place, turn)
+  comic.panel_at(place).speeches.insert(turn, Speech { id, speaker })
+}
+
+// Most dialogue goes back and forth, so this is whoever spoke before the latest speaker.
+fn next_speaker(comic: Comic, place: Place, turn: Int) -> Text {
+  panels = comic.pages[place.page].panels
+  earlier =
+    panels[..place.panel].flat_map(panel => panel.speeches) + panels[place.panel].speeches[..turn]
+  names = earlier.map(speech => speech.speaker).filter(name => not name.is_blank())
+  latest = names.last() else return ""
+  names.last_where(name => not comics.is_same_name(name, latest)) else latest
+}
+
+// Makes a speech number `turn` of a panel. Its balloons only move if that's another panel.
+pub fn move_speech(edit comic: Comic, id: Int, to: Place, turn: Int) {
+  is_leaving = comic.place_of(id) != to
+  speech = comic.speech(id) else return
+  comic.remove(id)
+  comic.panel_at(to).speeches.insert(turn, speech)
+  if is_leaving {
+    comic.panel_at(to).speeches[turn].tail = none
+    for part in 0..speech.balloons.size { seat(edit comic, id, part) }
+  }
+}
