@@ -4,7 +4,7 @@ import widgets/tabs
 import widgets/tooltips
 import ./editor
 import ./masthead { Masthead }
-import ./proof/graphic { Graphic }
+import ./workspace { Workspace }
 
 type Command = undo | redo
 
@@ -35,7 +35,7 @@ view Page() {
         "The comic that this browser saved couldn't be read, so this is the sample."
       </p>
     }
-    <main><tabs.Panel id="pages" class="workspace"><Graphic/></tabs.Panel></main>
+    <main><tabs.Panel id="pages" class="workspace"><Workspace/></tabs.Panel></main>
     <tooltips.Tooltips/>
   </div>
 }

@@ -12,7 +12,7 @@ const undo_steps = 200
 const burst_pause = 2s
 
 // Small changes that follow each other closely, and that are undone together.
-pub type Burst = nudging(Handle)
+pub type Burst = nudging(Handle) | typing(id: Int) | naming(id: Int) | titling
 
 live store = storage.slot(
   "comic",
@@ -31,6 +31,7 @@ var carried: (Handle, Point)? = none
 pub var selected: Handle? = none
 
 pub live comic = @store.value
+pub live cast = @comic.cast()
 pub live is_save_unreadable = @store.is_unreadable
 pub live can_undo = @history.can_undo()
 pub live can_redo = @history.can_redo()

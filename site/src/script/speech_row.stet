@@ -1,0 +1,107 @@
+// One line of the script, with its speaker and its words.
+import icons { Icon }
+import unicode
+import widgets/combobox { Combobox }
+import ../editor
+import ../rules/comics { Place }
+import ../rules/edits
+import ../rules/speeches { Speech, Voice }
+
+pub fn add_line(place: Place, turn: Int) {
+  id = editor.comic.unused_id()
+  editor.change(it => edits.add_speech(edit it, place, turn, id))
+  Window.focus(if editor.comic.speech(id)?.speaker == "" { "speaker-{id}" } else { "words-{id}" })
+}
+
+pub view SpeechRow(speech: Speech, place: Place, turn: Int) {
+  // While a speech is first typed, its balloon keeps looking for room as it grows.
+  var is_new = speech.text.is_empty()
+
+  live name = "line {turn + 1} of panel {place.panel + 1}"
+  live is_selected = editor.selected?.owner() == speech.id
+
+  task stay_in_sight {
+    run while @is_selected
+
+    Window.scroll_into_view("speech-{speech.id}")
+  }
+
+  fn rewrite(text: Str) {
+    needs_seat = @is_new
+    editor.change(it => {
+      edits.rewrite(edit it, speech.id, text)
+      if needs_seat { edits.seat(edit it, speech.id, 0) }
+    }, part_of: :typing(speech.id))
+  }
+
+  fn rename(speaker: Str) {
+    editor.change(
+      it => edits.change_speech(edit it, speech.id, said => said.speaker = speaker),
+      part_of: :naming(speech.id),
+    )
+  }
+
+  fn set_voice(voice: Voice) {
+    editor.change(it => edits.change_speech(edit it, speech.id, said => said.voice = voice))
+  }
+
+  <div
+    id="speech-{speech.id}"
+    class="speech-row"
+    class.selected={@is_selected}
+    on.focusin={if not @is_selected { editor.select(:balloon(speech.id, 0)) }}
+  >
+    <div class="cue">
+      <NameField
+        id="speaker-{speech.id}"
+        label="Speaker of {@name}"
+        name={speech.speaker}
+        on.rename={rename(value)}
+      />
+      <select
+        aria-label="Voice of {@name}"
+        class.usual={speech.voice == :spoken}
+        value={speech.voice}
+        on.change={set_voice(value)}
+      >
+        for voice in Voice.all { <option value={voice.name}>{voice.label}</option> }
+      </select>
+    </div>
+    <textarea
+      id="words-{speech.id}"
+      rows="1"
+      aria-label="Words of {@name}"
+      placeholder="What they say"
+      value={speech.text}
+      on.input={rewrite(value)}
+      on.blur={if not speech.text.is_empty() { @is_new = false }}
+      on.keydown.enter.prevent={if not speech.text.is_blank() { add_line(place, turn + 1) }}
+    ></textarea>
+    <button
+      class="ghost icon small delete"
+      aria-label="Delete {@name}"
+      data-tip="Delete this line"
+      on.click={editor.change(it => it.remove(speech.id))}
+    >
+      <Icon name={icons.x}/>
+    </button>
+  </div>
+}
+
+// A field for someone's name, which offers the rest of the cast.
+pub view NameField(id: HtmlName, label: Str, name: Str, on.rename: Text) {
+  live others = editor.cast.filter(known => not comics.is_same_name(known, name))
+  live matches = @others.filter(known => unicode.lower(known).starts_with(unicode.lower(name)))
+
+  <Combobox
+    id={id}
+    aria-label={label}
+    placeholder="Name"
+    text={name}
+    options={if @matches.is_empty() { @others } else { @matches }}
+    on.input={on.rename(value)}
+    on.pick={on.rename(value)}
+  >
+    view row(known) { {known} }
+  </Combobox>
+}
