@@ -1,11 +1,13 @@
-// Arranges the script and the proof.
+// Arranges the script, the proof and the sidebar.
 import extra/panes { Pane, Panes }
 import ./proof/graphic { Graphic }
 import ./script/script { Script }
+import ./sidebar/inspector { Inspector }
 
 const columns = [
-  Pane { label: "Script", size: 370, least: 260, collapses: true },
-  Pane { label: "Proof", least: 400 },
+  Pane { label: "Script", size: 360, least: 260, collapses: true },
+  Pane { label: "Proof", least: 380 },
+  Pane { label: "Sidebar", size: 320, least: 260, collapses: true },
 ]
 
 pub view Workspace() {
@@ -13,7 +15,8 @@ pub view Workspace() {
     view pane(index) {
       match index {
         0 => <Script/>
-        else => <Graphic/>
+        1 => <Graphic/>
+        else => <aside><Inspector/></aside>
       }
     }
   </Panes>

@@ -1,5 +1,5 @@
 import test_tabs { css, open_tab, role }
-import ./driving { answer, center_of, lettered, number_of, question, snags }
+import ./driving { answer, center_of, drag, is_at, lettered, number_of, question, snags }
 import ./rules/alphabet
 
 with test_tabs
@@ -62,6 +62,15 @@ test "Enter starts a reply, which finds room and then stays put" {
   tab.type("Words of line 3 of panel 1", "")
   tab.type("Words of line 3 of panel 1", "A what, did you say it was?")
   expect center_of(tab, "WREN: A what, did you say it was?") == seat
+}
+
+test "a new balloon that's dragged stays there as the typing goes on" {
+  tab = open_tab("/")
+  tab.click("Add a line to panel 1")
+  tab.type("Words of line 3 of panel 1", "A")
+  drag(tab, "WREN: A", 480, 380)
+  tab.type("Words of line 3 of panel 1", "A what?")
+  expect is_at(tab, "WREN: A what?", 480, 380)
 }
 
 test "a tail follows a change of speaker, and narration has none" {

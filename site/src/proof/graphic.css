@@ -12,3 +12,7 @@ h2 em { color: var(--flag); font-style: normal }
 
 .tools { display: flex; align-items: center; gap: 10px }
 .desk { flex: 1; min-height: 0 }
+
+/* The zoom buttons stand in the margin, clear of the last panel. */
+.desk :global(:has(> [aria-label="Zoom in"])) { flex-direction: column; inset: auto 5px 16px auto }
+.desk :global(button) { width: 26px; height: 26px; min-width: 0; min-height: 0; padding: 0 }

@@ -25,6 +25,12 @@ pub fn seat(edit comic: Comic, id: Int, part: Int) {
   change_speech(edit comic, id, speech => speech.balloons[part].spot = spot)
 }
 
+// Ends a balloon after `count` words, and finds room for a linked one that has the rest.
+pub fn split(edit comic: Comic, id: Int, part: Int, count: Size) {
+  change_speech(edit comic, id, speech => speech.split(part, count))
+  seat(edit comic, id, part + 1)
+}
+
 // Adds an empty speech as number `turn` of a panel.
 pub fn add_speech(edit comic: Comic, place: Place, turn: Int, id: Int) {
   speaker = next_speaker(comic, place, turn)

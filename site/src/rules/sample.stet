@@ -11,23 +11,23 @@ fn arrival() -> Page {
   jetty = Panel {
     id: 110,
     description: "A jetty at dusk. Wren ties up her boat.",
-    faces: [face(111, "Wren", at(13, 68)), face(112, "Odo", at(62, 70))],
+    faces: [face(111, "Wren", at(22, 72)), face(112, "Odo", at(66, 72))],
     speeches: [
       line(
         113,
         "Wren",
         "Is this Gannet Rock? I've come to switch off the *lighthouse*.",
-        at(22, 26),
+        at(16, 27),
       ),
       linked(
         line(
           114,
           "Odo",
           "Then you've had a long row for nothing. Mind the third step. It's a *seal*.",
-          at(58, 22),
+          at(64, 24),
         ),
         8,
-        at(85, 48),
+        at(88, 50),
       ),
     ],
   }

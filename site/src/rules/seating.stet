@@ -58,7 +58,8 @@ fn faults(scene: Scene, index: Int, oval: Oval) -> Int {
   var cost = scene.heads.sum(head => collision(oval, head.oval.grown(face_air)))
   for at, other in scene.balloons {
     if at == index { continue }
-    cost += collision(oval, other.oval.grown(balloon_air))
+    is_linked = other.speech == scene.balloons[index].speech
+    cost += collision(oval, other.oval.grown(if is_linked { 0 } else { balloon_air }))
     scripted = if at < index { [other.oval, oval] } else { [oval, other.oval] }
     if reading.order(scripted)[0] != 0 { cost += misreading_cost }
   }

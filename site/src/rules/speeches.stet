@@ -43,6 +43,8 @@ pub fn Speech.new(id: Int, speaker: Str, text: Str) -> Speech {
   speech
 }
 
+pub fn Speech.is_unplaced(self) -> Bool { @text.is_blank() and @balloons == [Balloon {}] }
+
 pub fn Speech.words(self) -> List<Word> { words.parse(@text) }
 
 pub fn Speech.words_by_balloon(self) -> List<List<Word>> {

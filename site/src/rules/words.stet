@@ -1,6 +1,8 @@
 // Reads a line of dialogue as words, in which *stars* mark the emphasis, and writes words back.
 import unicode
 
+const titles: List<Text> = ["mr.", "mrs.", "ms.", "dr.", "st.", "prof.", "capt.", "sgt.", "lt."]
+
 pub data Letter { char: Char, is_bold: Bool = false }
 
 // Emphasis belongs to letters, since a writer may stress half of a word.
@@ -19,6 +21,13 @@ pub fn Word.has_emphasis(self) -> Bool { @letters.any(letter => letter.is_bold) 
 
 pub fn Word.asks(self) -> Bool {
   @letters.any(letter => letter.char is '?' | '？' | '؟' | '‽')
+}
+
+// A closing quote may follow the stop. A title such as "Mr." ends nothing.
+pub fn Word.ends_sentence(self) -> Bool {
+  last =
+    @letters.last_where(letter => letter.char is not '"' | '”' | '’' | '\'' | ')') else return false
+  last.char is '.' | '!' | '?' | '…' and not titles.has(unicode.lower(@text()))
 }
 
 // The word in stretches that are each all bold or all plain.

@@ -5,6 +5,7 @@ import widgets/combobox { Combobox }
 import ../editor
 import ../rules/comics { Place }
 import ../rules/edits
+import ../rules/layouts { Spot }
 import ../rules/speeches { Speech, Voice }
 
 pub fn add_line(place: Place, turn: Int) {
@@ -14,8 +15,9 @@ pub fn add_line(place: Place, turn: Int) {
 }
 
 pub view SpeechRow(speech: Speech, place: Place, turn: Int) {
-  // While a speech is first typed, its balloon keeps looking for room as it grows.
-  var is_new = speech.text.is_empty()
+  // While a speech is first typed, its balloon keeps looking for room as it grows. This is the
+  // place that it last found, until the field is left.
+  var seat: Spot? = none
 
   live name = "line {turn + 1} of panel {place.panel + 1}"
   live is_selected = editor.selected?.owner() == speech.id
@@ -27,11 +29,13 @@ pub view SpeechRow(speech: Speech, place: Place, turn: Int) {
   }
 
   fn rewrite(text: Str) {
-    needs_seat = @is_new
+    needs_seat = speech.is_unplaced() or @seat == speech.balloons[0].spot
     editor.change(it => {
       edits.rewrite(edit it, speech.id, text)
       if needs_seat { edits.seat(edit it, speech.id, 0) }
     }, part_of: :typing(speech.id))
+
+    if needs_seat { @seat = editor.comic.speech(speech.id)?.balloons[0].spot }
   }
 
   fn rename(speaker: Str) {
@@ -74,7 +78,7 @@ pub view SpeechRow(speech: Speech, place: Place, turn: Int) {
       placeholder="What they say"
       value={speech.text}
       on.input={rewrite(value)}
-      on.blur={if not speech.text.is_empty() { @is_new = false }}
+      on.blur={@seat = none}
       on.keydown.enter.prevent={if not speech.text.is_blank() { add_line(place, turn + 1) }}
     ></textarea>
     <button

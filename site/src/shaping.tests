@@ -1,0 +1,62 @@
+import test_tabs { BrowserTab, css, open_tab }
+import ./driving { answer, center_of, lettered, question }
+
+with test_tabs
+
+fn lines_of(tab: BrowserTab, speech: Int) -> Text {
+  lines = "#sheet [data-speech='{speech}'] .line"
+  List
+    .filled_by(
+      tab.count(css(lines)),
+      at => tab.texts(css("{lines}:nth-of-type({at + 1}) .word")).join(" "),
+    )
+    .join(" / ")
+}
+
+test "each alternative letters the lines that it shows, in the same place" {
+  tab = open_tab("/")
+  tab.focus(question)
+  (asked_at, answered_at) = (center_of(tab, question), center_of(tab, answer))
+  expect tab.count(css(".shape")) >= 4
+  for number in 1..=tab.count(css(".shape")) {
+    shape = css(".shape:nth-of-type({number})")
+    tab.click(shape)
+    expect lines_of(tab, 123) == tab.name_of(shape).upper_ascii()
+    expect lettered(tab, 123) == "WHEN DID A SHIP LAST COME BY?"
+    expect tab.name_of(css(".shape[aria-pressed=true]")) == tab.name_of(shape)
+    expect (center_of(tab, question), center_of(tab, answer)) == (asked_at, answered_at)
+  }
+}
+
+test "a split makes a linked balloon that's read next, and a join takes it back" {
+  tab = open_tab("/")
+  tab.focus("Words of line 1 of panel 1")
+  whole = lettered(tab, 113)
+  tab.click("Split after word 4, Rock?")
+  expect tab.is_visible("WREN: Is this Gannet Rock?") and lettered(tab, 113) == whole
+  expect tab.count(css(".fill .neck")) == 2
+  expect tab.texts(css(".pin[data-speech='113']")) == ["1", "2"]
+  tab.focus("WREN: I've come to switch off the lighthouse.")
+  tab.click("Join to previous")
+  expect tab.count(css(".fill .neck")) == 1 and lettered(tab, 113) == whole
+}
+
+test "undoing a split while its second half is selected shows the whole" {
+  tab = open_tab("/")
+  tab.focus(answer)
+  tab.click("Split after word 2, eighty-six.")
+  tab.focus("ODO: It was lost.")
+  expect tab.texts(css(".inspector h2")) == ["ODO’s balloon, 2 of 2"]
+  tab.click("Undo")
+  expect tab.texts(css(".inspector h2")) == ["ODO’s balloon"]
+}
+
+test "a tail that was moved can be aimed at its speaker again" {
+  tab = open_tab("/")
+  tail = "Tail of ODO in panel 2"
+  before = center_of(tab, tail)
+  tab.press_in(tail, "shift+right")
+  expect center_of(tab, tail) == (before.0 + 40, before.1)
+  tab.click("Aim tail at speaker")
+  expect center_of(tab, tail) == before
+}

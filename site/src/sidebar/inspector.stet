@@ -1,0 +1,35 @@
+// The controls for whatever is selected.
+import ../editor
+import ./balloon_controls { BalloonControls }
+
+pub view Inspector() {
+  live speech = if editor.selected is some(handle) {
+    editor.comic.speech(handle.owner())
+  } else {
+    none
+  }
+
+  live part = if editor.selected is some(:balloon(_, number)) { number } else { 0 }
+
+  <section class="inspector" aria-label="Selection" tabindex="-1">
+    if @speech is some(speech) {
+      // Undo may have taken away the balloon that was selected.
+      <BalloonControls speech={speech} part={min(@part, speech.balloons.size - 1)}/>
+    } else {
+      <Tips/>
+    }
+  </section>
+}
+
+view Tips() {
+  <h2 class="heading">"Find the snags before you ink"</h2>
+  <ul class="tips">
+    <li><b>"Type in the script,"</b>" and each speech stacks itself into an oval."</li>
+    <li>
+      <b>"Drag a balloon, a face or the tip of a tail."</b>
+      " The numbered thread shows how the page will be read."
+    </li>
+    <li><b>"Select a balloon"</b>" to choose its line breaks here, or to split it in two."</li>
+    <li><b>"Arrow keys nudge"</b>" what you've clicked, and go further with Shift."</li>
+  </ul>
+}
