@@ -3,6 +3,7 @@ import widgets/shortcuts
 import widgets/tabs
 import widgets/tooltips
 import ./editor
+import ./faces
 import ./masthead { Masthead }
 import ./workspace { Workspace }
 
@@ -18,7 +19,10 @@ view Page() {
   var listener = shortcuts.Listener()
 
   fn hear(key: KeyEvent) {
-    if key.key == "Escape" { editor.put_back() }
+    if key.key == "Escape" {
+      editor.put_back()
+      faces.set_marking(false)
+    }
 
     // A field's own undo would bring back words without their positions, so ours works there too.
     command = @listener.press(KeyEvent { ..key, in_text_field: false }, commands) else return

@@ -12,7 +12,7 @@ const undo_steps = 200
 const burst_pause = 2s
 
 // Small changes that follow each other closely, and that are undone together.
-pub type Burst = nudging(Handle) | typing(id: Int) | naming(id: Int) | titling
+pub type Burst = nudging(Handle) | typing(id: Int) | naming(id: Int) | sizing(id: Int) | titling
 
 live store = storage.slot(
   "comic",

@@ -2,6 +2,12 @@
 import icons { Icon }
 import widgets/tabs
 import ./editor
+import ./rules/structure
+
+fn add_page() {
+  editor.change(it => structure.add_page(edit it))
+  editor.show_page(editor.comic.pages.size - 1)
+}
 
 pub view Masthead() {
   live indexes = List.filled_by(editor.comic.pages.size, at => Int(at))
@@ -18,6 +24,14 @@ pub view Masthead() {
       >
         view label(index) { "Page {index + 1}" }
       </tabs.Tabs>
+      <button
+        class="ghost icon small"
+        aria-label="Add a page"
+        data-tip="Add a page"
+        on.click={add_page()}
+      >
+        <Icon name={icons.plus}/>
+      </button>
     </div>
     <div class="commands">
       <button

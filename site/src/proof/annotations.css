@@ -1,5 +1,3 @@
-.thread, .pin, .callout { pointer-events: none }
-
 .thread { fill: none; stroke: var(--pencil); stroke-width: 4; stroke-dasharray: 0 10; stroke-linecap: round }
 .thread .backward { stroke: var(--flag); stroke-dasharray: none }
 

@@ -1,4 +1,3 @@
-.speech { pointer-events: none }
 .stroke { fill: none; stroke: var(--ink); stroke-width: 5.5; stroke-linejoin: round }
 .fill { fill: white }
 

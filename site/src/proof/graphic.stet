@@ -1,6 +1,8 @@
 // The proof as a newspaper would run it, under a headline and a key.
+import icons { Icon }
 import extra/zoomable { Zoomable }
 import ../editor
+import ../faces
 import ../rules/flags
 import ./sheet { Sheet }
 
@@ -11,9 +13,20 @@ pub view Graphic() {
     <header>
       <div>
         <Headline/>
-        <Legend/>
+        if faces.is_marking {
+          <p class="legend">"Click wherever a face goes. Escape stops."</p>
+        } else {
+          <Legend/>
+        }
       </div>
       <div class="tools">
+        <button
+          class="small"
+          aria-pressed={faces.is_marking}
+          on.click={faces.set_marking(not faces.is_marking)}
+        >
+          <Icon name={icons.scan_face}/>"Mark faces"
+        </button>
         <label>
           <input type="checkbox" role="switch" checked={edit @is_annotated}/>"Annotations"
         </label>

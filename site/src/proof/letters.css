@@ -1,5 +1,3 @@
-.lettering { pointer-events: none }
-
 path {
   fill: none;
   stroke: var(--ink);

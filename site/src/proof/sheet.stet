@@ -1,5 +1,6 @@
 // The proof of the page that's open.
 import ../editor
+import ../faces
 import ../rules/layouts { page_height, page_width }
 import ./annotations
 import ./balloons { Balloons }
@@ -18,7 +19,7 @@ pub view Sheet(is_annotated: Bool) {
     role="group"
     aria-label="Lettered page"
   >
-    <rect id="paper" width={page_width} height={page_height} fill="white"/>
+    <Paper/>
     for at, scene in editor.scenes { <BlankPanel scene={scene} number={at + 1}/> }
     if is_annotated { <annotations.Thread stops={@stops}/> }
     for scene in editor.scenes { <Balloons scene={scene}/> }
@@ -28,4 +29,22 @@ pub view Sheet(is_annotated: Bool) {
       <annotations.Pins stops={@stops}/>
     }
   </svg>
+}
+
+view Paper() {
+  fn click(pointer: PointerEvent) {
+    if not faces.is_marking { return editor.select(none) }
+    if grips.on_paper(pointer.client_x, pointer.client_y) is some(point) { faces.mark_at(point) }
+  }
+
+  // While faces are being marked, a press doesn't pan or zoom.
+  <rect
+    id="paper"
+    class.marking={faces.is_marking}
+    width={page_width}
+    height={page_height}
+    on.pointerdown={if faces.is_marking { event.stop_propagation() }}
+    on.dblclick={if faces.is_marking { event.stop_propagation() }}
+    on.click={click(event)}
+  />
 }

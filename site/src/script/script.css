@@ -8,7 +8,7 @@
 
 article { padding: 6px 0; border-top: 1px solid var(--border) }
 header { display: flex; align-items: center; gap: 8px; padding-left: 5px }
-h2 { margin: 0; font: bold 12px var(--font-sans); letter-spacing: 0.08em; text-transform: uppercase }
+h3 { margin: 0; font: bold 12px var(--font-sans); letter-spacing: 0.08em; text-transform: uppercase }
 .word-count { flex: 1; color: var(--muted-foreground); font-size: 12px }
 
 .lines { gap: 2px; min-height: 8px }

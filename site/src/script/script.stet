@@ -7,6 +7,9 @@ import ../rules/edits
 import ../rules/flags
 import ../rules/lettering { Scene }
 import ../rules/speeches { Speech }
+import ../faces
+import ../rules/structure
+import ./page_controls { AddPanel, PageControls, PanelMenu }
 import ./speech_row { SpeechRow }
 
 pub view Script() {
@@ -27,6 +30,7 @@ pub view Script() {
       on.input={editor.change(it => it.title = value, part_of: :titling)}
     />
     <p class="hint">"Put *stars* round a word to stress it. Enter starts the next line."</p>
+    <PageControls index={editor.page_index}/>
     for at, panel in editor.page.panels {
       place = Place { page: editor.page_index, panel: at }
       scene = editor.scenes.get(at) else continue
@@ -56,9 +60,17 @@ pub view Script() {
           >
             <Icon name={icons.plus}/>"Line"
           </button>
+          <button
+            class="ghost small"
+            aria-label="Add a face to panel {at + 1}"
+            on.click={faces.mark(place, structure.standing_room(panel))}
+          >
+            <Icon name={icons.plus}/>"Face"
+          </button>
         </footer>
       </article>
     }
+    <AddPanel/>
   </section>
 }
 
@@ -68,8 +80,9 @@ fn name_of(speech: Speech) -> Text {
 
 view PanelHeading(panel: Panel, place: Place, word_count: Int) {
   <header>
-    <h2>"Panel {place.panel + 1}"</h2>
+    <h3>"Panel {place.panel + 1}"</h3>
     <span class="word-count">{word_count.with_noun("word", "words")}</span>
+    <PanelMenu id={panel.id} place={place}/>
   </header>
   <textarea
     class="description"

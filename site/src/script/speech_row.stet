@@ -94,6 +94,8 @@ pub view SpeechRow(speech: Speech, place: Place, turn: Int) {
 
 // A field for someone's name, which offers the rest of the cast.
 pub view NameField(id: HtmlName, label: Str, name: Str, on.rename: Text) {
+  var is_typing = false
+
   live others = editor.cast.filter(known => not comics.is_same_name(known, name))
   live matches = @others.filter(known => unicode.lower(known).starts_with(unicode.lower(name)))
 
@@ -102,8 +104,12 @@ pub view NameField(id: HtmlName, label: Str, name: Str, on.rename: Text) {
     aria-label={label}
     placeholder="Name"
     text={name}
-    options={if @matches.is_empty() { @others } else { @matches }}
-    on.input={on.rename(value)}
+    options={if @is_typing { @matches } else { @others }}
+    on.focus={@is_typing = false}
+    on.input={
+      @is_typing = true
+      on.rename(value)
+    }
     on.pick={on.rename(value)}
   >
     view row(known) { {known} }

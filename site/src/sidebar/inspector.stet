@@ -1,5 +1,6 @@
 // The controls for whatever is selected.
 import ../editor
+import ../faces { FaceControls }
 import ./balloon_controls { BalloonControls }
 
 pub view Inspector() {
@@ -9,12 +10,15 @@ pub view Inspector() {
     none
   }
 
+  live face = if editor.selected is some(:face(id)) { editor.comic.face(id) } else { none }
   live part = if editor.selected is some(:balloon(_, number)) { number } else { 0 }
 
   <section class="inspector" aria-label="Selection" tabindex="-1">
     if @speech is some(speech) {
       // Undo may have taken away the balloon that was selected.
       <BalloonControls speech={speech} part={min(@part, speech.balloons.size - 1)}/>
+    } else if @face is some(face) {
+      <FaceControls key={face.id} face={face}/>
     } else {
       <Tips/>
     }

@@ -1,0 +1,2 @@
+input { width: 100% }
+button { margin-top: 12px }

@@ -1,0 +1,39 @@
+// The changes that the page makes to a comic's pages, panels and faces.
+import ./comics { Comic, Face, Page, Panel, Place }
+import ./layouts { Spot }
+
+// Figures stand low in a panel, which leaves its top for the balloons.
+const standing_spots = [2500, 7500, 5000, 1000, 9000].map(across => Spot { across, down: 7400 })
+
+pub fn add_page(edit comic: Comic) {
+  id = comic.unused_id()
+  comic.pages.push(Page { id, panels: [Panel { id: id + 1 }] })
+}
+
+pub fn add_panel(edit comic: Comic, at: Place) {
+  if comic.pages[at.page].panels.size == layouts.most_panels { return }
+  id = comic.unused_id()
+  comic.pages[at.page].panels.insert(at.panel, Panel { id })
+}
+
+// The face is named for the first speaker in the panel who hasn't got one.
+pub fn mark_face(edit comic: Comic, place: Place, spot: Spot, id: Int) {
+  edit panel = comic.panel_at(place)
+  speakers = panel.speeches.filter(speech => speech.voice.has_tail).map(speech => speech.speaker)
+  name = speakers.first_where(speaker => panel.face_of(speaker) is none) else ""
+  panel.faces.push(Face { id, name, spot })
+}
+
+// The usual place for a face that's furthest from those already there.
+pub fn standing_room(panel: Panel) -> Spot {
+  standing_spots.min_by(
+    spot => -(panel.faces.map(face => (face.spot.across - spot.across).abs()).min() else 0)
+  ) else panic("there are five")
+}
+
+pub fn change_face(edit comic: Comic, id: Int, change: fn(edit Face)) {
+  place = comic.place_of(id) else return
+  for edit face in comic.panel_at(place).faces {
+    if face.id == id { change(edit face) }
+  }
+}
