@@ -2,6 +2,7 @@
 import extra/panes { Pane, Panes }
 import ./proof/graphic { Graphic }
 import ./script/script { Script }
+import ./sidebar/chart { Chart }
 import ./sidebar/inspector { Inspector }
 
 const columns = [
@@ -16,7 +17,7 @@ pub view Workspace() {
       match index {
         0 => <Script/>
         1 => <Graphic/>
-        else => <aside><Inspector/></aside>
+        else => <aside><Inspector/><Chart/></aside>
       }
     }
   </Panes>

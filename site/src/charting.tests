@@ -1,0 +1,39 @@
+import test_tabs { BrowserTab, css, open_tab, wait }
+import ./driving { answer, number_of, question }
+
+with test_tabs
+
+fn area_of(tab: BrowserTab, balloon: Str) -> F64 {
+  3.14159 * F64(number_of(tab, balloon, "rx") * number_of(tab, balloon, "ry"))
+}
+
+test "a bar gives the area of the balloons that are drawn, and follows an edit" {
+  tab = open_tab("/")
+  frame_area = 588.0 * 540.0
+  both = (area_of(tab, question) + area_of(tab, answer)) * 100.0 / frame_area
+  expect tab.texts(css("#bars-0 .percent"))[1] == "{both.to_fixed(0)}%"
+  tab.click("Delete line 1 of panel 2")
+  expect tab.is_visible(
+    "Page 1, panel 2: 5 words, {(area_of(tab, answer) * 100.0 / frame_area).to_fixed(0)}%"
+  )
+}
+
+test "the bars and the limit share a scale, and only crowded panels stand out" {
+  tab = open_tab("/")
+  wait(1s)
+  bars = tab.bounding_boxes(css(".chart .bar"))
+  pixels_a_percent = (tab.bounding_boxes(css(".chart .limit"))[0].x - bars[0].x) / 35.0
+  labels = tab.texts(css(".chart .percent"))
+  expect labels.size == 12
+  for at, label in labels {
+    expect label == "{(bars[at].width / pixels_a_percent).to_fixed(0)}%"
+  }
+
+  expect tab.texts(css(".chart .over .percent")) == [labels[3], labels[7]]
+}
+
+test "a bar leads to its panel" {
+  tab = open_tab("/")
+  tab.click(css("#bars-1 .panel-bar:nth-child(4)"))
+  expect tab.name_of(css(".grip.selected")) == "GANNET: Odo? It's gone all dark, Odo."
+}
