@@ -38,7 +38,12 @@ view PageBars(page: Page, index: Int) {
       for at, scene in @scenes {
         percent = crowding.percent(scene)
         summary = "Page {index + 1}, panel {at + 1}: {scene.word_count().with_noun("word", "words")}, {percent}%"
-        <button class="plain panel-bar" aria-label={summary} data-tip={summary} on.click={go_to(at)}>
+        <button
+          class="plain panel-bar"
+          aria-label={summary}
+          data-tip={summary}
+          on.click={go_to(at)}
+        >
           <span>{at + 1}</span>
           <Bar percent={percent}/>
         </button>
@@ -50,7 +55,11 @@ view PageBars(page: Page, index: Int) {
 pub view Bar(percent: Int) {
   <span class="gauge" class.over={percent > crowding.limit}>
     <span class="track">
-      <span class="bar" class.broken={percent > full_scale} style.width="{min(percent, full_scale) * 100 / full_scale}%"></span>
+      <span
+        class="bar"
+        class.broken={percent > full_scale}
+        style.width="{min(percent, full_scale) * 100 / full_scale}%"
+      ></span>
       <span class="limit" style.left="{crowding.limit * 100 / full_scale}%"></span>
     </span>
     <span class="percent">"{percent}%"</span>

@@ -1,0 +1,88 @@
+// Suggests which words a crowded panel could lose.
+import unicode
+import ./comics { Panel }
+import ./crowding
+import ./geometry { Rect }
+import ./lettering
+import ./speeches { Speech }
+import ./words { Word }
+
+const fillers: List<Text> = [
+  "absolutely", "actually", "basically", "certainly", "completely", "definitely", "honestly",
+  "just", "literally", "quite", "really", "simply", "totally", "very",
+]
+
+// After one of these a filler does some work, as in "the very end" or "not just yet".
+const filler_keepers: List<Text> = ["a", "an", "the", "not"]
+
+// One word to strike, by its position in its speech.
+pub data Cut { speech: Int, word: Int }
+
+// What costs the writer least comes first.
+type Loss = filler | middle_sentence | opening_sentence
+
+data Proposal { loss: Loss, cuts: List<Cut> }
+
+// Strikes the cheapest words until the panel fits, or there's nothing more to offer. It spares
+// emphasis, questions, and each speech's last sentence, apart from the fillers in them.
+pub fn suggest(panel: Panel, frame: Rect) -> Set<Cut> {
+  var struck = Set<Cut>()
+  for proposal in panel.speeches.flat_map(proposals).sorted_by(proposal => Int(proposal.loss)) {
+    if not crowding.is_crowded(lettering.letter_panel(apply(panel, struck), frame)) { break }
+    for cut in proposal.cuts { struck.add(cut) }
+  }
+
+  struck
+}
+
+fn proposals(speech: Speech) -> List<Proposal> {
+  said = speech.words()
+  var found = List<Proposal>(), start = 0
+  for at, word in said {
+    if at > start and is_filler(word, said[at - 1]) {
+      found.push(Proposal { loss: :filler, cuts: [Cut { speech: speech.id, word: at }] })
+    }
+
+    if not word.ends_sentence() or at + 1 == said.size { continue }
+    sentence = said[start..at + 1]
+    if not sentence.any(it => it.has_emphasis() or it.asks()) {
+      found.push(Proposal {
+        loss: if start == 0 { :opening_sentence } else { :middle_sentence },
+        cuts: List.filled_by(sentence.size, offset => Cut {
+          speech: speech.id,
+          word: start + offset,
+        }),
+      })
+    }
+
+    start = at + 1
+  }
+
+  // A later sentence may lean on an earlier one, so it goes first.
+  found.reversed()
+}
+
+fn is_filler(word: Word, previous: Word) -> Bool {
+  fillers.has(word.text())
+    and not word.has_emphasis()
+    and not filler_keepers.has(unicode.lower(previous.text()))
+}
+
+pub fn remaining(speech: Speech, struck: Set<Cut>) -> List<Word> {
+  var kept = List<Word>()
+  for at, word in speech.words() {
+    if not struck.has(Cut { speech: speech.id, word: at }) { kept.push(word) }
+  }
+
+  kept
+}
+
+// The panel as it would be if the writer agreed.
+pub fn apply(take panel: Panel, struck: Set<Cut>) -> Panel {
+  for edit speech in panel.speeches {
+    kept = remaining(speech, struck)
+    if kept.size < speech.words().size { speech.rewrite(words.write(kept)) }
+  }
+
+  panel
+}

@@ -1,0 +1,103 @@
+// Writes the note that asks the writer for cuts.
+import ./comics { Comic, Panel, Place }
+import ./crowding
+import ./cuts { Cut }
+import ./geometry { Rect }
+import ./lettering
+import ./speeches { Speech }
+import ./words { Word }
+
+// A crowded panel, and the words that the letterer would like to lose from it.
+pub data Request { place: Place, panel: Panel, frame: Rect, struck: Set<Cut> }
+
+pub fn requests(comic: Comic) -> List<Request> {
+  var found = List<Request>()
+  for index, page in comic.pages {
+    for at, scene in lettering.letter_page(page) {
+      if not crowding.is_crowded(scene) { continue }
+      (panel, frame) = (page.panels[at], scene.frame)
+      found.push(Request {
+        place: Place { page: index, panel: at },
+        panel,
+        frame,
+        struck: cuts.suggest(panel, frame),
+      })
+    }
+  }
+
+  found
+}
+
+pub fn Request.heading(self) -> Text { "Page {@place.page + 1}, panel {@place.panel + 1}" }
+
+pub fn Request.granted(self) -> Panel { cuts.apply(@panel, @struck) }
+
+pub fn Request.percent_after(self) -> Int {
+  crowding.percent(lettering.letter_panel(@granted(), @frame))
+}
+
+pub fn Request.toggle(edit self, cut: Cut) {
+  if @struck.has(cut) { _ = @struck.swap_remove(cut) } else { @struck.add(cut) }
+}
+
+pub fn write(title: Str, wanted: [Request]) -> Text {
+  subject = if title.is_blank() { "Lettering note" } else { "Lettering note for “{title.trim()}”" }
+  problem =
+    "{wanted.size.with_noun("panel has", "panels have")} more dialogue than the art has room for."
+  aim = "I’d like to keep the balloons to {crowding.limit}% of a panel without shrinking the type."
+  "{subject}\n\n{problem} {aim} Would these cuts work for you?\n\n{wanted.map(paragraph).join("\n\n")}"
+}
+
+fn paragraph(request: Request) -> Text {
+  scene = lettering.letter_panel(request.panel, request.frame)
+  var lines: List<Text> = [
+    "{request.heading()} ({count_of(scene.word_count())}, {crowding.percent(scene)}% of the panel)",
+  ]
+  for speech in request.panel.speeches {
+    phrases = struck_phrases(speech, request.struck).map(phrase => "“{words.write(phrase)}”")
+    if phrases.is_empty() { continue }
+    kept = cuts.remaining(speech, request.struck)
+    lines.push("- {comics.display_name(speech.speaker)}: cut {phrases.join(" and ")}")
+    lines.push(
+      if kept.is_empty() {
+        "  That’s the whole line."
+      } else {
+        "  It would read: “{words.write(kept)}”"
+      }
+    )
+  }
+
+  lines.push(
+    outcome(request.struck.size, scene.word_count() - request.struck.size, request.percent_after())
+  )
+  lines.join("\n")
+}
+
+// Each run of struck words.
+fn struck_phrases(speech: Speech, struck: Set<Cut>) -> List<List<Word>> {
+  var phrases = List<List<Word>>()
+  for at, word in speech.words() {
+    if not struck.has(Cut { speech: speech.id, word: at }) { continue }
+    if not struck.has(Cut { speech: speech.id, word: at - 1 }) { phrases.push([]) }
+    phrases[phrases.size - 1].push(word)
+  }
+
+  phrases
+}
+
+fn outcome(saved: Int, left: Int, percent: Int) -> Text {
+  saving = "That saves {count_of(saved)} and brings it to {percent}%."
+  if percent <= crowding.limit { return saving }
+  excess = (left * (percent - crowding.limit)).ceil_div(percent)
+  if saved == 0 {
+    "Could you lose about {count_of(excess)}?"
+  } else {
+    "{saving} Could you find about {excess} more?"
+  }
+}
+
+fn count_of(number: Int) -> Text { number.with_noun("word", "words") }
+
+expect outcome(5, 30, 35) == "That saves 5 words and brings it to 35%."
+expect outcome(0, 40, 50) == "Could you lose about 12 words?"
+expect outcome(1, 40, 36) == "That saves 1 word and brings it to 36%. Could you find about 2 more?"
