@@ -18,3 +18,5 @@
 .heading { margin: 0; font: bold 17px/1.25 var(--font-heading) }
 .kicker { margin: 12px 0 5px; font: bold 11px var(--font-sans); letter-spacing: 0.08em; text-transform: uppercase }
 .caption { margin: 2px 0; color: var(--muted-foreground); font-size: 12px; line-height: 1.35 }
+
+.toasts { --toasts-inset: auto auto 1rem 1rem }

@@ -1,6 +1,7 @@
 // A script editor for comics, with a live proof of the lettering.
 import widgets/shortcuts
 import widgets/tabs
+import widgets/toasts
 import widgets/tooltips
 import ./editor
 import ./faces
@@ -41,5 +42,6 @@ view Page() {
     }
     <main><tabs.Panel id="pages" class="workspace"><Workspace/></tabs.Panel></main>
     <tooltips.Tooltips/>
+    <toasts.ToastList/>
   </div>
 }

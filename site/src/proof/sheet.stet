@@ -40,6 +40,7 @@ view Paper() {
   // While faces are being marked, a press doesn't pan or zoom.
   <rect
     id="paper"
+    role="presentation"
     class.marking={faces.is_marking}
     width={page_width}
     height={page_height}

@@ -3,6 +3,7 @@ import ../editor
 import ../rules/comics { Page }
 import ../rules/crowding
 import ../rules/lettering
+import ./note_dialog { AskForCuts }
 
 // The percentage at which a bar fills its track. A longer one is drawn broken.
 const full_scale = 50
@@ -20,6 +21,7 @@ pub view Chart() {
     <div class="pages">
       for index, page in editor.comic.pages { <PageBars page={page} index={index}/> }
     </div>
+    <AskForCuts/>
   </section>
 }
 
