@@ -1,5 +1,5 @@
 import test_tabs { BrowserTab, css, open_tab }
-import ./driving { center_of, lettered }
+import ./driving { lettered }
 
 with test_tabs
 
@@ -56,4 +56,17 @@ test "cuts aren't made over what another tab has written meanwhile" {
   open_tab("/").type("Words of line 1 of panel 4", "Once.")
   tab.click("Writer agreed: make the cuts")
   expect lettered(tab, 142) == "ONCE."
+}
+
+test "her own cuts wait for the writer's answer, unless the line is rewritten" {
+  tab = open_note()
+  tab.click(css(".markup button", text: "single"))
+  asked = tab.value("Note")
+  tab.reload()
+  tab.click("Ask the writer for cuts")
+  expect tab.value("Note") == asked and asked.contains("cut “single”")
+  tab.click("Close")
+  tab.paste("Words of line 1 of panel 4", " Ever.")
+  tab.click("Ask the writer for cuts")
+  expect not tab.value("Note").contains("cut “single”")
 }

@@ -68,6 +68,28 @@ fn is_filler(word: Word, previous: Word) -> Bool {
     and not filler_keepers.has(unicode.lower(previous.text()))
 }
 
+// Keeps the letterer's own choice of cuts with the panel, while she waits for the writer's answer.
+pub fn mark(take panel: Panel, struck: Set<Cut>) -> Panel {
+  for edit speech in panel.speeches {
+    speech.struck = every_cut(speech).filter(cut => struck.has(cut)).map(cut => cut.word)
+  }
+
+  panel
+}
+
+pub fn marked(panel: Panel) -> Set<Cut>? {
+  if panel.speeches.all(speech => speech.struck is none) { return none }
+  Set.of(
+    panel.speeches.flat_map(
+      speech => every_cut(speech).filter(cut => speech.struck?.has(cut.word) else false)
+    )
+  )
+}
+
+fn every_cut(speech: Speech) -> List<Cut> {
+  List.filled_by(speech.words().size, word => Cut { speech: speech.id, word })
+}
+
 pub fn remaining(speech: Speech, struck: Set<Cut>) -> List<Word> {
   var kept = List<Word>()
   for at, word in speech.words() {
@@ -82,6 +104,7 @@ pub fn apply(take panel: Panel, struck: Set<Cut>) -> Panel {
   for edit speech in panel.speeches {
     kept = remaining(speech, struck)
     if kept.size < speech.words().size { speech.rewrite(words.write(kept)) }
+    speech.struck = none
   }
 
   panel

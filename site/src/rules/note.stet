@@ -20,7 +20,7 @@ pub fn requests(comic: Comic) -> List<Request> {
         place: Place { page: index, panel: at },
         panel,
         frame,
-        struck: cuts.suggest(panel, frame),
+        struck: cuts.marked(panel) else cuts.suggest(panel, frame),
       })
     }
   }
@@ -36,8 +36,11 @@ pub fn Request.percent_after(self) -> Int {
   crowding.percent(lettering.letter_panel(@granted(), @frame))
 }
 
-pub fn Request.toggle(edit self, cut: Cut) {
-  if @struck.has(cut) { _ = @struck.swap_remove(cut) } else { @struck.add(cut) }
+// The panel with one more word struck, or with that word spared if it was struck already.
+pub fn Request.toggled(self, cut: Cut) -> Panel {
+  var struck = copy @struck
+  if struck.has(cut) { _ = struck.swap_remove(cut) } else { struck.add(cut) }
+  cuts.mark(@panel, struck)
 }
 
 pub fn write(title: Str, wanted: [Request]) -> Text {

@@ -35,6 +35,8 @@ pub data Speech is Json {
   voice: Voice = :spoken,
   balloons: Balloons = [Balloon {}],
   tail: Spot? = none,
+  // The positions of the words that she wants the writer to cut, once she has marked up the panel.
+  struck: List<Int>? = none,
 }
 
 pub fn Speech.new(id: Int, speaker: Str, text: Str) -> Speech {
@@ -63,7 +65,7 @@ pub fn Balloon.stack(self, said: [Word]) -> Stack {
 // Changes the words. Each split stays between the words that it was between, and a balloon whose
 // words have all gone goes too.
 pub fn Speech.rewrite(edit self, text: Str) {
-  claim self == Speech { ..old self, text, balloons: @balloons }
+  claim self == Speech { ..old self, text, balloons: @balloons, struck: none }
   claim every balloon in @balloons { (old @balloons).any(before => before.spot == balloon.spot) }
 
   parts_before = @words_by_balloon()
@@ -81,6 +83,7 @@ pub fn Speech.rewrite(edit self, text: Str) {
   if kept.is_empty() { kept.push(Balloon { spot: @balloons[0].spot }) }
   @balloons = kept
   @text = text
+  @struck = none
 }
 
 // Where a cut before the word at `position` belongs after an edit. New words that are typed at the

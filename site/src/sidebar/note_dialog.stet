@@ -20,16 +20,8 @@ pub view AskForCuts() {
 }
 
 view NoteDialog(on.close) {
-  var requests = List<Request>()
-
+  live requests = note.requests(editor.comic)
   live text = note.write(editor.comic.title, @requests)
-
-  // Cuts are positions in the script, so they start over if another tab changes it.
-  task suggest {
-    restart on editor.comic
-
-    @requests = note.requests(editor.comic)
-  }
 
   action copy_note() {
     skip if running
@@ -67,7 +59,7 @@ view NoteDialog(on.close) {
       <div class="sides">
         <div>
           for at, request in @requests key at {
-            <Markup request={request} on.toggle={@requests[at].toggle(value)}/>
+            <Markup request={request}/>
           }
         </div>
         <textarea class="note" aria-label="Note" readonly value={@text}></textarea>
@@ -91,7 +83,11 @@ view NoteDialog(on.close) {
 }
 
 // A panel's lines as an editor would mark them up, under a bar for how full it would then be.
-view Markup(request: Request, on.toggle: Cut) {
+view Markup(request: Request) {
+  fn toggle(cut: Cut) {
+    editor.change(it => it.panel_at(request.place) = request.toggled(cut))
+  }
+
   <section class="markup">
     <header>
       <h3 class="kicker">{request.heading()}</h3><Bar percent={request.percent_after()}/>
@@ -101,7 +97,7 @@ view Markup(request: Request, on.toggle: Cut) {
         <span class="speaker">{comics.display_name(speech.speaker)}</span>
         for at, word in speech.words() key at {
           cut = Cut { speech: speech.id, word: at }
-          <button class="plain" aria-pressed={request.struck.has(cut)} on.click={on.toggle(cut)}>
+          <button class="plain" aria-pressed={request.struck.has(cut)} on.click={toggle(cut)}>
             <Emphasized word={word}/>
           </button>
         }
