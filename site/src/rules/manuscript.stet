@@ -1,0 +1,172 @@
+// Reads a script as writers type them, with PAGE and PANEL headings and lines of NAME: words.
+// Whatever isn't dialogue is kept as a panel's description.
+import unicode
+import ./comics { Comic, Page, Panel }
+import ./edits
+import ./layouts
+import ./speeches { Speech, Voice }
+
+const longest_name = 3
+const number_words = "one two three four five six seven eight nine ten eleven twelve thirteen fourteen fifteen sixteen seventeen eighteen nineteen twenty thirty forty fifty sixty"
+
+// A script that has been read, and not yet lettered.
+pub data Manuscript { title: Text = "", pages: List<List<Beat>> = [] }
+pub data Beat { description: Text = "", lines: List<Line> = [] }
+pub data Line { speaker: Text, voice: Voice, text: Text }
+
+// `notes` is text that's waiting for a panel to describe.
+type Reader { script: Manuscript = Manuscript {}, notes: Text = "", is_in_speech: Bool = false }
+
+pub fn parse(text: Str) -> Manuscript {
+  var reader = Reader {}
+  for line in text.lines() { reader.take_line(unicode.trim(line)) }
+  reader.finish_page()
+  reader.script
+}
+
+fn Reader.take_line(edit self, line: Str) {
+  was_in_speech = replace(edit @is_in_speech, false)
+  if line.is_empty() {
+    // A blank line ends a speech, unless only its speaker has been given.
+    @is_in_speech = was_in_speech and @last_line().text.is_empty()
+  } else if after_heading(line, "page") is some(rest) {
+    @finish_page()
+    @script.pages.push([])
+    append(edit @notes, rest)
+  } else if after_heading(line, "panel") is some(rest) {
+    append(edit @notes, rest)
+    @start_panel()
+  } else if dialogue(line) is some(said) {
+    if not @has_panel() { @start_panel() }
+    @last_panel().lines.push(said)
+    @is_in_speech = true
+  } else if was_in_speech {
+    append(edit @last_line().text, line)
+    @is_in_speech = true
+  } else {
+    @take_prose(line)
+  }
+}
+
+fn Reader.take_prose(edit self, line: Str) {
+  if @has_panel() {
+    append(edit @last_panel().description, line)
+  } else if @script.pages.is_empty() and @script.title.is_empty() {
+    @script.title = line
+  } else {
+    append(edit @notes, line)
+  }
+}
+
+fn Reader.has_panel(self) -> Bool { @script.pages.last() is some(page) and not page.is_empty() }
+
+fn Reader.start_panel(edit self) {
+  if @script.pages.is_empty() { @script.pages.push([]) }
+  description = replace(edit @notes, "")
+  @script.pages[@script.pages.size - 1].push(Beat { description })
+}
+
+fn Reader.finish_page(edit self) {
+  if not @script.pages.is_empty() and not @has_panel() { @start_panel() }
+}
+
+fn Reader.last_panel(self) -> edit Beat {
+  page = @script.pages.size - 1
+  @script.pages[page][@script.pages[page].size - 1]
+}
+
+fn Reader.last_line(self) -> edit Line { @last_panel().lines[@last_panel().lines.size - 1] }
+
+fn append(edit text: Text, more: Str) { text = "{text} {more}".trim() }
+
+// What follows a heading such as "PAGE TWO" or "Panel 3.", or none if the line isn't one.
+fn after_heading(line: Str, keyword: Str) -> Text? {
+  parts = unicode.words(line)
+  [first, second, ..] = parts else return none
+  (number, _) = unicode.split_prefix_where(second, unicode.is_word_char)
+  is_number = number.to_int() is not none
+    or number_words.split(' ').any(word => unicode.equals_no_case(word, number))
+  if not (unicode.equals_no_case(first, keyword) and is_number) { return none }
+  is_dash_next = parts.get(2) is some("-" | "–" | "—" | ":")
+  parts[if is_dash_next { 3 } else { 2 }..].join(" ")
+}
+
+// Reads a line such as "2. ODO (whispering): She woke up."
+fn dialogue(line: Str) -> Line? {
+  (cue, some(said)) = line.cut(':') else return none
+  (numbered_name, direction) = cue.cut('(')
+  name =
+    unicode.split_prefix_where(numbered_name, char => char.is_digit() or char is '.' | ')').1.trim()
+  if not is_name(name) or is_time(cue, said) { return none }
+  Line {
+    speaker: name,
+    voice: voice_for(unicode.lower(name), unicode.lower(direction else "")),
+    text: said.trim(),
+  }
+}
+
+// A few words, none of them in lower case, so that a colon in a sentence doesn't start a speech.
+fn is_name(name: Str) -> Bool {
+  parts = unicode.words(name)
+  1 <= parts.size <= longest_name and not parts.any(part => unicode.is_lower(part.chars.list()[0]))
+}
+
+fn is_time(before: Str, after: Str) -> Bool {
+  before.bytes.last() is some('0'..='9') and after.bytes.first() is some('0'..='9')
+}
+
+fn voice_for(name: Str, direction: Str) -> Voice {
+  if name is "cap" | "caption" | "narrator" | "narration" or direction.starts_with("cap") {
+    return :narration
+  }
+
+  if direction.contains("whisper") { return :whisper }
+  if direction.contains("thought") or direction.contains("think") { :thought } else { :spoken }
+}
+
+pub fn Manuscript.line_count(self) -> Int {
+  @pages.sum(beats => beats.sum(beat => beat.lines.size))
+}
+
+// Why the script can't be lettered, if it can't.
+pub fn Manuscript.fault(self) -> Text? {
+  if @line_count() == 0 {
+    return "There's no dialogue yet. Start each line with a name and a colon."
+  }
+
+  at = try @pages.find_where(beats => beats.size > layouts.most_panels)
+  "Page {at + 1} has {@pages[at].size} panels, and a page holds up to {layouts.most_panels}."
+}
+
+// Letters the script, and finds a place for each balloon.
+pub fn Manuscript.to_comic(self) -> Comic {
+  require @fault() is none
+
+  var pages = List<Page>(), id = 0
+  for beats in @pages {
+    panels = List.filled_by(beats.size, turn => Panel {
+      id: id + turn + 1,
+      description: beats[turn].description,
+    })
+
+    pages.push(Page { id, panels })
+    id += beats.size + 1
+  }
+
+  var comic = Comic { title: @title, pages }
+  for page, beats in @pages {
+    for panel, beat in beats {
+      for line in beat.lines {
+        comic.pages[page].panels[panel].speeches.push(Speech {
+          ..Speech(id, line.speaker, line.text),
+          voice: line.voice,
+        })
+
+        edits.seat(edit comic, id, 0)
+        id += 1
+      }
+    }
+  }
+
+  comic
+}

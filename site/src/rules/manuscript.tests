@@ -1,0 +1,60 @@
+import ./flags
+import ./lettering
+
+const script = """
+  Low Tide
+
+  PAGE ONE (two panels)
+  Panel 1 - A beach at 6:30.
+  1. CAPTION: Dawn.
+  2. OLD CRAB (whispering): There's one rule
+  down here: *sideways*.
+  Page me if it floods.
+
+  The tide comes in.
+  PANEL 2.
+  Page:
+
+  Why?
+  PAGE 2
+  """
+
+fn outline(text: Str) -> List<List<Text>> {
+  parse(text).pages.map(beats => beats.map(beat => {
+    beat.description
+      + beat.lines.map(line => " [{line.speaker}|{line.voice.name}|{line.text}]").join("")
+  }))
+}
+
+test "a writer's script is read, and what isn't dialogue is kept" {
+  expect parse(script).title == "Low Tide"
+  expect outline(script) == [
+    [
+      "(two panels) A beach at 6:30. The tide comes in. [CAPTION|narration|Dawn.] [OLD CRAB|whisper|There's one rule down here: *sideways*. Page me if it floods.]",
+      " [Page|spoken|Why?]",
+    ],
+    [""],
+  ]
+}
+
+test "dialogue needs no headings" {
+  expect outline("ODO (thinks): Tea.\nAt 4:15.") == [[" [ODO|thought|Tea. At 4:15.]"]]
+}
+
+test "a script is lettered cleanly, as a comic that can be saved" {
+  comic = parse(script).to_comic()
+  expect lettering.letter_page(comic.pages[0]).flat_map(flags.find).is_empty()
+  expect Set.of(comic.ids()).size == 8
+}
+
+test "a script with no dialogue, or too many panels on a page, is refused" {
+  expect parse("PAGE 1\nA beach.").fault() is not none
+  expect parse("PAGE 1\nPAGE 2\n" + "PANEL 1\nA: Hi.\n".repeat(10)).fault()
+    == "Page 2 has 10 panels, and a page holds up to 9."
+}
+
+test "the lines of a script can come in any order" (picks: List<u8>) {
+  lines = script.lines()
+  shuffled = parse(picks.map(pick => lines[Int(pick) % lines.size]).join("\n"))
+  expect shuffled.pages.all(beats => not beats.is_empty())
+}
