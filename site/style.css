@@ -9,6 +9,7 @@
   --flag: #cf3517;
   --font-heading: Georgia, "Times New Roman", "Liberation Serif", serif;
   --font-sans: "Helvetica Neue", Helvetica, Arial, "Liberation Sans", sans-serif;
+  --font-typed: ui-monospace, "Liberation Mono", monospace;
   --font-size: 14px;
   --radius: 4px;
   --spacing: 3.5px;
@@ -20,3 +21,10 @@
 .caption { margin: 2px 0; color: var(--muted-foreground); font-size: 12px; line-height: 1.35 }
 
 .toasts { --toasts-inset: auto auto 1rem 1rem }
+
+/* A printout is the proof alone. */
+@media print {
+  body { visibility: hidden }
+  .graphic { position: fixed; inset: 0; visibility: visible }
+  .graphic :is(button, label) { display: none }
+}

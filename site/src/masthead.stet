@@ -2,6 +2,7 @@
 import icons { Icon }
 import widgets/tabs
 import ./editor
+import ./file_menu { FileMenu }
 import ./rules/structure
 
 fn add_page() {
@@ -34,6 +35,7 @@ pub view Masthead() {
       </button>
     </div>
     <div class="commands">
+      <FileMenu/>
       <button
         class="ghost icon"
         aria-label="Undo"

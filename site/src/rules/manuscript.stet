@@ -18,8 +18,13 @@ pub data Line { speaker: Text, voice: Voice, text: Text }
 type Reader { script: Manuscript = Manuscript {}, notes: Text = "", is_in_speech: Bool = false }
 
 pub fn parse(text: Str) -> Manuscript {
+  lines = text.lines().map(line => unicode.trim(line))
+
+  // Credits such as "Writer: Ann Lee" come before the first page, and aren't dialogue.
+  start = lines.find_where(line => after_heading(line, "page") is not none) else 0
   var reader = Reader {}
-  for line in text.lines() { reader.take_line(unicode.trim(line)) }
+  for line in lines[..start] { reader.take_prose(line) }
+  for line in lines[start..] { reader.take_line(line) }
   reader.finish_page()
   reader.script
 }
@@ -77,7 +82,10 @@ fn Reader.last_panel(self) -> edit Beat {
 
 fn Reader.last_line(self) -> edit Line { @last_panel().lines[@last_panel().lines.size - 1] }
 
-fn append(edit text: Text, more: Str) { text = "{text} {more}".trim() }
+fn append(edit text: Text, more: Str) {
+  if not text.is_empty() and not more.is_empty() { text.push(' ') }
+  text.add(more)
+}
 
 // What follows a heading such as "PAGE TWO" or "Panel 3.", or none if the line isn't one.
 fn after_heading(line: Str, keyword: Str) -> Text? {

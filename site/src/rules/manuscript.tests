@@ -58,3 +58,7 @@ test "the lines of a script can come in any order" (picks: List<u8>) {
   shuffled = parse(picks.map(pick => lines[Int(pick) % lines.size]).join("\n"))
   expect shuffled.pages.all(beats => not beats.is_empty())
 }
+
+test "credits make no page" {
+  expect outline("Tides\nWriter: Ann\nPAGE 1\nA: Hi.") == [["Writer: Ann [A|spoken|Hi.]"]]
+}

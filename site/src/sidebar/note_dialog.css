@@ -12,4 +12,4 @@
 .markup button[aria-pressed=true] { background: none; color: var(--flag); text-decoration: line-through }
 .markup button:hover { background: var(--accent) }
 
-.note { max-height: none; padding: 14px; background: var(--muted); font: 12.5px/1.5 ui-monospace, "Liberation Mono", monospace; resize: none }
+.note { max-height: none; padding: 14px; background: var(--muted); font: 12.5px/1.5 var(--font-typed); resize: none }

@@ -1,0 +1,116 @@
+// Starts, opens, saves and prints a comic.
+import browser
+import icons { Icon }
+import json
+import widgets/dialog { Dialog }
+import widgets/menus { Menu, MenuItem }
+import widgets/toasts
+import ./editor
+import ./rules/comics { Comic }
+import ./rules/manuscript
+import ./rules/sample
+
+const example = """
+  PAGE 1
+  PANEL 1. A jetty at dusk.
+  WREN: Is this *Gannet Rock*?
+  ODO (whispering): Keep your voice down.
+  """
+
+pub view FileMenu() {
+  var is_importing = false
+
+  // This is kept here, so that it outlasts a stray click outside the dialog.
+  var draft = ""
+
+  <Menu class="ghost">
+    view label() { "File"<Icon name={icons.chevron_down}/> }
+    <MenuItem on.click={@is_importing = true}>"Paste a script or open a file…"</MenuItem>
+    <MenuItem on.click={replace_comic(comics.blank())}>"Start a blank comic"</MenuItem>
+    <MenuItem on.click={replace_comic(sample.story())}>"Open the sample story"</MenuItem>
+    <MenuItem on.click={download()}>"Download a copy"</MenuItem>
+    <MenuItem on.click={Window.print()}>"Print this page's proof"</MenuItem>
+  </Menu>
+  if @is_importing {
+    <ImportDialog draft={edit @draft} on.close={@is_importing = false}/>
+  }
+}
+
+fn replace_comic(comic: Comic) {
+  if comic != editor.comic {
+    toasts.show("Opened. Undo brings back the comic that was here.")
+  }
+
+  editor.change(it => it = comic)
+  editor.show_page(0)
+  editor.select(none)
+}
+
+fn download() {
+  name = if editor.comic.title.is_blank() { "Untitled" } else { editor.comic.title.trim() }
+  Files.download(File([json.encode(editor.comic)], "{name}.json"))
+}
+
+view ImportDialog(edit draft: Text, on.close) {
+  var file_problem: Text? = none
+  var files_read = 0
+
+  live script = manuscript.parse(@draft)
+
+  fn letter() {
+    replace_comic(@script.to_comic())
+    @draft = ""
+    on.close()
+  }
+
+  action open_file(file: File) {
+    queue if running
+
+    contents = await Files.read_text(file)
+    @files_read += 1
+    @file_problem = none
+    match contents {
+      some(text) if comics.from_json(text) is some(comic) => {
+        replace_comic(comic)
+        await on.close()
+      }
+      some(text) if not text.trim().starts_with("\{") => @draft = text
+      else => @file_problem = "That isn't a plain text script, or a comic that was downloaded here."
+    }
+  }
+
+  <Dialog class="import" aria-label="Bring in a script" on.close={on.close()}>
+    <h2 class="heading">"Bring in a script"</h2>
+    <p class="caption">
+      "Use PAGE and PANEL headings, and start each line of dialogue with a name and a colon. It replaces the comic that's open."
+    </p>
+    <textarea
+      aria-label="Script to letter"
+      autofocus
+      placeholder={example}
+      value={edit @draft}
+    ></textarea>
+    <p id="import-summary" class="caption" role="status">{@script.fault() else summary(@script)}</p>
+    <label>
+      "Or open a text file, or a copy that you downloaded"
+      <input
+        type="file"
+        accept=".txt,.json"
+        key={@files_read}
+        on.change={for file in event.files { open_file(file) }}
+      />
+    </label>
+    if @file_problem is some(problem) { <p class="alert danger" role="alert">{problem}</p> }
+    <footer>
+      <button class="ghost" on.click={on.close()}>"Cancel"</button>
+      <button class="primary" disabled={@script.fault() is not none} on.click={letter()}>
+        "Letter it"
+      </button>
+    </footer>
+  </Dialog>
+}
+
+fn summary(script: manuscript.Manuscript) -> Text {
+  panels = script.pages.sum(beats => beats.size).with_noun("panel", "panels")
+  "Found {script.pages.size.with_noun("page", "pages")}, {panels} and {script.line_count().with_noun("line", "lines")} of dialogue."
+}

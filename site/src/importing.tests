@@ -1,0 +1,58 @@
+import test_tabs { BrowserTab, css, open_tab, role }
+import ./driving { answer, center_of }
+
+with test_tabs
+
+const file_field = "Or open a text file, or a copy that you downloaded"
+
+fn choose(tab: BrowserTab, command: Str) {
+  tab.click("File")
+  tab.click(command)
+}
+
+test "a pasted script is lettered, and Undo brings back the comic before it" {
+  tab = open_tab("/")
+  tab.click("Page 3")
+  choose(tab, "Paste a script or open a file…")
+  expect tab.is_disabled("Letter it")
+  tab.paste("Script to letter", "PAGE 1\nPANEL 1\nA: One?\nB: *Two*.\nPANEL 2\nA: Three.")
+  tab.press("escape")
+  choose(tab, "Paste a script or open a file…")
+  expect tab.is_visible("Found 1 page, 2 panels and 3 lines of dialogue.")
+  tab.click("Letter it")
+  expect tab.texts(css("#sheet .word")) == ["ONE?", "TWO.", "THREE."]
+  expect tab.texts(css("#headline")) == ["Page 1 reads cleanly"]
+  tab.click("Undo")
+  expect tab.is_visible(answer)
+}
+
+test "a downloaded copy opens with everything in place" {
+  tab = open_tab("/")
+  tab.press_in(answer, "shift+down")
+  placed = center_of(tab, answer)
+  choose(tab, "Download a copy")
+  choose(tab, "Start a blank comic")
+  expect tab.count(css("#sheet .word")) == 0
+  saved = tab.downloads()[0]
+  tab.add_file(saved.name, "application/json", saved.body)
+  choose(tab, "Paste a script or open a file…")
+  tab.type(file_field, "The Night Light.json")
+  expect center_of(tab, answer) == placed
+}
+
+test "a damaged file is refused, and a text file is shown before it's lettered" {
+  tab = open_tab("/")
+  tab.add_file(
+    "twins.json",
+    "application/json",
+    `{"title":"","pages":[{"id":1,"panels":[{"id":1}]}]}`,
+  )
+  tab.add_file("script.txt", "text/plain", "A: Hi.")
+  choose(tab, "Paste a script or open a file…")
+  tab.type(file_field, "twins.json")
+  expect tab.has_text(role(:alert), "That isn't")
+  tab.type(file_field, "script.txt")
+  expect tab.value("Script to letter") == "A: Hi."
+  tab.click("Cancel")
+  expect tab.is_disabled("Undo")
+}
