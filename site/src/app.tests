@@ -1,4 +1,4 @@
-import test_tabs { css, open_tab }
+import test_tabs { css, open_tab, role }
 
 with test_tabs
 
@@ -32,4 +32,15 @@ test "each snag has a callout, and the headline counts them" {
   expect tab.count(css(".callout, .pin, .thread")) == 0
   tab.click("Page 3")
   expect tab.texts(css("#headline")) == ["Page 3 reads cleanly"]
+}
+
+test "on a phone, the proof stays in sight above whichever tool is open" {
+  tab = open_tab("/")
+  tab.resize(390, 800)
+  tab.tap("WREN: When did a ship last come by?")
+  for (tool, content) in [("Selection", ".shapes"), ("Crowding", ".chart"), ("Script", ".script")] {
+    tab.click(role(:tab, tool))
+    expect tab.is_visible(css(content)) and tab.is_visible(css("#sheet"))
+    expect not tab.overflows_horizontally(css("html, .graphic"))
+  }
 }

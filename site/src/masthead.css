@@ -5,3 +5,9 @@ h1 { display: flex; align-items: center; gap: 7px; margin: 0; font: bold 19px va
 .pages { display: flex; flex: 1; align-items: center; gap: 8px; min-width: 0 }
 .pages :global([role=tablist]) { border: 0; box-shadow: none }
 .commands { display: flex; align-items: center; gap: 2px }
+
+@media (width < 640px) {
+  .masthead { gap: 10px; padding-right: 4px }
+  h1 { gap: 0; font-size: 0 }
+  h1 :global(svg) { width: 20px; height: 20px }
+}

@@ -29,7 +29,7 @@ pub view Script() {
       value={editor.comic.title}
       on.input={editor.change(it => it.title = value, part_of: :titling)}
     />
-    <p class="hint">"Put *stars* round a word to stress it. Enter starts the next line."</p>
+    <p class="hint">"Stress a word with *stars*. Enter starts a new line."</p>
     <PageControls index={editor.page_index}/>
     for at, panel in editor.page.panels {
       place = Place { page: editor.page_index, panel: at }

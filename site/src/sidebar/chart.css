@@ -1,4 +1,4 @@
-.chart { display: flex; flex-direction: column; max-height: 44dvh; margin: 0 16px; padding: 10px 0 14px; border-top: 2px solid var(--ink) }
+.chart { display: flex; flex-direction: column; margin: 0 16px; padding: 10px 0 14px }
 .pages { margin-top: 4px; overflow-y: auto }
 
 .page-bars { display: grid; grid-template-columns: 50px 1fr; padding: 3px 0; color: var(--muted-foreground) }
