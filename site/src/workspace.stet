@@ -16,10 +16,10 @@ const columns = [
 
 const rows = [Pane { label: "Proof", least: 160 }, Pane { label: "Tools", size: 270, least: 100 }]
 
-table Tool | label: Str {
-  script | "Script"
+table Tool  | label: Str {
+  script    | "Script"
   inspector | "Selection"
-  chart | "Crowding"
+  chart     | "Crowding"
 }
 
 pub view Workspace() {
@@ -49,7 +49,9 @@ view SideBySide() {
 
 view Stacked() {
   <Panes panes={rows} is_stacked>
-    view pane(index) { if index == 0 { <Graphic/> } else { <Drawer/> } }
+    view pane(index) {
+      if index == 0 { <Graphic/> } else { <Drawer/> }
+    }
   </Panes>
 }
 
@@ -57,7 +59,13 @@ view Drawer() {
   var tool = Tool.script
 
   <div class="drawer">
-    <tabs.Tabs id="tools" aria-label="Tools" items={Tool.all} selected={@tool} on.select={@tool = value}>
+    <tabs.Tabs
+      id="tools"
+      aria-label="Tools"
+      items={Tool.all}
+      selected={@tool}
+      on.select={@tool = value}
+    >
       view label(item) { {item.label} }
     </tabs.Tabs>
     <tabs.Panel id="tools" class="tool">

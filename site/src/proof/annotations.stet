@@ -24,15 +24,14 @@ pub view Pins(stops: List<Stop>) {
   }
 }
 
-pub view Callouts(scene: Scene) {
-  live placed = callouts.place(scene)
+pub view Callouts(scenes: List<Scene>) {
+  live placed = callouts.place(scenes)
 
   for at, callout in @placed key at { <Label callout={callout}/> }
 }
 
 view Label(callout: Callout) {
-  (label, target) = (callout.label, callout.flag.at)
-  start = label.nearest(target)
+  (label, start, target) = (callout.label, callout.leader.from, callout.leader.to)
 
   <g class="callout">
     <path d="M{pair(start)}L{pair(target.toward(start, 10.0))}"/>

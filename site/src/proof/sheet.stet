@@ -25,7 +25,7 @@ pub view Sheet(is_annotated: Bool) {
     for scene in editor.scenes { <Balloons scene={scene}/> }
     <grips.Grips/>
     if is_annotated {
-      for scene in editor.scenes { <annotations.Callouts scene={scene}/> }
+      <annotations.Callouts scenes={editor.scenes}/>
       <annotations.Pins stops={@stops}/>
     }
   </svg>

@@ -1,65 +1,102 @@
-// Finds a clear place for each flag's label, near what it points at.
+// Finds a clear place for each flag's label, near what it points at. A crowded panel has no room
+// for its labels, so they may stand in the panels round it.
 import ./flags { Flag }
-import ./geometry { Point, Rect, rounded }
+import ./geometry { Point, Rect, Segment, rounded }
+import ./layouts
 import ./lettering { Scene }
 
 // A label is two lines in the device's font, so its width is an estimate.
-const title_letter_width = 14
-const detail_letter_width = 13
+const title_letter_width = 15
+const detail_letter_width = 12
 const label_height = 62
 
 const search_step = 24
-const best_leader = 44.0
+const search_margin = 144
+const best_leader = 44
 
-pub data Callout { flag: Flag, label: Rect }
+// These costs are in square units of something hidden.
+const straying_cost = 300
+const crossing_cost = 250
 
-pub fn place(scene: Scene) -> List<Callout> {
-  var taken = obstacles(scene), placed = List<Callout>()
-  for flag in flags.find(scene) {
-    label = positions(flag, scene.frame).min_by(label => cost(label, flag.at, taken))
-      else panic("there's always one position")
-    taken.push(label.grown(8))
-    placed.push(Callout { flag, label })
+pub data Callout { flag: Flag, label: Rect, leader: Segment }
+
+pub fn place(scenes: [Scene]) -> List<Callout> {
+  var taken = scenes.flat_map(obstacles), placed = List<Callout>()
+  for scene in scenes {
+    for flag in flags.find(scene) {
+      callout = best_callout(flag, scene, taken)
+      taken.push(callout.label.grown(8))
+      taken.append(boxes_along(callout.leader))
+      placed.push(callout)
+    }
   }
 
   placed
 }
 
 fn obstacles(scene: Scene) -> List<Rect> {
-  var boxes = scene.balloons.map(balloon => balloon.oval.bounds())
-  for head in scene.heads {
-    // The name is written under the head.
-    bounds = head.oval.bounds()
-    boxes.push(Rect { ..bounds, height: bounds.height + 50 })
-  }
-
-  for tail in scene.tails {
-    for distance in 0..=rounded(tail.line.from.distance_to(tail.line.to)) by 20 {
-      point = tail.line.from.toward(tail.line.to, F64(distance))
-      boxes.push(Rect { left: point.x - 12, top: point.y - 12, width: 24, height: 24 })
-    }
-  }
-
-  boxes
+  // A name is written under each head.
+  figures =
+    scene.heads.map(head => Rect { ..head.oval.bounds(), height: 2 * head.oval.half_height + 50 })
+  balloons = scene.balloons.map(balloon => balloon.oval.bounds())
+  figures + balloons + scene.tails.flat_map(tail => boxes_along(tail.line))
 }
 
-fn positions(flag: Flag, frame: Rect) -> List<Rect> {
+fn boxes_along(line: Segment) -> List<Rect> {
+  List.filled_by(rounded(line.from.distance_to(line.to)) / 16 + 1, step => {
+    point = line.from.toward(line.to, F64(step * 16))
+    Rect { left: point.x - 8, top: point.y - 8, width: 16, height: 16 }
+  })
+}
+
+fn best_callout(flag: Flag, scene: Scene, taken: [Rect]) -> Callout {
   width = max(
     flag.problem.title.char_count() * title_letter_width,
     flag.detail.char_count() * detail_letter_width,
   )
-  room = frame.grown(-12)
-  var found = List<Rect>()
-  for top in room.top..=max(room.bottom() - label_height, room.top) by search_step {
-    for left in room.left..=max(room.right() - width, room.left) by search_step {
-      found.push(Rect { left, top, width, height: label_height })
+  room = scene.frame.grown(search_margin - search_step / 2)
+  nearby = taken.filter(other => other.shared_area(room) > 0)
+  var best = Rect { ..scene.frame, width, height: label_height }, least = Int.max_value()
+  for top in room.top..=room.bottom() - label_height by search_step {
+    for left in room.left..=room.right() - width by search_step {
+      label = Rect { left, top, width, height: label_height }
+      if layouts.paper.holds(label)
+          and cost_under(least, flag, label, scene, nearby) is some(cost) {
+        (best, least) = (label, cost)
+      }
     }
   }
 
-  found
+  Callout { flag, label: best, leader: leader_of(flag, best, scene.frame) }
 }
 
-fn cost(label: Rect, target: Point, taken: [Rect]) -> Int {
-  leader = label.nearest(target).distance_to(target)
-  taken.sum(other => other.shared_area(label)) + rounded((leader - best_leader).abs() / 2.0)
+// The cost of a label, or none as soon as that reaches `limit`, since this runs all through a drag.
+fn cost_under(limit: Int, flag: Flag, label: Rect, scene: Scene, taken: [Rect]) -> Int? {
+  leader = leader_of(flag, label, scene.frame)
+  var cost = (rounded(leader.from.distance_to(leader.to)) - best_leader).abs() / 2
+  if not scene.frame.holds(label) {
+    cost += if scene.frame.grown(layouts.gutter).shared_area(label) > 0 {
+      3 * straying_cost
+    } else {
+      straying_cost
+    }
+  }
+
+  for other in taken {
+    cost += other.shared_area(label)
+    if cost >= limit { return none }
+  }
+
+  cost += crossing_cost * boxes_along(leader).count(box => is_on_words(box.center(), scene))
+  if cost < limit { cost } else { none }
+}
+
+fn is_on_words(point: Point, scene: Scene) -> Bool {
+  scene.balloons.any(balloon => balloon.oval.grown(-6).has(point))
+}
+
+// A flag that's about the whole panel points at the nearest part of its border.
+fn leader_of(flag: Flag, label: Rect, frame: Rect) -> Segment {
+  to = flag.at else frame.nearest_on_border(label.center())
+  Segment { from: label.nearest(to), to }
 }

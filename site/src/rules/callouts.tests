@@ -1,3 +1,4 @@
+import ./sample
 import ./staging { face_at, scene_of, speech_at, stage }
 
 test "labels keep off the balloons, the faces and each other when there's room" {
@@ -6,10 +7,20 @@ test "labels keep off the balloons, the faces and each other when there's room" 
     faces: [face_at(3, "Odo", 580, 570)],
   )
 
-  labels = place(scene).map(callout => callout.label)
+  labels = place([scene]).map(callout => callout.label)
   expect labels.size == 3
   for at, label in labels {
     expect stage.holds(label)
     expect (obstacles(scene) + labels[..at]).all(other => other.shared_area(label) == 0)
+  }
+}
+
+test "no label or leader is on the words of the sample's crowded panels" {
+  scenes = lettering.letter_page(sample.story().pages[each(0, 1)])
+  for callout in place(scenes) {
+    for scene in scenes {
+      expect scene.balloons.all(balloon => balloon.oval.bounds().shared_area(callout.label) == 0)
+      expect not boxes_along(callout.leader).any(box => is_on_words(box.center(), scene))
+    }
   }
 }

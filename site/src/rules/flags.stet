@@ -17,9 +17,9 @@ pub table Problem | title: Str {
   crowded         | "Crowded panel"
 }
 
-// `at` is where its callout points, and `balloon` is the position in the scene of the one to look
-// at.
-pub data Flag { problem: Problem, detail: Text, at: Point, balloon: Int }
+// `at` is where it is, unless it's about the whole panel. `balloon` is the position in the scene of
+// the one to look at.
+pub data Flag { problem: Problem, detail: Text, at: Point?, balloon: Int }
 
 pub fn find(scene: Scene) -> List<Flag> {
   // A balloon that leaves its panel is never passed over.
@@ -137,11 +137,13 @@ fn overflows(scene: Scene) -> List<Flag> {
 
 fn describe_overflow(balloon: Lettered, scene: Scene) -> (Text, Point) {
   (bounds, frame) = (balloon.oval.bounds(), scene.frame)
-  extremes = [0, 90, 180, 270].map(degrees => balloon.oval.edge_at(degrees))
-  outside = extremes.first_where(point => not frame.has(point)) else balloon.oval.center
+  outline = List.filled_by(36, step => balloon.oval.edge_at(10 * step))
+  outside = outline
+    .filter(point => not frame.has(point))
+    .min_by(point => geometry.rounded(point.distance_to(frame.center())))
   can_fit = bounds.width <= frame.width and bounds.height <= frame.height
-  fault = if can_fit { "breaks the border" } else { "is too big to fit" }
-  ("{balloon.speaker}’s balloon {fault}", frame.nearest(outside))
+  fault = if can_fit { "sticks out" } else { "is too big to fit" }
+  ("{balloon.speaker}’s balloon {fault}", outside else balloon.oval.center)
 }
 
 fn overlaps(scene: Scene) -> List<Flag> {
@@ -167,6 +169,5 @@ fn overlaps(scene: Scene) -> List<Flag> {
 fn crowd(scene: Scene) -> List<Flag> {
   if not crowding.is_crowded(scene) { return [] }
   detail = "Balloons fill {crowding.percent(scene)}% of it"
-  at = Point { x: scene.frame.center().x, y: scene.frame.bottom() }
-  [Flag { problem: :crowded, detail, at, balloon: 0 }]
+  [Flag { problem: :crowded, detail, at: none, balloon: 0 }]
 }

@@ -42,7 +42,7 @@ test "tails cross when the speakers stand the wrong way round" {
   speeches = [speech_at(1, "Odo", "Oh.", 200, 100), speech_at(2, "Wren", "Oh.", 800, 100)]
   scene = scene_of(speeches, faces: [face_at(3, "Odo", 800, 700), face_at(4, "Wren", 200, 700)])
   expect said(scene) == ["Crossed tails: ODO’s and WREN’s"]
-  expect find(scene)[0].at.distance_to(Point { x: 500, y: 400 }) < 3.0
+  expect find(scene)[0].at is some(at) and at.distance_to(Point { x: 500, y: 400 }) < 3.0
 }
 
 test "a covered face is named" {
@@ -54,7 +54,7 @@ test "a covered face is named" {
 test "overflow is flagged on every side, and says if the balloon can't fit" {
   (x, y) = each((10, 500), (990, 500), (500, 10), (500, 990))
   expect said(scene_of([speech_at(1, "Odo", "Oh.", x, y)]))
-    == ["Overflow: ODO’s balloon breaks the border"]
+    == ["Overflow: ODO’s balloon sticks out"]
   expect said(scene_of([speech_at(1, "Odo", "A".repeat(60), x, y)]))
     == ["Overflow: ODO’s balloon is too big to fit"]
 }

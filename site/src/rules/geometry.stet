@@ -45,6 +45,17 @@ pub fn Rect.nearest(self, point: Point) -> Point {
   Point { x: max(@left, min(point.x, @right())), y: max(@top, min(point.y, @bottom())) }
 }
 
+pub fn Rect.nearest_on_border(self, point: Point) -> Point {
+  inside = @nearest(point)
+  x = if inside.x < @center().x { @left } else { @right() }
+  y = if inside.y < @center().y { @top } else { @bottom() }
+  if (x - inside.x).abs() < (y - inside.y).abs() {
+    Point { ..inside, x }
+  } else {
+    Point { ..inside, y }
+  }
+}
+
 pub fn Rect.has(self, point: Point) -> Bool { @nearest(point) == point }
 
 pub fn Rect.shared_area(self, other: Rect) -> Int {

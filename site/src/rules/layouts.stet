@@ -4,6 +4,7 @@ import ./geometry { Point, Rect }
 
 pub const page_width = 1280
 pub const page_height = 1640
+pub const paper = Rect { left: 0, top: 0, width: page_width, height: page_height }
 pub const gutter = 24
 pub const most_panels = 9
 

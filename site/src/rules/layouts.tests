@@ -5,11 +5,10 @@ test "every number of panels has a layout" {
 }
 
 test "frames are on the page, apart, and in reading order" {
-  page = Rect { left: 0, top: 0, width: page_width, height: page_height }
   for layout in Layout.all {
     frames = layout.frames()
     for at, frame in frames {
-      expect page.grown(-margin).holds(frame)
+      expect paper.grown(-margin).holds(frame)
       for later in frames[at + 1..] {
         expect later.top > frame.bottom() or (later.top == frame.top and later.left > frame.right())
       }
