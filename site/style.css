@@ -1,7 +1,7 @@
 @import "stet/look";
 
 /* As in a newspaper graphic, everything is gray but what needs attention. */
-@palette { color: #cf3517; gray: warm; buttons: ink }
+@palette { color: #55534e; gray: warm; buttons: ink }
 
 :root {
   --ink: #1d1c1a;
@@ -26,5 +26,5 @@
 @media print {
   body { visibility: hidden }
   .graphic { position: fixed; inset: 0; visibility: visible }
-  .graphic :is(button, label) { display: none }
+  .graphic :is(button, label, .grip) { display: none }
 }

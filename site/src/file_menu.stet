@@ -2,6 +2,7 @@
 import browser
 import icons { Icon }
 import json
+import uploads
 import widgets/dialog { Dialog }
 import widgets/menus { Menu, MenuItem }
 import widgets/toasts
@@ -53,7 +54,6 @@ fn download() {
 
 view ImportDialog(edit draft: Text, on.close) {
   var file_problem: Text? = none
-  var files_read = 0
 
   live script = manuscript.parse(@draft)
 
@@ -67,7 +67,6 @@ view ImportDialog(edit draft: Text, on.close) {
     queue if running
 
     contents = await Files.read_text(file)
-    @files_read += 1
     @file_problem = none
     match contents {
       some(text) if comics.from_json(text) is some(comic) => {
@@ -90,16 +89,10 @@ view ImportDialog(edit draft: Text, on.close) {
       placeholder={example}
       value={edit @draft}
     ></textarea>
-    <p id="import-summary" class="caption" role="status">{@script.fault() else summary(@script)}</p>
-    <label>
-      "Or open a text file, or a copy that you downloaded"
-      <input
-        type="file"
-        accept=".txt,.json"
-        key={@files_read}
-        on.change={for file in event.files { open_file(file) }}
-      />
-    </label>
+    <p class="caption" role="status">{@script.fault() else summary(@script)}</p>
+    <uploads.FileButton accept=".txt,.json" on.files={for file in value { open_file(file) }}>
+      "Open a text file or a downloaded copy"
+    </uploads.FileButton>
     if @file_problem is some(problem) { <p class="alert danger" role="alert">{problem}</p> }
     <footer>
       <button class="ghost" on.click={on.close()}>"Cancel"</button>

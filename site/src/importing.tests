@@ -3,7 +3,7 @@ import ./driving { answer, center_of }
 
 with test_tabs
 
-const file_field = "Or open a text file, or a copy that you downloaded"
+const file_field = "Open a text file or a downloaded copy"
 
 fn choose(tab: BrowserTab, command: Str) {
   tab.click("File")

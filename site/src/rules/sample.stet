@@ -83,7 +83,7 @@ fn lights_out() -> Page {
     description: "Midnight. Wren has a hand on the big switch.",
     faces: [face(211, "Wren", at(36, 72)), face(212, "Odo", at(86, 72))],
     speeches: [
-      line(213, "", "Midnight.", at(11, 12), voice: :narration),
+      line(213, "Caption", "Midnight.", at(11, 12), voice: :narration),
       line(
         214,
         "Wren",
@@ -168,7 +168,7 @@ fn the_report() -> Page {
       linked(
         line(
           333,
-          "",
+          "Caption",
           "Report to the Ministry, concerning the light on Gannet Rock. *Essential* to the safety of shipping.",
           at(19, 15),
           voice: :narration,
