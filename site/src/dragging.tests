@@ -77,7 +77,8 @@ test "a drag keeps up with the pointer when the proof is zoomed" {
 test "a run of arrow keys is one step, and Undo turns back to its page" {
   tab = open_tab("/")
   (x, y) = center_of(tab, answer)
-  tab.press_in(answer, "right")
+  tab.click(answer)
+  tab.press("right")
   wait(3s)
   for key in ["shift+down", "down", "right"] { tab.press(key) }
   expect center_of(tab, answer) == (x + 8, y + 44)

@@ -34,7 +34,9 @@ test "a speech that can't fit keeps its size and its words, and is flagged" {
   expect lettered(tab, 123) == "NO" + " NO".repeat(139)
   expect tab.bounding_boxes(css("#sheet [data-speech='123'] path"))[0].height
     .is_near(small.height, 0.01)
-  expect tab.is_visible("Overflow. WREN’s balloon is too big to fit.")
+  expect tab.is_visible("Overflow. Too big to fit.")
+  desk = tab.bounding_box(css(".desk"))
+  expect tab.bounding_boxes(css("#sheet .word")).all(word => word.x >= desk.x)
 }
 
 test "Undo in a field brings back words and positions together" {

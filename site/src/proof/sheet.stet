@@ -7,15 +7,19 @@ import ./balloons { Balloons }
 import ./grips
 import ./panels { BlankPanel }
 import ./thread
+import ../rules/lettering
 
 pub view Sheet(is_annotated: Bool) {
   live stops = thread.stops(editor.scenes)
 
+  // This leaves out a drag in progress, so that the page holds still under the pointer.
+  live extent = lettering.extent(editor.page)
+
   <svg
     id="sheet"
-    viewBox="0 0 {page_width} {page_height}"
-    width={page_width}
-    height={page_height}
+    viewBox="{@extent.left} {@extent.top} {@extent.width} {@extent.height}"
+    width={@extent.width}
+    height={@extent.height}
     role="group"
     aria-label="Lettered page"
   >

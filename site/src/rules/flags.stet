@@ -142,8 +142,7 @@ fn describe_overflow(balloon: Lettered, scene: Scene) -> (Text, Point) {
     .filter(point => not frame.has(point))
     .min_by(point => geometry.rounded(point.distance_to(frame.center())))
   can_fit = bounds.width <= frame.width and bounds.height <= frame.height
-  fault = if can_fit { "sticks out" } else { "is too big to fit" }
-  ("{balloon.speaker}’s balloon {fault}", outside else balloon.oval.center)
+  (if can_fit { "Over the border" } else { "Too big to fit" }, outside else balloon.oval.center)
 }
 
 fn overlaps(scene: Scene) -> List<Flag> {

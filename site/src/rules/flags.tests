@@ -53,10 +53,8 @@ test "a covered face is named" {
 
 test "overflow is flagged on every side, and says if the balloon can't fit" {
   (x, y) = each((10, 500), (990, 500), (500, 10), (500, 990))
-  expect said(scene_of([speech_at(1, "Odo", "Oh.", x, y)]))
-    == ["Overflow: ODO’s balloon sticks out"]
-  expect said(scene_of([speech_at(1, "Odo", "A".repeat(60), x, y)]))
-    == ["Overflow: ODO’s balloon is too big to fit"]
+  expect said(scene_of([speech_at(1, "Odo", "Oh.", x, y)])) == ["Overflow: Over the border"]
+  expect said(scene_of([speech_at(1, "Odo", "A".repeat(60), x, y)])) == ["Overflow: Too big to fit"]
 }
 
 test "linked balloons may touch, but two speeches may not" {

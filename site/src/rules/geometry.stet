@@ -58,6 +58,17 @@ pub fn Rect.nearest_on_border(self, point: Point) -> Point {
 
 pub fn Rect.has(self, point: Point) -> Bool { @nearest(point) == point }
 
+// The smallest rectangle that holds both.
+pub fn Rect.union(self, other: Rect) -> Rect {
+  (left, top) = (min(@left, other.left), min(@top, other.top))
+  Rect {
+    left,
+    top,
+    width: max(@right(), other.right()) - left,
+    height: max(@bottom(), other.bottom()) - top,
+  }
+}
+
 pub fn Rect.shared_area(self, other: Rect) -> Int {
   across = min(@right(), other.right()) - max(@left, other.left)
   down = min(@bottom(), other.bottom()) - max(@top, other.top)

@@ -1,6 +1,7 @@
 // Turns a panel of the script into a scene, which has the shapes and words that the proof draws.
 import ./comics { Page, Panel }
 import ./geometry { Oval, Point, Rect, Segment }
+import ./layouts
 import ./speeches { Speech, Voice }
 import ./stacks
 import ./words { Word }
@@ -39,6 +40,16 @@ spec fn words_in(balloon: Lettered) -> [Word] { balloon.lines.flat_map(line => l
 pub fn letter_page(page: Page) -> List<Scene> {
   frames = page.layout().frames()
   List.filled_by(page.panels.size, at => letter_panel(page.panels[at], frames[at]))
+}
+
+// The paper, together with any balloon that overflows it.
+pub fn extent(page: Page) -> Rect {
+  var whole = layouts.paper
+  for scene in letter_page(page) {
+    for balloon in scene.balloons { whole = whole.union(balloon.oval.bounds()) }
+  }
+
+  whole
 }
 
 pub fn letter_panel(panel: Panel, frame: Rect) -> Scene {

@@ -21,7 +21,7 @@ pub view Script() {
   live lists = editor.page.panels.map(panel => panel.speeches)
   live board = sortable.board(@lists, speech => speech.id, name_of, on.move: move_speech(value))
 
-  <section class="script" aria-label="Script" tabindex="-1">
+  <section key={editor.page.id} class="script" aria-label="Script" tabindex="-1">
     <input
       class="title"
       aria-label="Title"
