@@ -13,6 +13,12 @@ fn add_page() {
 pub view Masthead() {
   live indexes = List.filled_by(editor.comic.pages.size, at => Int(at))
 
+  task follow_page {
+    restart on editor.page_index
+
+    Window.scroll_into_view("page-tab-{editor.page_index}")
+  }
+
   <header class="masthead">
     <h1><Icon name={icons.message_circle}/>"Balloon Script"</h1>
     <div class="pages">
@@ -23,7 +29,7 @@ pub view Masthead() {
         selected={editor.page_index}
         on.select={editor.show_page(value)}
       >
-        view label(index) { "Page {index + 1}" }
+        view label(index) { <span id="page-tab-{index}">"Page {index + 1}"</span> }
       </tabs.Tabs>
       <button
         class="ghost icon small"

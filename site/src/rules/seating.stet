@@ -43,7 +43,7 @@ fn centers(oval: Oval, frame: Rect) -> List<Point> {
   points
 }
 
-// That's by the balloon that it's linked to, or over its speaker, or else in the top left corner.
+// That's by the balloon that it's linked to, or else at the top of the panel, over its speaker.
 fn ideal_place(scene: Scene, index: Int) -> Point {
   balloon = scene.balloons[index]
   if index > 0 and scene.balloons[index - 1].speech == balloon.speech {
@@ -51,7 +51,13 @@ fn ideal_place(scene: Scene, index: Int) -> Point {
   }
 
   x = scene.heads.first_where(head => head.name == balloon.speaker)?.oval.center.x
-  Point { x: x else scene.frame.left, y: scene.frame.top }
+  Point { x: x else likely_x(scene, balloon.speaker), y: scene.frame.top }
+}
+
+// Until faces are marked, whoever speaks first is taken to be on the left, and the rest on the
+// right.
+fn likely_x(scene: Scene, speaker: Str) -> Int {
+  if speaker == scene.balloons[0].speaker { scene.frame.left } else { scene.frame.right() }
 }
 
 fn faults(scene: Scene, index: Int, oval: Oval) -> Int {

@@ -1,7 +1,7 @@
 .chart { display: flex; flex-direction: column; margin: 0 16px; padding: 10px 0 14px }
 .pages { margin-top: 4px; overflow-y: auto }
 
-.page-bars { display: grid; grid-template-columns: 50px 1fr; padding: 3px 0; color: var(--muted-foreground) }
+.page-bars { display: grid; grid-template-columns: 56px 1fr; padding: 3px 0; color: var(--muted-foreground) }
 .page-bars + .page-bars { border-top: 1px solid var(--border) }
 .page-bars.open { --bar: var(--pencil); color: var(--ink) }
 h3 { margin: 0; color: inherit; font: 12px/16px var(--font-sans) }

@@ -2,6 +2,7 @@
 
 .note-dialog:has(.sides) { width: min(920px, 100vw - 24px); max-width: none }
 .sides { display: grid; grid-template-columns: repeat(auto-fit, minmax(280px, 1fr)); gap: 0 28px; margin-top: 14px }
+.sides > * { max-height: calc(100dvh - 220px); overflow-y: auto }
 
 .markup { padding: 8px 0 14px; border-top: 1px solid var(--ink) }
 .markup header { display: flex; align-items: center; gap: 20px; font-size: 12px; --bar: var(--pencil) }
@@ -12,4 +13,4 @@
 .markup button[aria-pressed=true] { background: none; color: var(--flag); text-decoration: line-through }
 .markup button:hover { background: var(--accent) }
 
-.note { max-height: none; padding: 14px; background: var(--muted); font: 12.5px/1.5 var(--font-typed); resize: none }
+.note { padding: 14px; background: var(--muted); font: 12.5px/1.5 var(--font-typed); resize: none }

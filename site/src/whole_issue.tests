@@ -1,0 +1,35 @@
+import test_tabs { css, open_tab }
+import ./driving { carry, is_at, point_to }
+
+const short_panel = """
+  PANEL 1. The kitchen.
+  WREN: So nobody has needed the light since the year that I was *born*?
+  ODO: I said no ships. I never said nobody. Will you have some tea?
+
+  """
+
+const long_line =
+  "ODO: {"It is really a very long way up those stairs at my age. ".repeat(3)}Sit.\n"
+
+test "a whole issue can be pasted, worked on and cut" with test_tabs {
+  set_time_limit(120s)
+  page = "PAGE 1\n{short_panel.repeat(5)}{long_line}PANEL 6\nGULL: Caw.\n"
+  tab = open_tab("/")
+  tab.click("File")
+  tab.click("Paste a script or open a file…")
+  tab.paste("Script to letter", page.repeat(22))
+  tab.click("Letter it")
+  expect tab.count(css(".chart .bar")) == 132 and tab.count(css(".chart .over")) == 22
+  tab.click(css("#bars-21 .panel-bar:last-child"))
+  expect tab.bounding_box("Page 22").x < tab.bounding_box("Add a page").x
+  tab.type("Words of line 1 of panel 6", "Caw, caw, caw, caw!")
+  carry(tab, "GULL: Caw, caw, caw, caw!", 900, 1300)
+  for step in 1..=20 { point_to(tab, 908 + 5 * step, 1308) }
+  tab.pointer_up()
+  expect is_at(tab, "GULL: Caw, caw, caw, caw!", 1000, 1300)
+  tab.click("Ask the writer for cuts")
+  expect tab.value("Note").contains("22 panels have")
+  tab.click(css(".markup:first-child p:first-of-type button", text: "So"))
+  expect tab.value("Note").contains("WREN: cut “So”")
+  expect tab.bounding_box("Copy note").y < 770.0
+}
