@@ -18,9 +18,9 @@ test "the note names each cut, and copying it leaves the script alone" {
     2 panels have more dialogue than the art has room for. I’d like to keep the balloons to 35% of a panel without shrinking the type. Would these cuts work for you?
 
     Page 1, panel 4 (42 words, 39% of the panel)
-    - ODO: cut “It is quite a lot of stairs, when you add them up.” and “actually”
-      It would read: “I have lit this lamp every single night for forty years. My mother lit it before me, and her father before her. And it has only gone out *once*.”
-    That saves 13 words and brings it to 31%.
+    - ODO: cut “It is quite a lot of stairs, when you add them up.”
+      It would read: “I have lit this lamp every single night for forty years. My mother lit it before me, and her father before her. And it has actually only gone out *once*.”
+    That saves 12 words and brings it to 31%.
 
     Page 2, panel 3 (33 words, 39% of the panel)
     - WREN: cut “just” and “really very”
@@ -42,7 +42,7 @@ test "striking and sparing words changes the note" {
 test "making the cuts gives the figures that the note promised, and is one step to undo" {
   tab = open_note()
   tab.click("Writer agreed: make the cuts")
-  expect tab.is_visible("Page 1, panel 4: 29 words, 31%")
+  expect tab.is_visible("Page 1, panel 4: 30 words, 31%")
     and tab.is_visible("Page 2, panel 3: 30 words, 35%")
   tab.click("Ask the writer for cuts")
   expect tab.has_text(css("dialog"), "There's nothing to ask for.")

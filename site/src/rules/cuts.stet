@@ -26,14 +26,25 @@ data Proposal { loss: Loss, cuts: List<Cut> }
 // Strikes the cheapest words until the panel fits, or there's nothing more to offer. It spares
 // emphasis, questions, and each speech's last sentence, apart from the fillers in them.
 pub fn suggest(panel: Panel, frame: Rect) -> Set<Cut> {
-  var struck = Set<Cut>()
+  var taken = List<Proposal>()
   for proposal in panel.speeches.flat_map(proposals).sorted_by(proposal => Int(proposal.loss)) {
-    if not crowding.is_crowded(lettering.letter_panel(apply(panel, struck), frame)) { break }
-    for cut in proposal.cuts { struck.add(cut) }
+    if fits(panel, frame, taken) { break }
+    taken.push(proposal)
   }
 
-  struck
+  // The last cut may have been large enough to spare some of the others.
+  for at in reverse 0..taken.size {
+    if fits(panel, frame, taken[..at] + taken[at + 1..]) { _ = taken.remove(at) }
+  }
+
+  words_of(taken)
 }
+
+fn fits(panel: Panel, frame: Rect, taken: [Proposal]) -> Bool {
+  not crowding.is_crowded(lettering.letter_panel(apply(panel, words_of(taken)), frame))
+}
+
+fn words_of(taken: [Proposal]) -> Set<Cut> { Set.of(taken.flat_map(proposal => proposal.cuts)) }
 
 fn proposals(speech: Speech) -> List<Proposal> {
   said = speech.words()

@@ -27,12 +27,23 @@ test "cutting stops as soon as the panel fits" {
     if not stages.has(stage) { stages.push(stage) }
   }
 
-  // Losing "really" is never enough by itself, since the words that are left stack less neatly.
   expect stages == [
     text,
     "I rowed for really many hours. The sea was rough. My arms are tired and sore. Let me in.",
+    "I rowed for really very many hours. The sea was rough. Let me in.",
+    "I rowed for really many hours. The sea was rough. Let me in.",
+    "I rowed for very many hours. The sea was rough. Let me in.",
     "I rowed for many hours. The sea was rough. Let me in.",
+    "I rowed for really very many hours. Let me in.",
+    "I rowed for really many hours. Let me in.",
     "I rowed for many hours. Let me in.",
+    "The sea was rough. Let me in.",
     "Let me in.",
   ]
+}
+
+test "a small cut is given back if a large one is needed anyway" {
+  opening = "I rowed all night long through the worst storm that anyone on this coast can remember."
+  frame = Rect { ..keyhole, width: 400, height: 400 }
+  expect trimmed("{opening} Brr. Do just let me in.", frame) == "Brr. Do just let me in."
 }
