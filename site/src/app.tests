@@ -1,4 +1,5 @@
 import test_tabs { css, open_tab, role }
+import ./driving { answer, center_of }
 
 with test_tabs
 
@@ -43,4 +44,36 @@ test "on a phone, the proof stays in sight above whichever tool is open" {
     expect tab.is_visible(css(content)) and tab.is_visible(css("#sheet"))
     expect not tab.overflows_horizontally(css("html, .graphic"))
   }
+}
+
+test "a balloon's outline, words and tail are drawn where its grips are" {
+  tab = open_tab("/")
+  tab.press_in(answer, "shift+down")
+
+  // That's 25% across and 20% down a frame of 588 by 540 at (40, 496), and then 40 lower.
+  expect center_of(tab, answer) == (187, 644)
+  expect tab.count(css(".fill .oval[cx='187'][cy='644']")) == 1
+  expect tab.attribute(css(".balloon-words[data-speech='124']"), "transform")
+    == "translate(187 644)"
+  (x, y) = center_of(tab, "Tail of ODO in panel 2")
+  expect tab.count(css(".fill .tail[d*=' {x} {y}Q']")) == 1
+}
+
+test "a balloon's words run left to right and top to bottom, inside its outline" {
+  tab = open_tab("/")
+  outline = tab.bounding_box(answer)
+  strokes = tab.bounding_boxes(css("#sheet [data-speech='124'] path"))
+  expect strokes.all(stroke => stroke.overlaps(outline))
+  starts = tab.bounding_boxes(css("#sheet [data-speech='124'] path:first-child"))
+  for at in 1..starts.size {
+    (before, after) = (starts[at - 1], starts[at])
+    expect after.y > before.y + before.height
+      or (after.y.is_near(before.y, 1.0) and after.x > before.x)
+  }
+}
+
+test "the page survives being used at random" {
+  set_time_limit(180s)
+  tab = open_tab("/")
+  tab.run_random_steps(120)
 }

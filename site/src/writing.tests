@@ -101,3 +101,17 @@ test "a deleted line leaves the proof, and Undo puts it back in its place" {
   tab.press("ctrl+z")
   expect center_of(tab, question) == before
 }
+
+test "a line is dragged to another panel with all its words" {
+  tab = open_tab("/")
+  tab.drag(css("#panel-120 li:last-child > button"), css("#panel-110 li:last-child"))
+  expect tab.texts(css(".word-count"))[..2] == ["31 words", "7 words"]
+  expect lettered(tab, 124) == "NINETEEN EIGHTY-SIX. IT WAS LOST."
+    and center_of(tab, answer).1 < 472
+}
+
+test "a snag in the script selects its balloon" {
+  tab = open_tab("/")
+  tab.click("Answer before question. WREN hasn’t asked yet.")
+  expect tab.name_of(css(".grip.selected")) == answer
+}
