@@ -10,6 +10,8 @@ test "a page is built from nothing" {
   tab.click("Add a line to panel 1")
   expect tab.is_focused("Speaker of line 1 of panel 1")
   tab.type("Speaker of line 1 of panel 1", "Seal")
+  tab.press("enter")
+  expect tab.is_focused("Words of line 1 of panel 1")
   tab.type("Words of line 1 of panel 1", "Ow.")
   tab.click("Add a face to panel 1")
   expect tab.texts(css("#headline")) == ["Page 4 reads cleanly"]

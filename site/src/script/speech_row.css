@@ -2,7 +2,7 @@
 .speech-row:hover { border-color: var(--border) }
 .speech-row.selected { border-color: var(--ink); background: white }
 
-.cue { display: flex; gap: 4px; padding-right: 26px }
+.cue { display: flex; flex-direction: row; margin: 0; gap: 4px; padding-right: 26px }
 .cue :global(input), select, textarea { min-height: 0; height: auto; padding: 1px 4px; border: 0; background-color: transparent; box-shadow: none }
 .cue :global(input) { width: 100%; min-width: 0; color: #55534e; font-size: 11.5px; font-weight: bold; letter-spacing: 0.06em; text-transform: uppercase }
 select { flex: none; width: auto; padding-right: 28px; color: var(--muted-foreground); font-size: 12px }

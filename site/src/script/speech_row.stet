@@ -55,7 +55,7 @@ pub view SpeechRow(speech: Speech, place: Place, turn: Int) {
     class.selected={@is_selected}
     on.focusin={if not @is_selected { editor.select(:balloon(speech.id, 0)) }}
   >
-    <div class="cue">
+    <form class="cue" on.submit={Window.focus("words-{speech.id}")}>
       <NameField
         id="speaker-{speech.id}"
         label="Speaker of {@name}"
@@ -70,7 +70,7 @@ pub view SpeechRow(speech: Speech, place: Place, turn: Int) {
       >
         for voice in Voice.all { <option value={voice.name}>{voice.label}</option> }
       </select>
-    </div>
+    </form>
     <textarea
       id="words-{speech.id}"
       rows="1"
