@@ -20,6 +20,9 @@ pub fn rewrite(edit comic: Comic, id: Int, text: Str) {
 
 // Moves one balloon to the best free place in its panel.
 pub fn seat(edit comic: Comic, id: Int, part: Int) {
+  claim comic.pages.size == old comic.pages.size
+  claim every at, page in old comic.pages { comics.differs_only_in(id, page, comic.pages[at]) }
+
   place = comic.place_of(id) else return
   spot = seating.find_room(comic.panel_at(place), comic.frame_at(place), id, part) else return
   change_speech(edit comic, id, speech => speech.balloons[part].spot = spot)
@@ -27,6 +30,9 @@ pub fn seat(edit comic: Comic, id: Int, part: Int) {
 
 // Ends a balloon after `count` words, and finds room for a linked one that has the rest.
 pub fn split(edit comic: Comic, id: Int, part: Int, count: Size) {
+  claim comic.pages.size == old comic.pages.size
+  claim every at, page in old comic.pages { comics.differs_only_in(id, page, comic.pages[at]) }
+
   change_speech(edit comic, id, speech => speech.split(part, count))
   seat(edit comic, id, part + 1)
 }
