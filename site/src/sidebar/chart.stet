@@ -10,7 +10,7 @@ const full_scale = 50
 
 pub view Chart() {
   task follow_page {
-    restart on editor.page_index
+    restart on editor.page_index, editor.page.panels.size
 
     Window.scroll_into_view("bars-{editor.page_index}")
   }

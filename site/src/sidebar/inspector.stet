@@ -31,7 +31,7 @@ view Tips() {
     <li><b>"Type in the script,"</b>" and each speech stacks itself into an oval."</li>
     <li>
       <b>"Drag a balloon, a face or the tip of a tail."</b>
-      " The numbered thread shows how the page will be read."
+      " The numbered thread shows the order that a reader will probably follow."
     </li>
     <li><b>"Select a balloon"</b>" to choose its line breaks here, or to split it in two."</li>
     <li><b>"Arrow keys nudge"</b>" what you've clicked, and go further with Shift."</li>
