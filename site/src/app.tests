@@ -77,3 +77,22 @@ test "the page survives being used at random" {
   tab = open_tab("/")
   tab.run_random_steps(120)
 }
+
+test "the thread runs from each number to the next" {
+  tab = open_tab("/")
+  pins = List.filled_by(10, at => {
+    place = tab.attribute(css(".pin", text: "{at + 1}"), "transform") else ""
+    place.replace("translate(", "").replace(")", "")
+  })
+
+  for at in 1..pins.size {
+    expect tab.count(css(".thread path[d^='M{pins[at - 1]}Q'][d$=' {pins[at]}']")) == 1
+  }
+}
+
+test "a callout's ring is on what it flags" {
+  tab = open_tab("/")
+  rings = tab.bounding_boxes(css(".callout circle"))
+  expect rings[0].overlaps(tab.bounding_box(answer))
+  expect rings[2].overlaps(tab.bounding_box("Face of ODO in panel 4"))
+}

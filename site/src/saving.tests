@@ -38,3 +38,11 @@ test "work goes on when storage is full, with a warning" {
   tab.press("down")
   expect center_of(tab, answer) == (x, y + 8) and tab.has_text(role(:alert), "save")
 }
+
+test "the title and a panel's description are saved" {
+  tab = open_tab("/")
+  tab.type("Title", "Low Tide")
+  tab.type("What panel 2 shows", "A ladder.")
+  tab.reload()
+  expect (tab.value("Title"), tab.value("What panel 2 shows")) == ("Low Tide", "A ladder.")
+}

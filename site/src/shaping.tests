@@ -60,3 +60,16 @@ test "a tail that was moved can be aimed at its speaker again" {
   tab.click("Aim tail at speaker")
   expect center_of(tab, tail) == before
 }
+
+test "the middle one of three balloons joins the one that's asked for" {
+  (button, joined) = each(
+    ("Join to next", "ODO: Mind the third step. It's a seal."),
+    ("Join to previous", "ODO: Then you've had a long row for nothing. Mind the third step."),
+  )
+
+  tab = open_tab("/")
+  tab.focus("ODO: Mind the third step. It's a seal.")
+  tab.click("Split after word 4, step.")
+  tab.click(button)
+  expect tab.name_of(css(".grip.selected")) == joined
+}
