@@ -62,3 +62,22 @@ test "the lines of a script can come in any order" (picks: List<u8>) {
 test "credits make no page" {
   expect outline("Tides\nWriter: Ann\nPAGE 1\nA: Hi.") == [["Writer: Ann [A|spoken|Hi.]"]]
 }
+
+// These scripts have " / " for a line break.
+fn pasted(text: Str) -> List<List<Text>> { outline(text.replace(" / ", "\n")) }
+
+test "a long name in capitals starts a speech" {
+  expect pasted("ANN: Hi. / MAN IN THE HAT: Go away.")
+    == [[" [ANN|spoken|Hi.] [MAN IN THE HAT|spoken|Go away.]"]]
+  expect pasted(
+    "PAGE 1 / PANEL 1 / ANN: Hi. / MAN IN THE HAT: Go *away*. / VOICE ON THE RADIO (whispering): Run."
+  ) == [[" [ANN|spoken|Hi.] [MAN IN THE HAT|spoken|Go *away*.] [VOICE ON THE RADIO|whisper|Run.]"]]
+}
+
+test "a colon in a sentence or a time starts no speech" {
+  expect pasted(
+    "PAGE 1 / PANEL 1 / ANN: There is one rule / down here: sideways. / The first rule is: never run."
+  ) == [[" [ANN|spoken|There is one rule down here: sideways. The first rule is: never run.]"]]
+  expect pasted("ANN: GO. / BE AT THE DOCK BY 6:30.")
+    == [[" [ANN|spoken|GO. BE AT THE DOCK BY 6:30.]"]]
+}
