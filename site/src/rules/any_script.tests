@@ -1,0 +1,45 @@
+// Builds scripts from their parts, and expects them to be read as README.md's rules say.
+import ./manuscript { Line, parse }
+import ./speeches { Voice }
+
+const line_numbers: List<Text> = ["", "7 ", "7. ", "12.", "7) ", "7)", "7.)\t", "1.2 "]
+
+table Direction | text: Str                                 | voice: Voice {
+  unsaid        | ""                                        | :spoken
+  off           | "(off)"                                   | :spoken
+  hushed        | " (to the man at the door, in a whisper)" | :whisper
+}
+
+// Expects a line that follows Ann's to be a speech by `name` if it's a cue, and else to be hers.
+fn expect_read(name: Str, is_cue: Bool) {
+  for number in line_numbers {
+    for direction in Direction.all {
+      line = "{number}{name}{direction.text}: Go away."
+      found = parse("ANN: Hi.\n{line}").pages[0][0].lines
+      anns = Line { speaker: "ANN", voice: :spoken, text: "Hi." }
+      if is_cue {
+        expect found == [anns, Line { speaker: name, voice: direction.voice, text: "Go away." }]
+      } else {
+        expect found == [Line { ..anns, text: "Hi. {line}" }]
+      }
+    }
+  }
+}
+
+// `most` is how many words a name may have, if this is one of them and the rest are in capitals.
+table NameWord | text: Str | most: Int {
+  capitals     | "HAT"     | 8
+  accented     | "D’ÉTÉ"   | 8
+  greek        | "ΦΩΝΗ"    | 8
+  figure       | "#2"      | 8
+  capitalized  | "Hat"     | 3
+  mixed        | "McCOY"   | 3
+  caseless     | "קול"     | 3
+  lower        | "hat"     | 0
+}
+
+test "a cue never joins the speech before it, and any other line does" {
+  (size, word) = (each(2..=10), NameWord.all[each(0..NameWord.all.size)])
+  expect_read("MAN ".repeat(size - 1) + word.text, size <= word.most)
+  expect_read(word.text + " MAN".repeat(size - 1), size <= word.most)
+}
