@@ -25,6 +25,18 @@ The page opens with a short story that has six snags to mend.
 One comic is saved in the browser as you work. Undo (Ctrl+Z) goes back 200 steps, and starts over
 after a reload or a change in another tab.
 
+## How a pasted script is read
+
+Telling a cue or a heading from prose is a guess, so look over what was found.
+
+**A cue** is what stands before a line's first colon, as in `2. OLD CRAB (whispering): Hush.` It
+starts a speech, which runs to the next cue or heading, or to a blank line after its words.
+
+- A name whose letters are all capitals may have up to eight words. Any other may have three, and
+  none may begin in lower case. The line number and the direction aren't counted.
+- A colon between two digits is a time, and makes no cue.
+- So `Man in the hat: Go.` is taken for prose, and `THE FIRST RULE IS: RUN.` for a cue.
+
 ## The rules that it keeps
 
 The proofs are about the code in site/src/rules, and cover calls that return. What the page draws,

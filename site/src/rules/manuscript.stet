@@ -7,6 +7,7 @@ import ./layouts
 import ./speeches { Speech, Voice }
 
 const longest_name = 3
+const longest_name_in_capitals = 8
 const number_words = "one two three four five six seven eight nine ten eleven twelve thirteen fourteen fifteen sixteen seventeen eighteen nineteen twenty thirty forty fifty sixty"
 
 // A script that has been read, and not yet lettered.
@@ -105,7 +106,7 @@ fn dialogue(line: Str) -> Line? {
   (numbered_name, direction) = cue.cut('(')
   name =
     unicode.split_prefix_where(numbered_name, char => char.is_digit() or char is '.' | ')').1.trim()
-  if not is_name(name) or is_time(cue, said) { return none }
+  if not (is_short_name(name) or is_name_in_capitals(name)) or is_time(cue, said) { return none }
   Line {
     speaker: name,
     voice: voice_for(unicode.lower(name), unicode.lower(direction else "")),
@@ -114,9 +115,17 @@ fn dialogue(line: Str) -> Line? {
 }
 
 // A few words, none of them in lower case, so that a colon in a sentence doesn't start a speech.
-fn is_name(name: Str) -> Bool {
+fn is_short_name(name: Str) -> Bool {
   parts = unicode.words(name)
   1 <= parts.size <= longest_name and not parts.any(part => unicode.is_lower(part.chars.list()[0]))
+}
+
+// Writing that has no capitals, such as Hebrew, doesn't count, or its sentences would be names.
+fn is_name_in_capitals(name: Str) -> Bool {
+  letters = name.chars.list().filter(unicode.is_letter)
+  not letters.is_empty()
+    and letters.all(unicode.is_upper)
+    and unicode.words(name).size <= longest_name_in_capitals
 }
 
 fn is_time(before: Str, after: Str) -> Bool {
