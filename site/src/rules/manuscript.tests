@@ -81,3 +81,14 @@ test "a colon in a sentence or a time starts no speech" {
   expect pasted("ANN: GO. / BE AT THE DOCK BY 6:30.")
     == [[" [ANN|spoken|GO. BE AT THE DOCK BY 6:30.]"]]
 }
+
+test "a name keeps its digits, and loses its line number" {
+  expect pasted(
+    "PAGE 1 / PANEL 1 / 1ST COP: Freeze! / 2. 2ND COP: Now! / 3 ANN: No. / 4) COP 2: Yes."
+  ) == [[" [1ST COP|spoken|Freeze!] [2ND COP|spoken|Now!] [ANN|spoken|No.] [COP 2|spoken|Yes.]"]]
+}
+
+test "a time of day or a line number isn't a name" {
+  expect pasted("PANEL 1 / 5pm: the kitchen. / 2.: a cup. / ANN: Hi.")
+    == [["5pm: the kitchen. 2.: a cup. [ANN|spoken|Hi.]"]]
+}
