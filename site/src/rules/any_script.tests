@@ -43,3 +43,20 @@ test "a cue never joins the speech before it, and any other line does" {
   expect_read("MAN ".repeat(size - 1) + word.text, size <= word.most)
   expect_read(word.text + " MAN".repeat(size - 1), size <= word.most)
 }
+
+const after_digits: List<Text> = [
+  "ST COP",
+  "nd Cop",
+  "-D MAN",
+  "号",
+  "B4",
+  "TH MAN AT THE BACK OF THE BUS",
+]
+
+test "a speaker has the whole of the name, whatever number it starts with" (digits: u16) {
+  for rest in after_digits { expect_read("{digits}{rest}", true) }
+
+  // A bare number is a name before the colon, but a line number before a space.
+  expect parse("{digits}: Hi.").pages[0][0].lines[0].speaker == "{digits}"
+  expect parse("{digits} (off): Hi.").line_count() == 0
+}
