@@ -34,6 +34,9 @@ starts a speech, which runs to the next cue or heading, or to a blank line after
 
 - A name whose letters are all capitals may have up to eight words. Any other may have three, and
   none may begin in lower case. The line number and the direction aren't counted.
+- A number at the start is a line number only if a space, a full stop or a closing parenthesis
+  follows it. So `1ST COP` and `007` are names, but `2 COPS` is line 2, by COPS. A name that starts
+  with a digit can't have only small letters, which leaves `5pm: the kitchen` as prose.
 - A colon between two digits is a time, and makes no cue.
 - So `Man in the hat: Go.` is taken for prose, and `THE FIRST RULE IS: RUN.` for a cue.
 

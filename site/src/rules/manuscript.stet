@@ -104,8 +104,7 @@ fn after_heading(line: Str, keyword: Str) -> Text? {
 fn dialogue(line: Str) -> Line? {
   (cue, some(said)) = line.cut(':') else return none
   (numbered_name, direction) = cue.cut('(')
-  name =
-    unicode.split_prefix_where(numbered_name, char => char.is_digit() or char is '.' | ')').1.trim()
+  name = without_line_number(numbered_name)
   if not (is_short_name(name) or is_name_in_capitals(name)) or is_time(cue, said) { return none }
   Line {
     speaker: name,
@@ -114,10 +113,28 @@ fn dialogue(line: Str) -> Line? {
   }
 }
 
+// Digits that run straight on, as in "1ST COP", belong to the name.
+fn without_line_number(cue: Str) -> Str {
+  (marks, rest) = unicode.split_prefix_where(cue, char => char.is_digit() or char is '.' | ')')
+  gap = unicode.split_prefix_where(rest, char => char.is_space()).0
+  closed = unicode.split_suffix_where(marks, char => char.is_digit()).0
+  unicode.trim(if gap.is_empty() { cue[closed.size..] } else { rest })
+}
+
 // A few words, none of them in lower case, so that a colon in a sentence doesn't start a speech.
 fn is_short_name(name: Str) -> Bool {
   parts = unicode.words(name)
-  1 <= parts.size <= longest_name and not parts.any(part => unicode.is_lower(part.chars.list()[0]))
+  1 <= parts.size <= longest_name
+    and not parts.any(part => unicode.is_lower(part.chars.list()[0]))
+    and not is_figure_in_lower_case(name)
+}
+
+// That's such as "5pm" or "2nd", but not "2nd Cop".
+fn is_figure_in_lower_case(name: Str) -> Bool {
+  chars = name.chars.list()
+  chars.first() is some('0'..='9')
+    and chars.any(unicode.is_lower)
+    and not chars.any(unicode.is_upper)
 }
 
 // Writing that has no capitals, such as Hebrew, doesn't count, or its sentences would be names.
