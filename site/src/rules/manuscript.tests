@@ -92,3 +92,15 @@ test "a time of day or a line number isn't a name" {
   expect pasted("PANEL 1 / 5pm: the kitchen. / 2.: a cup. / ANN: Hi.")
     == [["5pm: the kitchen. 2.: a cup. [ANN|spoken|Hi.]"]]
 }
+
+test "the words after a direction stay in the name" {
+  expect pasted(
+    "ANN (off) AND BO (whispering): Hi. / Bo (thinks) to Ann: Yo. / CAP (Ann) CONT'D: So."
+  ) == [[" [ANN AND BO|whisper|Hi.] [Bo to Ann|thought|Yo.] [CAP CONT'D|narration|So.]"]]
+}
+
+test "a direction may be left open or have a stop after it, and isn't sought in a sentence" {
+  expect pasted(
+    "ANN (whispering: Hi. / BO (off), (thinks).: Yo. / DO NOT GO IN (ever) he said: no."
+  ) == [[" [ANN|whisper|Hi.] [BO|thought|Yo. DO NOT GO IN (ever) he said: no.]"]]
+}
