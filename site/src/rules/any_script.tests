@@ -60,3 +60,36 @@ test "a speaker has the whole of the name, whatever number it starts with" (digi
   expect parse("{digits}: Hi.").pages[0][0].lines[0].speaker == "{digits}"
   expect parse("{digits} (off): Hi.").line_count() == 0
 }
+
+// A scrap of a script. Each % becomes a word that appears nowhere else.
+table Scrap   | text: Str {
+  word        | "%"
+  spaced_word | " % "
+  small_word  | " a%"
+  colon       | ":"
+  stop        | "."
+  dash        | "—"
+  direction   | "(off)"
+  line_break  | "\n"
+  line_number | "\n3"
+  name        | "\n%"
+  cue         | "\n%: "
+}
+
+fn everything_in(script: manuscript.Manuscript) -> Text {
+  var kept: List<Text> = [script.title]
+  for beat in script.pages.flat_map(beats => beats) {
+    kept.push(beat.description)
+    kept.append(beat.lines.map(line => "{line.speaker} {line.text}"))
+  }
+
+  kept.join(" ")
+}
+
+test "every word of a script lands exactly once" (scraps: [Scrap; 60]) {
+  text = List.filled_by(scraps.size, at => scraps[at].text.replace("%", "W{at}X")).join("")
+
+  // A script with no dialogue is refused.
+  kept = everything_in(parse("{text}\nANN: Hi."))
+  for at, scrap in scraps { expect kept.count("W{at}X") == scrap.text.count("%") }
+}
