@@ -37,6 +37,9 @@ starts a speech, which runs to the next cue or heading, or to a blank line after
 - A number at the start is a line number only if a space, a full stop or a closing parenthesis
   follows it. So `1ST COP` and `007` are names, but `2 COPS` is line 2, by COPS. A name that starts
   with a digit can't have only small letters, which leaves `5pm: the kitchen` as prose.
+- A direction for a whisper, a thought or a caption sets the voice. Others, such as "(off)", are
+  dropped, and one that's left open runs to the colon. Words after it stay in the name, as in
+  `ANN (off) AND BO`, though the rule of three words only looks at those before it.
 - A colon between two digits is a time, and makes no cue.
 - So `Man in the hat: Go.` is taken for prose, and `THE FIRST RULE IS: RUN.` for a cue.
 
@@ -88,8 +91,6 @@ scripts are only tested.
 - The capitals are the page's own pen strokes, so lines break alike on every device. A word with any
   other character is drawn in the device's font, at an estimated width. Lines only break at spaces,
   and words run from left to right.
-- A pasted script's directions for whispers, thoughts and captions set a line's voice. Others in a
-  speaker's parentheses, such as "(off)", are dropped.
 - The page is always light, as a proof on paper is.
 
 ## The code

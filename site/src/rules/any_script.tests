@@ -4,10 +4,10 @@ import ./speeches { Voice }
 
 const line_numbers: List<Text> = ["", "7 ", "7. ", "12.", "7) ", "7)", "7.)\t", "1.2 "]
 
-table Direction | text: Str                                 | voice: Voice {
-  unsaid        | ""                                        | :spoken
-  off           | "(off)"                                   | :spoken
-  hushed        | " (to the man at the door, in a whisper)" | :whisper
+table Direction | text: Str                                  | voice: Voice {
+  unsaid        | ""                                         | :spoken
+  off           | "(off)"                                    | :spoken
+  hushed        | " (to the man (or the door) in a whisper)" | :whisper
 }
 
 // Expects a line that follows Ann's to be a speech by `name` if it's a cue, and else to be hers.

@@ -105,9 +105,12 @@ fn dialogue(line: Str) -> Line? {
   (cue, some(said)) = line.cut(':') else return none
   (numbered_name, direction) = cue.cut('(')
   name = without_line_number(numbered_name)
-  if not (is_short_name(name) or is_name_in_capitals(name)) or is_time(cue, said) { return none }
+  if name.is_empty() or is_time(cue, said) { return none }
+  var speaker: Text = name
+  append(edit speaker, after_direction(direction else ""))
+  if not (is_short_name(name) or is_name_in_capitals(speaker)) { return none }
   Line {
-    speaker: name,
+    speaker,
     voice: voice_for(unicode.lower(name), unicode.lower(direction else "")),
     text: said.trim(),
   }
@@ -119,6 +122,18 @@ fn without_line_number(cue: Str) -> Str {
   gap = unicode.split_prefix_where(rest, char => char.is_space()).0
   closed = unicode.split_suffix_where(marks, char => char.is_digit()).0
   unicode.trim(if gap.is_empty() { cue[closed.size..] } else { rest })
+}
+
+// The rest of a name such as "ANN (off) AND BO (off)", given what follows its first parenthesis.
+fn after_direction(direction: Str) -> Text {
+  var outside = "", depth = 1
+  for char in direction.chars {
+    if char == '(' { depth += 1 }
+    outside.push_char(if depth == 0 { char } else { ' ' })
+    if char == ')' and depth > 0 { depth -= 1 }
+  }
+
+  if outside.chars.list().any(unicode.is_word_char) { unicode.words(outside).join(" ") } else { "" }
 }
 
 // A few words, none of them in lower case, so that a colon in a sentence doesn't start a speech.
