@@ -104,3 +104,15 @@ test "a direction may be left open or have a stop after it, and isn't sought in 
     "ANN (whispering: Hi. / BO (off), (thinks).: Yo. / DO NOT GO IN (ever) he said: no."
   ) == [[" [ANN|whisper|Hi.] [BO|thought|Yo. DO NOT GO IN (ever) he said: no.]"]]
 }
+
+test "a word that touches a heading's number is kept" {
+  expect pasted("PAGE 1 / PANEL 1—Wide shot. / ANN: Hi. / Panel 2.Close on Bo. / BO: Yo.")
+    == [["Wide shot. [ANN|spoken|Hi.]", "Close on Bo. [BO|spoken|Yo.]"]]
+  expect pasted("PAGE 1(splash) / PAGE TWENTY—One panel / PAGE TWO-Two panels")
+    == [["(splash)"], ["One panel"], ["Two panels"]]
+}
+
+test "a heading's number may have a hyphen in it, and ends at a dash" {
+  expect pasted("PAGE TWENTY-ONE / PANEL 1 / ANN: Hi. / PAGE 22 - 3 panels / PANEL 1 / BO: Yo.")
+    == [[" [ANN|spoken|Hi.]"], ["3 panels [BO|spoken|Yo.]"]]
+}
