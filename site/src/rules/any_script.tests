@@ -74,6 +74,8 @@ table Scrap   | text: Str {
   line_number | "\n3"
   name        | "\n%"
   cue         | "\n%: "
+  page        | "\nPAGE 1"
+  panel       | "\nPanel twenty"
 }
 
 fn everything_in(script: manuscript.Manuscript) -> Text {
@@ -92,4 +94,23 @@ test "every word of a script lands exactly once" (scraps: [Scrap; 60]) {
   // A script with no dialogue is refused.
   kept = everything_in(parse("{text}\nANN: Hi."))
   for at, scrap in scraps { expect kept.count("W{at}X") == scrap.text.count("%") }
+}
+
+const headings: List<Text> = ["PAGE 4", "Page Twenty-one", "PANEL 12", "panel  two", "PANEL THIRTY"]
+
+const closers: List<Text> = [
+  " ", ".", ". ", ",", ":", ";", ")", "-", "–", "—", "--", ".—", " - ", " : ", ": — ",
+]
+
+const descriptions: List<Text> = ["", "Wide shot.", "3 men", "(wide)", "“Home”", "*Big* sky", "Été"]
+
+test "a heading loses its keyword, its number and what closes it, and no more" {
+  for heading in headings {
+    for closer in closers {
+      for description in descriptions {
+        beats = parse("{heading}{closer}{description}").pages[0]
+        expect beats.map(beat => beat.description) == [description]
+      }
+    }
+  }
 }
