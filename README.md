@@ -29,6 +29,15 @@ after a reload or a change in another tab.
 
 Telling a cue or a heading from prose is a guess, so look over what was found.
 
+**A heading** is a line that starts with PAGE or PANEL, in any case, and then a space and a number.
+It's never a cue. The rest of the line describes the panel, or the page's first panel.
+
+- A number is in figures, or in English words from `ONE` to `SIXTY-NINE`, with the hyphen.
+- The punctuation that closes the number goes, and so does a dash or a colon that stands alone after
+  it. A word, an opening parenthesis, a quotation mark or a star stays, as in `PANEL 1—Wide shot.`
+- So `PAGE1`, `PANEL 3A` and `PAGE IV` aren't headings, but `Page two is missing.` is one.
+  `PAGE TWENTY ONE` is page 20, described as "ONE".
+
 **A cue** is what stands before a line's first colon, as in `2. OLD CRAB (whispering): Hush.` It
 starts a speech, which runs to the next cue or heading, or to a blank line after its words.
 

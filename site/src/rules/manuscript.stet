@@ -3,12 +3,12 @@
 import unicode
 import ./comics { Comic, Page, Panel }
 import ./edits
+import ./headings { after_heading }
 import ./layouts
 import ./speeches { Speech, Voice }
 
 const longest_name = 3
 const longest_name_in_capitals = 8
-const number_words = "one two three four five six seven eight nine ten eleven twelve thirteen fourteen fifteen sixteen seventeen eighteen nineteen twenty thirty forty fifty sixty"
 
 // A script that has been read, and not yet lettered.
 pub data Manuscript { title: Text = "", pages: List<List<Beat>> = [] }
@@ -86,18 +86,6 @@ fn Reader.last_line(self) -> edit Line { @last_panel().lines[@last_panel().lines
 fn append(edit text: Text, more: Str) {
   if not text.is_empty() and not more.is_empty() { text.push(' ') }
   text.add(more)
-}
-
-// What follows a heading such as "PAGE TWO" or "Panel 3.", or none if the line isn't one.
-fn after_heading(line: Str, keyword: Str) -> Text? {
-  parts = unicode.words(line)
-  [first, second, ..] = parts else return none
-  (number, _) = unicode.split_prefix_where(second, unicode.is_word_char)
-  is_number = number.to_int() is not none
-    or number_words.split(' ').any(word => unicode.equals_no_case(word, number))
-  if not (unicode.equals_no_case(first, keyword) and is_number) { return none }
-  is_dash_next = parts.get(2) is some("-" | "–" | "—" | ":")
-  parts[if is_dash_next { 3 } else { 2 }..].join(" ")
 }
 
 // Reads a line such as "2. ODO (whispering): She woke up."

@@ -1,0 +1,54 @@
+// Reads the PAGE and PANEL headings of a pasted script.
+import unicode
+
+const small_numbers = "one two three four five six seven eight nine ten eleven twelve thirteen fourteen fifteen sixteen seventeen eighteen nineteen"
+const tens = "twenty thirty forty fifty sixty"
+
+// What follows a heading such as "PAGE TWO" or "Panel 3.", or none if the line isn't one.
+pub fn after_heading(line: Str, keyword: Str) -> Text? {
+  description_in((try numbered(line, keyword)).rest)
+}
+
+// A number at the start of some text, and all that follows it.
+type Number { value: Int, rest: Str }
+
+fn numbered(text: Str, keyword: Str) -> Number? {
+  (first, rest) = unicode.split_prefix_where(text, char => not char.is_space())
+  if unicode.equals_no_case(first, keyword) { read_number(unicode.trim(rest)) } else { none }
+}
+
+fn read_number(text: Str) -> Number? {
+  (word, rest) = first_word(text)
+  if word.to_int() is some(value) { return Number { value, rest } }
+  if position_in(small_numbers, word) is some(at) { return Number { value: at + 1, rest } }
+  value = 20 + 10 * (try position_in(tens, word))
+
+  // Only a hyphen joins a number, since "PAGE TWENTY—One panel" is page 20.
+  (hyphen, joined) = unicode.split_prefix_where(rest, char => char is '-' | '\u{2010}' | '\u{2011}')
+  (unit, after_unit) = first_word(joined)
+  if hyphen.char_count() == 1 and position_in(small_numbers, unit) is some(at) and at < 9 {
+    return Number { value: value + at + 1, rest: after_unit }
+  }
+
+  Number { value, rest }
+}
+
+fn first_word(text: Str) -> (Str, Str) { unicode.split_prefix_where(text, unicode.is_word_char) }
+
+fn position_in(words: Str, word: Str) -> Int? {
+  words.split(' ').list().find_where(known => unicode.equals_no_case(known, word))
+}
+
+// What follows a heading's number, without the punctuation that closes it.
+fn description_in(rest: Str) -> Text {
+  parts = unicode.words(unicode.split_prefix_where(rest, closes_number).1)
+  is_dash_next = parts.first() is some("-" | "–" | "—" | ":")
+  parts[if is_dash_next { 1 } else { 0 }..].join(" ")
+}
+
+// This leaves out whatever could open a description, such as a quotation mark or a star.
+fn closes_number(char: Char) -> Bool {
+  is_dash(char) or char is '.' | ',' | ':' | ';' | '!' | '?' | '…' | ')' | ']' | '/' | '|'
+}
+
+fn is_dash(char: Char) -> Bool { unicode.category(char) == :dash_punctuation }
