@@ -116,3 +116,34 @@ test "a heading's number may have a hyphen in it, and ends at a dash" {
   expect pasted("PAGE TWENTY-ONE / PANEL 1 / ANN: Hi. / PAGE 22 - 3 panels / PANEL 1 / BO: Yo.")
     == [[" [ANN|spoken|Hi.]"], ["3 panels [BO|spoken|Yo.]"]]
 }
+
+test "a spread makes two pages, and has its panels on the first" {
+  expect pasted(
+    "PAGE 1 / PANEL 1 / ANN: Look. / PAGES 2-3 / PANEL 1 / BO: The city. / PAGES FOUR AND FIVE (spread) / PANEL 1 / BO: The sea. / PAGE 6 / PANEL 1 / ANN: Home."
+  )
+    == [
+      [" [ANN|spoken|Look.]"],
+      [" [BO|spoken|The city.]"],
+      [""],
+      ["(spread) [BO|spoken|The sea.]"],
+      [""],
+      [" [ANN|spoken|Home.]"],
+    ]
+  expect pasted("PAGES 1 and a map / PAGES 3-9") == [["and a map"], [""], [""], [""]]
+}
+
+test "page 1 needs no heading before a spread" {
+  expect pasted("{each("", "Tides / PANEL 1 / ")}ANN: Look. / PAGES 2-3 / PANEL 1 / BO: The city.")
+    == [[" [ANN|spoken|Look.]"], [" [BO|spoken|The city.]"], [""]]
+}
+
+test "credits make no page before a spread" {
+  (title, heading) = each(("Title: Tides", "PAGES 1-2"), ("Tides", "PAGES 2-3"))
+  expect pasted("{title} / Writer: Ann / {heading} / A: Hi.")
+    == [["Writer: Ann [A|spoken|Hi.]"], [""]]
+}
+
+test "a spread of over nine panels is refused" {
+  expect parse("PAGE 1\nPAGES 2-3\nPAGES 4-5\n" + "PANEL 1\nA: Hi.\n".repeat(10)).fault()
+    == "Page 4 has 10 panels, and a page holds up to 9."
+}
