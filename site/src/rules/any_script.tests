@@ -1,5 +1,6 @@
 // Builds scripts from their parts, and expects them to be read as README.md's rules say.
-import ./manuscript { Line, parse }
+import sim
+import ./manuscript { Beat, Line, parse }
 import ./speeches { Voice }
 
 const line_numbers: List<Text> = ["", "7 ", "7. ", "12.", "7) ", "7)", "7.)\t", "1.2 "]
@@ -113,4 +114,45 @@ test "a heading loses its keyword, its number and what closes it, and no more" {
       }
     }
   }
+}
+
+const joiners: List<Text> = ["-", "–", "—", " - ", "--", " AND ", " and ", "&", " & "]
+
+const spelled: List<Text> = [
+  "EIGHTEEN", "Nineteen", "TWENTY", "TWENTY-ONE", "Twenty-two", "TWENTY-THREE", "TWENTY-FOUR",
+  "TWENTY-FIVE",
+]
+
+type PanelCount = Int where 1 <= it <= 10
+
+// A page or a spread, as its writer means it.
+type Leaf { is_spread: Bool, panels: PanelCount }
+
+fn written(page: Int) -> Text {
+  if Sim.below(2) == 0 { "{page}" } else { spelled[page - 18] }
+}
+
+fn page_heading(page: Int, leaf: Leaf) -> Text {
+  if not leaf.is_spread { return "PAGE {written(page)}" }
+  "PAGES {written(page)}{sim.one_of(joiners)}{written(page + 1)}"
+}
+
+test "each panel lands on the page that its writer meant" (leaves: [Leaf; 4]) {
+  var text = "", meant = List<List<Beat>>()
+  for leaf in leaves {
+    page = 18 + meant.size
+    text.add("{page_heading(page, leaf)}\n")
+    var beats = List<Beat>()
+    for panel in 1..=leaf.panels {
+      (description, said) = ("View {page}/{panel}.", "Line {page}/{panel}.")
+      text.add("PANEL {panel} {description}\nANN: {said}\n")
+      beats.push(Beat { description, lines: [Line { speaker: "ANN", voice: :spoken, text: said }] })
+    }
+
+    meant.push(beats)
+    if leaf.is_spread { meant.push([Beat {}]) }
+  }
+
+  expect parse(text).pages == meant
+  expect (parse(text).fault() is none) == leaves.all(leaf => leaf.panels <= 9)
 }
