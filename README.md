@@ -29,12 +29,19 @@ after a reload or a change in another tab.
 
 Telling a cue or a heading from prose is a guess, so look over what was found.
 
-**A heading** is a line that starts with PAGE or PANEL, in any case, and then a space and a number.
-It's never a cue. The rest of the line describes the panel, or the page's first panel.
+**A heading** is a line that starts with PAGE, PAGES or PANEL, in any case, and then a space and a
+number. It's never a cue. The rest of the line describes the panel, or the page's first panel.
 
 - A number is in figures, or in English words from `ONE` to `SIXTY-NINE`, with the hyphen.
 - The punctuation that closes the number goes, and so does a dash or a colon that stands alone after
   it. A word, an opening parenthesis, a quotation mark or a star stays, as in `PANEL 1—Wide shot.`
+- Pages are numbered by their order, and a script that has over nine panels on one is refused.
+- PAGES is a spread, which makes two pages whatever its numbers are. Its panels go on the first, and
+  the second has one blank panel. A dash, AND or & may join a second number to the first, so
+  `PAGES 4—Two armies` is described as "armies".
+- What comes before the first PAGE or PAGES isn't lettered. Its first line is the title, and the
+  rest describes the first panel. But before a spread that's numbered 2 or more, it's read as page 1
+  if it opens with a cue or has a PANEL heading.
 - So `PAGE1`, `PANEL 3A` and `PAGE IV` aren't headings, but `Page two is missing.` is one.
   `PAGE TWENTY ONE` is page 20, described as "ONE".
 

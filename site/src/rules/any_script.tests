@@ -76,6 +76,7 @@ table Scrap   | text: Str {
   name        | "\n%"
   cue         | "\n%: "
   page        | "\nPAGE 1"
+  spread      | "\nPAGES 2"
   panel       | "\nPanel twenty"
 }
 

@@ -1,16 +1,42 @@
-// Reads the PAGE and PANEL headings of a pasted script.
+// Reads the PAGE, PAGES and PANEL headings of a pasted script.
 import unicode
 
 const small_numbers = "one two three four five six seven eight nine ten eleven twelve thirteen fourteen fifteen sixteen seventeen eighteen nineteen"
 const tens = "twenty thirty forty fifty sixty"
 
-// What follows a heading such as "PAGE TWO" or "Panel 3.", or none if the line isn't one.
-pub fn after_heading(line: Str, keyword: Str) -> Text? {
-  description_in((try numbered(line, keyword)).rest)
-}
+// A page or a double-page spread, with the number that its writer gave it.
+pub data Folio { number: Int, is_spread: Bool }
+
+pub data Heading { folio: Folio?, starts_panel: Bool, description: Text }
 
 // A number at the start of some text, and all that follows it.
 type Number { value: Int, rest: Str }
+
+// Reads a line such as "PAGE TWO", "PAGES 2-3" or "Panel 3. A jetty."
+pub fn parse(line: Str) -> Heading? {
+  if numbered(line, "panel") is some(panel) {
+    return Heading { folio: none, starts_panel: true, description: description_in(panel.rest) }
+  }
+
+  (folio, rest) = try read_folio(line)
+  Heading { folio, starts_panel: false, description: description_in(rest) }
+}
+
+fn read_folio(line: Str) -> (Folio, Str)? {
+  if numbered(line, "page") is some(page) {
+    return (Folio { number: page.value, is_spread: false }, page.rest)
+  }
+
+  first = try numbered(line, "pages")
+  second = joined_number(unicode.trim(first.rest))
+  (Folio { number: first.value, is_spread: true }, second?.rest else first.rest)
+}
+
+// Reads "-3", "& 3" or "AND THREE".
+fn joined_number(text: Str) -> Number? {
+  (joiner, rest) = unicode.split_prefix_where(text, char => is_dash(char) or char == '&')
+  if joiner.is_empty() { numbered(text, "and") } else { read_number(unicode.trim(rest)) }
+}
 
 fn numbered(text: Str, keyword: Str) -> Number? {
   (first, rest) = unicode.split_prefix_where(text, char => not char.is_space())

@@ -3,7 +3,7 @@
 import unicode
 import ./comics { Comic, Page, Panel }
 import ./edits
-import ./headings { after_heading }
+import ./headings { Folio, Heading }
 import ./layouts
 import ./speeches { Speech, Voice }
 
@@ -15,14 +15,17 @@ pub data Manuscript { title: Text = "", pages: List<List<Beat>> = [] }
 pub data Beat { description: Text = "", lines: List<Line> = [] }
 pub data Line { speaker: Text, voice: Voice, text: Text }
 
-// `notes` is text that's waiting for a panel to describe.
-type Reader { script: Manuscript = Manuscript {}, notes: Text = "", is_in_speech: Bool = false }
+// `notes` is text that's waiting for a panel to describe, and `folio` heads the page being read.
+type Reader {
+  script: Manuscript = Manuscript {},
+  notes: Text = "",
+  folio: Folio? = none,
+  is_in_speech: Bool = false,
+}
 
 pub fn parse(text: Str) -> Manuscript {
   lines = text.lines().map(line => unicode.trim(line))
-
-  // Credits such as "Writer: Ann Lee" come before the first page, and aren't dialogue.
-  start = lines.find_where(line => after_heading(line, "page") is not none) else 0
+  start = story_start(lines)
   var reader = Reader {}
   for line in lines[..start] { reader.take_prose(line) }
   for line in lines[start..] { reader.take_line(line) }
@@ -30,18 +33,30 @@ pub fn parse(text: Str) -> Manuscript {
   reader.script
 }
 
+// Credits such as "Writer: Ann Lee" come before the first page, and aren't dialogue.
+fn story_start(lines: [Str]) -> Int {
+  for at, line in lines {
+    folio = headings.parse(line)?.folio else continue
+
+    // A writer who doesn't head page 1 still has to head a spread that follows it.
+    return if folio.is_spread and folio.number > 1 and is_story(lines[..at]) { 0 } else { at }
+  }
+
+  0
+}
+
+fn is_story(lines: [Str]) -> Bool {
+  first = lines.first_where(line => not line.is_empty()) else return false
+  dialogue(first) is not none or lines.any(line => headings.parse(line) is not none)
+}
+
 fn Reader.take_line(edit self, line: Str) {
   was_in_speech = replace(edit @is_in_speech, false)
   if line.is_empty() {
     // A blank line ends a speech, unless only its speaker has been given.
     @is_in_speech = was_in_speech and @last_line().text.is_empty()
-  } else if after_heading(line, "page") is some(rest) {
-    @finish_page()
-    @script.pages.push([])
-    append(edit @notes, rest)
-  } else if after_heading(line, "panel") is some(rest) {
-    append(edit @notes, rest)
-    @start_panel()
+  } else if headings.parse(line) is some(heading) {
+    @take_heading(heading)
   } else if dialogue(line) is some(said) {
     if not @has_panel() { @start_panel() }
     @last_panel().lines.push(said)
@@ -52,6 +67,17 @@ fn Reader.take_line(edit self, line: Str) {
   } else {
     @take_prose(line)
   }
+}
+
+fn Reader.take_heading(edit self, heading: Heading) {
+  if heading.folio is not none {
+    @finish_page()
+    @script.pages.push([])
+    @folio = heading.folio
+  }
+
+  append(edit @notes, heading.description)
+  if heading.starts_panel { @start_panel() }
 }
 
 fn Reader.take_prose(edit self, line: Str) {
@@ -74,6 +100,9 @@ fn Reader.start_panel(edit self) {
 
 fn Reader.finish_page(edit self) {
   if not @script.pages.is_empty() and not @has_panel() { @start_panel() }
+
+  // A spread's second page is blank, and is there so that later pages keep their numbers.
+  if @folio is some(folio) and folio.is_spread { @script.pages.push([Beat {}]) }
 }
 
 fn Reader.last_panel(self) -> edit Beat {
