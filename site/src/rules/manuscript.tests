@@ -147,3 +147,18 @@ test "a spread of over nine panels is refused" {
   expect parse("PAGE 1\nPAGES 2-3\nPAGES 4-5\n" + "PANEL 1\nA: Hi.\n".repeat(10)).fault()
     == "Page 4 has 10 panels, and a page holds up to 9."
 }
+
+test "a page and a panel on one line start a page only when its number changes" {
+  expect pasted(
+    "PAGE 1, PANEL 1 / ANN: Hi. / PAGE 1, PANEL 2 / BO: Yo. / PAGE 2, PANEL 1 / ANN: Bye."
+  ) == [[" [ANN|spoken|Hi.]", " [BO|spoken|Yo.]"], [" [ANN|spoken|Bye.]"]]
+  expect pasted(
+    "PAGE 1 Dawn. / PAGE 1 PANEL 1 A. / PAGE 2 PANEL 1 B. / PAGE 1 PANEL 2 C. / PAGE 1 D."
+  ) == [["Dawn. A."], ["B."], ["C."], ["D."]]
+}
+
+test "a panel stays in its spread under either page's number" {
+  expect pasted("PAGES 2-3 / PAGE 2, PANEL 1 A. / PAGE 3, PANEL 2 B. / PAGES 3-4, PANEL 1 C.")
+    == [["A.", "B."], [""], ["C."], [""]]
+  expect pasted("PAGE 2 / PAGES 2-3, PANEL 1 A. / PAGE 4, PANEL 1 B.") == [["A."], [""], ["B."]]
+}
