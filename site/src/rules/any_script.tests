@@ -77,6 +77,7 @@ table Scrap   | text: Str {
   cue         | "\n%: "
   page        | "\nPAGE 1"
   spread      | "\nPAGES 2"
+  both        | "\nPAGE 2, PANEL 1"
   panel       | "\nPanel twenty"
 }
 
@@ -119,6 +120,8 @@ test "a heading loses its keyword, its number and what closes it, and no more" {
 
 const joiners: List<Text> = ["-", "–", "—", " - ", "--", " AND ", " and ", "&", " & "]
 
+const partings: List<Text> = [",", ", ", ".", ". ", ":", ": ", "-", " - ", "–", " — ", " ", "\t"]
+
 const spelled: List<Text> = [
   "EIGHTEEN", "Nineteen", "TWENTY", "TWENTY-ONE", "Twenty-two", "TWENTY-THREE", "TWENTY-FOUR",
   "TWENTY-FIVE",
@@ -142,10 +145,13 @@ test "each panel lands on the page that its writer meant" (leaves: [Leaf; 4]) {
   var text = "", meant = List<List<Beat>>()
   for leaf in leaves {
     page = 18 + meant.size
-    text.add("{page_heading(page, leaf)}\n")
+    has_own_line = Sim.below(2) == 0
+    if has_own_line { text.add("{page_heading(page, leaf)}\n") }
     var beats = List<Beat>()
     for panel in 1..=leaf.panels {
       (description, said) = ("View {page}/{panel}.", "Line {page}/{panel}.")
+      names_page = (panel == 1 and not has_own_line) or Sim.below(2) == 1
+      if names_page { text.add(page_heading(page, leaf) + sim.one_of(partings)) }
       text.add("PANEL {panel} {description}\nANN: {said}\n")
       beats.push(Beat { description, lines: [Line { speaker: "ANN", voice: :spoken, text: said }] })
     }
