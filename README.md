@@ -39,6 +39,9 @@ number. It's never a cue. The rest of the line describes the panel, or the page'
 - PAGES is a spread, which makes two pages whatever its numbers are. Its panels go on the first, and
   the second has one blank panel. A dash, AND or & may join a second number to the first, so
   `PAGES 4—Two armies` is described as "armies".
+- `PAGE 1, PANEL 2` starts a panel. It also starts a page, unless its page number is that of the page
+  heading before it, or either number of the spread that it's in. `PAGES 2-3, PANEL 2` likewise stays
+  in that spread. A comma, a full stop, a colon, a dash or only a space may part the two halves.
 - What comes before the first PAGE or PAGES isn't lettered. Its first line is the title, and the
   rest describes the first panel. But before a spread that's numbered 2 or more, it's read as page 1
   if it opens with a cue or has a PANEL heading.

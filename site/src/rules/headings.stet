@@ -4,22 +4,29 @@ import unicode
 const small_numbers = "one two three four five six seven eight nine ten eleven twelve thirteen fourteen fifteen sixteen seventeen eighteen nineteen"
 const tens = "twenty thirty forty fifty sixty"
 
-// A page or a double-page spread, with the number that its writer gave it.
-pub data Folio { number: Int, is_spread: Bool }
+// A page or a double-page spread, with the numbers that its writer gave it.
+pub data Folio { number: Int, is_spread: Bool, second_number: Int? = none }
+
+// A spread goes by the number of either of its pages.
+pub fn Folio.repeats(self, earlier: Folio) -> Bool {
+  @number == earlier.number or (not @is_spread and earlier.second_number == @number)
+}
 
 pub data Heading { folio: Folio?, starts_panel: Bool, description: Text }
 
 // A number at the start of some text, and all that follows it.
 type Number { value: Int, rest: Str }
 
-// Reads a line such as "PAGE TWO", "PAGES 2-3" or "Panel 3. A jetty."
+// Reads a line such as "PAGE TWO", "PAGES 2-3", "Panel 3. A jetty." or "PAGE 1, PANEL 2".
 pub fn parse(line: Str) -> Heading? {
-  if numbered(line, "panel") is some(panel) {
-    return Heading { folio: none, starts_panel: true, description: description_in(panel.rest) }
-  }
+  (folio, rest) = read_folio(line) else return read_panel(line, none)
+  read_panel(unicode.split_prefix_where(rest, parts_halves).1, folio)
+    else Heading { folio, starts_panel: false, description: description_in(rest) }
+}
 
-  (folio, rest) = try read_folio(line)
-  Heading { folio, starts_panel: false, description: description_in(rest) }
+fn read_panel(text: Str, folio: Folio?) -> Heading? {
+  panel = try numbered(text, "panel")
+  Heading { folio, starts_panel: true, description: description_in(panel.rest) }
 }
 
 fn read_folio(line: Str) -> (Folio, Str)? {
@@ -29,7 +36,8 @@ fn read_folio(line: Str) -> (Folio, Str)? {
 
   first = try numbered(line, "pages")
   second = joined_number(unicode.trim(first.rest))
-  (Folio { number: first.value, is_spread: true }, second?.rest else first.rest)
+  folio = Folio { number: first.value, is_spread: true, second_number: second?.value }
+  (folio, second?.rest else first.rest)
 }
 
 // Reads "-3", "& 3" or "AND THREE".
@@ -76,5 +84,7 @@ fn description_in(rest: Str) -> Text {
 fn closes_number(char: Char) -> Bool {
   is_dash(char) or char is '.' | ',' | ':' | ';' | '!' | '?' | '…' | ')' | ']' | '/' | '|'
 }
+
+fn parts_halves(char: Char) -> Bool { char.is_space() or is_dash(char) or char is ',' | '.' | ':' }
 
 fn is_dash(char: Char) -> Bool { unicode.category(char) == :dash_punctuation }

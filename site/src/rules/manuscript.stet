@@ -70,10 +70,15 @@ fn Reader.take_line(edit self, line: Str) {
 }
 
 fn Reader.take_heading(edit self, heading: Heading) {
-  if heading.folio is not none {
-    @finish_page()
-    @script.pages.push([])
-    @folio = heading.folio
+  if heading.folio is some(folio) {
+    is_same_page = heading.starts_panel and @folio is some(earlier) and folio.repeats(earlier)
+    if not is_same_page {
+      @finish_page()
+      @script.pages.push([])
+    }
+
+    // A page is a spread if any of its headings says so.
+    if not is_same_page or folio.is_spread { @folio = folio }
   }
 
   append(edit @notes, heading.description)
