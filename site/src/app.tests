@@ -96,3 +96,10 @@ test "a callout's ring is on what it flags" {
   expect rings[0].overlaps(tab.bounding_box(answer))
   expect rings[2].overlaps(tab.bounding_box("Face of ODO in panel 4"))
 }
+
+test "the sample's crowding callouts name their panels" {
+  tab = open_tab("/")
+  expect tab.texts(css(".callout .detail")).last() == "Balloons fill 39% of panel 4"
+  tab.click("Page 2")
+  expect tab.texts(css(".callout .detail")).last() == "Balloons fill 39% of panel 3"
+}
