@@ -56,3 +56,16 @@ test "a damaged file is refused, and a text file is shown before it's lettered" 
   tab.click("Cancel")
   expect tab.is_disabled("Undo")
 }
+
+test "whichever panel is crowded, its flag names it on the proof and in the script" {
+  crowded = each(1..=4)
+  speech = "BO: {"It is a very long way up those stairs. ".repeat(12)}\n"
+  panels = List.filled_by(4, at => "PANEL 9\n{if at + 1 == crowded { speech } else { "" }}")
+  tab = open_tab("/")
+  choose(tab, "Paste a script or open a file…")
+  tab.paste("Script to letter", panels.join(""))
+  tab.click("Letter it")
+  detail = "Balloons fill {tab.texts(css(".chart .over .percent"))[0]} of panel {crowded}"
+  expect tab.texts(css(".callout .detail")).last() == detail
+  expect tab.texts(css(".snag")).last() == "Crowded panel. {detail}."
+}
