@@ -101,7 +101,8 @@ scripts are only tested.
   its balloons is nearest to where it points.
 - A question is a balloon with a question mark, and its answer is the next speech in that panel by
   someone else. Any other departure from the script is "read out of order".
-- A panel is crowded when its balloons' areas add up to over 35% of it, to the nearest percent.
+- A panel is crowded when its balloons' areas add up to over 35% of it, to the nearest percent. Its
+  flag names it, since the label may have to stand in another panel.
 - Suggested cuts take English fillers first, and then whole sentences. They never take an emphasized
   word, or the whole of a question or of a speech's last sentence.
 - A new balloon looks for room while it's first being typed, and then stays put. A linked balloon

@@ -22,8 +22,8 @@ pub data Callout { flag: Flag, label: Rect, leader: Segment }
 
 pub fn place(scenes: [Scene]) -> List<Callout> {
   var taken = scenes.flat_map(obstacles), placed = List<Callout>()
-  for scene in scenes {
-    for flag in flags.find(scene) {
+  for at, scene in scenes {
+    for flag in flags.find(scene, at + 1) {
       callout = best_callout(flag, scene, taken)
       taken.push(callout.label.grown(8))
       taken.append(boxes_along(callout.leader))

@@ -5,7 +5,7 @@ import ./sample
 const first = Place { page: 0, panel: 0 }
 
 fn flags_in_first_panel(comic: Comic) -> List<flags.Flag> {
-  flags.find(lettering.letter_page(comic.pages[0])[0])
+  flags.find(lettering.letter_page(comic.pages[0])[0], 1)
 }
 
 type Length = Int where 1 <= it <= 25

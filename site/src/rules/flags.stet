@@ -21,7 +21,7 @@ pub table Problem | title: Str {
 // the one to look at.
 pub data Flag { problem: Problem, detail: Text, at: Point?, balloon: Int }
 
-pub fn find(scene: Scene) -> List<Flag> {
+pub fn find(scene: Scene, panel_number: Int) -> List<Flag> {
   // A balloon that leaves its panel is never passed over.
   claim every at, balloon in scene.balloons {
     if spills(balloon, scene) {
@@ -34,7 +34,7 @@ pub fn find(scene: Scene) -> List<Flag> {
     + covered_faces(scene)
     + overflows(scene)
     + overlaps(scene)
-    + crowd(scene)
+    + crowd(scene, panel_number)
 }
 
 pub fn reading_order(scene: Scene) -> List<Int> {
@@ -165,8 +165,9 @@ fn overlaps(scene: Scene) -> List<Flag> {
   found
 }
 
-fn crowd(scene: Scene) -> List<Flag> {
+// This names its panel, since its label may have to stand in another.
+fn crowd(scene: Scene, panel_number: Int) -> List<Flag> {
   if not crowding.is_crowded(scene) { return [] }
-  detail = "Balloons fill {crowding.percent(scene)}% of it"
+  detail = "Balloons fill {crowding.percent(scene)}% of panel {panel_number}"
   [Flag { problem: :crowded, detail, at: none, balloon: 0 }]
 }

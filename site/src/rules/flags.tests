@@ -2,7 +2,7 @@ import ./speeches { Speech }
 import ./staging { face_at, scene_of, speech_at, spot }
 
 fn said(scene: Scene) -> List<Text> {
-  find(scene).map(flag => "{flag.problem.title}: {flag.detail}")
+  find(scene, 3).map(flag => "{flag.problem.title}: {flag.detail}")
 }
 
 test "a well-staged panel has no flags, and nor has a silent one" {
@@ -42,7 +42,7 @@ test "tails cross when the speakers stand the wrong way round" {
   speeches = [speech_at(1, "Odo", "Oh.", 200, 100), speech_at(2, "Wren", "Oh.", 800, 100)]
   scene = scene_of(speeches, faces: [face_at(3, "Odo", 800, 700), face_at(4, "Wren", 200, 700)])
   expect said(scene) == ["Crossed tails: ODO’s and WREN’s"]
-  expect find(scene)[0].at is some(at) and at.distance_to(Point { x: 500, y: 400 }) < 3.0
+  expect find(scene, 3)[0].at is some(at) and at.distance_to(Point { x: 500, y: 400 }) < 3.0
 }
 
 test "a covered face is named" {
@@ -75,5 +75,5 @@ test "a panel is crowded once its balloons fill over 35%" {
   scene.balloons[0].oval = geometry.circle(scene.frame.center(), 334)
   expect crowding.percent(scene) == 35 and said(scene).is_empty()
   scene.balloons[0].oval = geometry.circle(scene.frame.center(), 339)
-  expect said(scene) == ["Crowded panel: Balloons fill 36% of it"]
+  expect said(scene) == ["Crowded panel: Balloons fill 36% of panel 3"]
 }

@@ -43,7 +43,7 @@ test "dialogue needs no headings" {
 
 test "a script is lettered cleanly, as a comic that can be saved" {
   comic = parse(script).to_comic()
-  expect lettering.letter_page(comic.pages[0]).flat_map(flags.find).is_empty()
+  expect lettering.letter_page(comic.pages[0]).flat_map(scene => flags.find(scene, 1)).is_empty()
   expect Set.of(comic.ids()).size == 8
 }
 

@@ -2,7 +2,7 @@ import ./flags { Problem }
 import ./lettering
 
 fn problems(page: Page) -> List<List<Problem>> {
-  lettering.letter_page(page).map(scene => flags.find(scene).map(flag => flag.problem))
+  lettering.letter_page(page).map(scene => flags.find(scene, 1).map(flag => flag.problem))
 }
 
 test "the sample has just the faults that were planted in it" {

@@ -32,7 +32,7 @@ pub view PanelScript(section: Section, board: sortable.board<Speech, Int>) {
         <SpeechRow speech={speech} place={@place} turn={turn}/>
       }
     </sortable.Column>
-    <Snags scene={section.scene}/>
+    <Snags scene={section.scene} place={@place}/>
     <AddButtons panel={@panel} place={@place}/>
   </article>
 }
@@ -57,8 +57,8 @@ view Heading(panel: Panel, place: Place, word_count: Int) {
   ></textarea>
 }
 
-view Snags(scene: Scene) {
-  live found = flags.find(scene)
+view Snags(scene: Scene, place: Place) {
+  live found = flags.find(scene, place.panel + 1)
 
   for at, flag in @found key at {
     balloon = scene.balloons[flag.balloon]
