@@ -37,8 +37,8 @@ number. It's never a cue. The rest of the line describes the panel, or the page'
   it. A word, an opening parenthesis, a quotation mark or a star stays, as in `PANEL 1—Wide shot.`
 - Pages are numbered by their order, and a script that has over nine panels on one is refused.
 - PAGES is a spread, which makes two pages whatever its numbers are. Its panels go on the first, and
-  the second has one blank panel. A dash, AND or & may join a second number to the first, so
-  `PAGES 4—Two armies` is described as "armies".
+  the second has one blank panel. A dash, AND or & may join a second number to the first. If
+  that's no higher and a word follows, as in `PAGES 4—Two armies`, it starts the description.
 - `PAGE 1, PANEL 2` starts a panel. It also starts a page, unless its page number is that of the page
   heading before it, or either number of the spread that it's in. `PAGES 2-3, PANEL 2` likewise stays
   in that spread. A comma, a full stop, a colon, a dash or only a space may part the two halves.

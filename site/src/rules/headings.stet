@@ -35,15 +35,20 @@ fn read_folio(line: Str) -> (Folio, Str)? {
   }
 
   first = try numbered(line, "pages")
-  second = joined_number(unicode.trim(first.rest))
+  second = second_page(first)
   folio = Folio { number: first.value, is_spread: true, second_number: second?.value }
   (folio, second?.rest else first.rest)
 }
 
-// Reads "-3", "& 3" or "AND THREE".
-fn joined_number(text: Str) -> Number? {
+// Reads the "-3", "& 3" or "AND THREE" that follows a spread's first number.
+fn second_page(first: Number) -> Number? {
+  text = unicode.trim(first.rest)
   (joiner, rest) = unicode.split_prefix_where(text, char => is_dash(char) or char == '&')
-  if joiner.is_empty() { numbered(text, "and") } else { read_number(unicode.trim(rest)) }
+  second = if joiner.is_empty() { try numbered(text, "and") } else { try read_number(unicode.trim(rest)) }
+
+  // In "PAGES 4—Two armies", it starts the description.
+  is_word_next = not first_word(unicode.trim(second.rest)).0.is_empty()
+  if second.value <= first.value and is_word_next { none } else { second }
 }
 
 fn numbered(text: Str, keyword: Str) -> Number? {

@@ -132,6 +132,11 @@ test "a spread makes two pages, and has its panels on the first" {
   expect pasted("PAGES 1 and a map / PAGES 3-9") == [["and a map"], [""], [""], [""]]
 }
 
+test "a spread's description may start with a number" {
+  expect pasted("PAGES 4—Two armies / PAGES 6 - 6 panels / PAGES 22-3 (wide) / PAGES 24-25 Sea")
+    == [["Two armies"], [""], ["6 panels"], [""], ["(wide)"], [""], ["Sea"], [""]]
+}
+
 test "page 1 needs no heading before a spread" {
   expect pasted("{each("", "Tides / PANEL 1 / ")}ANN: Look. / PAGES 2-3 / PANEL 1 / BO: The city.")
     == [[" [ANN|spoken|Look.]"], [" [BO|spoken|The city.]"], [""]]
