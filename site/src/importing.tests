@@ -69,3 +69,31 @@ test "whichever panel is crowded, its flag names it on the proof and in the scri
   expect tab.texts(css(".callout .detail")).last() == detail
   expect tab.texts(css(".snag")).last() == "Crowded panel. {detail}."
 }
+
+test "a pasted spread, long name and joint heading reach the right balloons and pages" {
+  tab = open_tab("/")
+  choose(tab, "Paste a script or open a file…")
+  tab.paste(
+    "Script to letter",
+    """
+      PAGE 1, PANEL 1—Wide shot.
+      1ST COP: Freeze!
+      MAN IN THE HAT: Go *away*.
+      PAGE 1, PANEL 2
+      ANN: Look.
+      PAGES 2–3
+      BO: The city.
+      PAGE 4
+      ANN: Home.
+      """,
+  )
+  expect tab.is_visible("Found 4 pages, 5 panels and 5 lines of dialogue.")
+  tab.click("Letter it")
+  expect tab.value("What panel 1 shows") == "Wide shot."
+  expect tab.is_visible("1ST COP: Freeze!") and tab.is_visible("MAN IN THE HAT: Go away.")
+  expect tab.texts(css("#sheet tspan.bold")) == ["AWAY"]
+  for at, words in ["FREEZE! GO AWAY. LOOK.", "THE CITY.", "", "HOME."] {
+    tab.click("Page {at + 1}")
+    expect tab.texts(css("#sheet .word")).join(" ") == words
+  }
+}
