@@ -92,8 +92,11 @@ is *above* another if the other starts below its middle, and the reader takes th
 that has nothing unread above it. It's proved that this order has each of a panel's balloons once,
 and never goes back to one that's above, or to one that starts further left and no lower.
 
-The other flags, the crowding figures, the suggested cuts, the note and the reading of pasted
-scripts are only tested.
+**Every word of a pasted script lands exactly once,** in the title, a description, a speaker's name
+or a speech. Only the headings' keywords and numbers, line numbers and directions may go, and a cue
+or a heading is never lettered as part of the speech before it. This is only tested.
+
+The other flags, the crowding figures, the suggested cuts and the note are only tested.
 
 ## Choices that the brief left open
 
