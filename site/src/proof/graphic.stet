@@ -41,7 +41,8 @@ pub view Graphic() {
 }
 
 view Headline() {
-  live count = List.filled_by(editor.scenes.size, at => flags.find(editor.scenes[at], at + 1).size).sum()
+  live count =
+    List.filled_by(editor.scenes.size, at => flags.find(editor.scenes[at], at + 1).size).sum()
 
   <h2 id="headline">
     "Page {editor.page_index + 1} "

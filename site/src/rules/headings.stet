@@ -44,7 +44,11 @@ fn read_folio(line: Str) -> (Folio, Str)? {
 fn second_page(first: Number) -> Number? {
   text = unicode.trim(first.rest)
   (joiner, rest) = unicode.split_prefix_where(text, char => is_dash(char) or char == '&')
-  second = if joiner.is_empty() { try numbered(text, "and") } else { try read_number(unicode.trim(rest)) }
+  second = if joiner.is_empty() {
+    try numbered(text, "and")
+  } else {
+    try read_number(unicode.trim(rest))
+  }
 
   // In "PAGES 4—Two armies", it starts the description.
   is_word_next = not first_word(unicode.trim(second.rest)).0.is_empty()
