@@ -20,6 +20,13 @@ test "only the pronoun gets an I with crossbars" {
   expect capitals_of("ski")[2].glyph != alphabet.crossbar_i
 }
 
+test "the pen makes a capital bold just if its letter is" (emphasis: List<Bool>) {
+  (char, capitals) = each(('a', 1), ('é', 1), ('ß', 2))
+  word = Word { letters: emphasis.map(is_bold => Letter { char, is_bold }) }
+  expect pen(word)?.map(capital => capital.is_bold)
+    == emphasis.flat_map(is_bold => List.filled(capitals, is_bold))
+}
+
 test "accents sit on their letters" {
   expect capitals_of("café").map(capital => capital.accents.is_empty()) == [true, true, true, false]
   expect capitals_of("ß") == capitals_of("ss")

@@ -1,5 +1,6 @@
 // Reads a line of dialogue as words, in which *stars* mark the emphasis, and writes words back.
 import unicode
+import ./markup
 
 const titles: List<Text> = ["mr.", "mrs.", "ms.", "dr.", "st.", "prof.", "capt.", "sgt.", "lt."]
 
@@ -32,8 +33,16 @@ pub fn Word.ends_sentence(self) -> Bool {
 
 // The word in stretches that are each all bold or all plain.
 pub fn Word.runs(self) -> List<Word> {
+  claim result.flat_map(run => run.letters) == @letters
+  claim every run in result {
+    every letter in run.letters { letter.is_bold == run.letters[0].is_bold }
+  }
+
   var runs = List<Word>()
   for at, letter in @letters {
+    invariant runs.flat_map(run => run.letters) == @letters[..at]
+    invariant at == 0 or runs.last()?.letters.first()?.is_bold == @letters[at - 1].is_bold
+
     if at == 0 or @letters[at - 1].is_bold != letter.is_bold { runs.push(Word { letters: [] }) }
     runs[runs.size - 1].letters.push(letter)
   }
@@ -42,8 +51,27 @@ pub fn Word.runs(self) -> List<Word> {
 }
 
 pub fn parse(text: Str) -> List<Word> {
-  chars = unicode.nfc(text).chars.list()
+  // A tidy line gives just its words, and just the letters between its stars are bold.
+  spec typed = chars_of(text)
+  claim if markup.is_tidy(typed) { letters_of(result) == markup.words_in(typed) }
+  claim every word in result { is_whole(word) }
+
+  chars = chars_of(text)
   split_at_spaces(without_markup(chars, roles_of(chars)))
+}
+
+// An accent is joined to its letter here, if Unicode has one character for the two.
+fn chars_of(text: Str) -> List<Char> {
+  claim result.map(char => Int(char)) == utf8_chars(unicode.nfc(text))
+
+  unicode.nfc(text).chars.list()
+}
+
+pub spec fn letters_of(words: [Word]) -> [[Letter]] { words.map(word => word.letters) }
+
+// Whether this is one word, and not none or several.
+pub spec fn is_whole(word: Word) -> Bool {
+  word.letters.size > 0 and every letter in word.letters { not markup.parts_words(letter.char) }
 }
 
 // A no-break space is part of its word.
@@ -51,11 +79,55 @@ fn is_space(char: Char) -> Bool { char.is_space() and char is not '\u{a0}' | '\u
 
 fn can_be_markup(char: Char) -> Bool { char is '*' | '\\' }
 
+// The role of the last of these characters, in a tidy line.
+spec fn last_role(chars: [Char]) -> Role {
+  state = markup.state_after(chars)
+  if state.latest is not :letter | :space {
+    :markup
+  } else if state.stars > 0 {
+    :bold
+  } else {
+    :plain
+  }
+}
+
+spec fn are_tidy_roles(roles: [Role], chars: [Char]) -> Bool {
+  roles.size == chars.size and every at in 0..chars.size { roles[at] == last_role(chars[..at + 1]) }
+}
+
+// `opening` has where the phrase that's open at `at` starts, and how many stars it starts with.
+spec fn is_open_at(opening: (Int, Int)?, chars: [Char], at: Int) -> Bool {
+  require 0 <= at <= chars.size
+
+  (start, stars) = opening else return markup.state_after(chars[..at]).stars == 0
+  stars == markup.state_after(chars[..at]).stars
+    and 0 <= start < start + stars <= at
+    and every i in start..start + stars { last_role(chars[..i + 1]) == :markup }
+}
+
 fn roles_of(chars: [Char]) -> List<Role> {
+  claim if markup.is_tidy(chars) { are_tidy_roles(result, chars) }
+
   var roles = List.filled(chars.size, Role.plain)
   var opening: (Int, Int)? = none
   var at = 0
   while at < chars.size {
+    invariant 0 <= at <= chars.size and roles.size == chars.size
+    invariant if markup.is_tidy(chars) { markup.is_between_marks(chars, at) }
+    invariant if markup.is_tidy(chars) { is_open_at(opening, chars, at) }
+    invariant if markup.is_tidy(chars) {
+      every i, role in roles {
+        if i >= at {
+          role == :plain
+        } else if opening is some((start, stars)) and i >= start {
+          i < start + stars or last_role(chars[..i + 1]) == in_phrase(role)
+        } else {
+          role == last_role(chars[..i + 1])
+        }
+      }
+    }
+
+    proof markup.reads_on(chars, at)
     if chars[at] == '\\' and chars.get(at + 1) is some(next) and can_be_markup(next) {
       roles[at] = :markup
       at += 2
@@ -79,6 +151,10 @@ fn roles_of(chars: [Char]) -> List<Role> {
 
 // `roles` runs from the opening stars to the closing ones.
 fn emphasize(edit roles: [Role], stars: Int) {
+  claim every at, before in old roles {
+    roles[at] == if stars <= at < roles.size - stars { in_phrase(before) } else { Role.markup }
+  }
+
   for at in 0..roles.size {
     if at < stars or at >= roles.size - stars {
       roles[at] = :markup
@@ -88,13 +164,25 @@ fn emphasize(edit roles: [Role], stars: Int) {
   }
 }
 
+spec fn in_phrase(role: Role) -> Role {
+  if role == :plain { :bold } else { role }
+}
+
 fn without_markup(chars: [Char], roles: [Role]) -> List<Letter> {
   // However the stars were paired, nothing but a star or a backslash can go missing.
   claim result.map(letter => letter.char).filter(char => not can_be_markup(char))
     == chars.filter(char => not can_be_markup(char))
+  claim if markup.is_tidy(chars) and are_tidy_roles(roles, chars) {
+    result == markup.letters_in(chars)
+  }
 
   var letters = List<Letter>()
   for at, char in chars {
+    invariant if markup.is_tidy(chars) and are_tidy_roles(roles, chars) {
+      letters == markup.letters_in(chars[..at])
+    }
+
+    proof markup.stays_untidy(chars, at + 1)
     if can_be_markup(char) and roles[at] == :markup { continue }
     letters.push(Letter { char, is_bold: roles[at] == :bold })
   }
@@ -104,9 +192,14 @@ fn without_markup(chars: [Char], roles: [Role]) -> List<Letter> {
 
 fn split_at_spaces(letters: [Letter]) -> List<Word> {
   claim result.flat_map(word => word.letters) == letters.filter(letter => not is_space(letter.char))
+  claim letters_of(result) == markup.words_of(letters)
+  claim every word in result { is_whole(word) }
 
   var words = List<Word>(), current = List<Letter>()
-  for letter in letters {
+  for at, letter in letters {
+    invariant letters_of(words) == markup.parted(letters[..at]).ended
+    invariant current == markup.parted(letters[..at]).open
+
     if not is_space(letter.char) {
       current.push(letter)
     } else if not current.is_empty() {

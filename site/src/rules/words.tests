@@ -28,6 +28,55 @@ test "stars that mark nothing are lettered" {
   expect shown(`\*sigh\*`) == ["*sigh*"]
 }
 
+// An escaped character, a run of stars, or any other character.
+fn tokens_of(text: Str) -> List<Text> {
+  var tokens = List<Text>()
+  for char in text.chars {
+    previous = tokens.last() else ""
+    if (previous == `\` and char is '*' | '\\') or (previous.starts_with("*") and char == '*') {
+      tokens[tokens.size - 1].push_char(char)
+    } else {
+      tokens.push("{char}")
+    }
+  }
+
+  tokens
+}
+
+// A plain version of `parse`, which looks back from each run of stars for the one that it closes.
+fn plainly_parsed(text: Str) -> List<Word> {
+  tokens = tokens_of(text)
+  var pairs = List<(Int, Int)>()
+  for end, token in tokens {
+    from = (pairs.last()?.1 else -1) + 1
+    openers = List.filled_by(end - from, at => from + at)
+    start =
+      openers.last_where(at => tokens[at] is "*" | "**" and tokens[at + 1] != " ") else continue
+    if token == tokens[start] and tokens[end - 1] != " " { pairs.push((start, end)) }
+  }
+
+  var found: List<Word> = [Word { letters: [] }]
+  for at, token in tokens {
+    if token == " " { found.push(Word { letters: [] }) }
+    if token == " " or pairs.any(((start, end)) => at == start or at == end) { continue }
+    is_bold = pairs.any(((start, end)) => start < at < end)
+    is_escape = token.size == 2 and token.starts_with(`\`)
+    for char in token[if is_escape { 1 } else { 0 }..].chars {
+      found[found.size - 1].letters.push(Letter { char, is_bold })
+    }
+  }
+
+  found.filter(word => not word.letters.is_empty())
+}
+
+test "every short line, tidy or not, is read as the plain version reads it" {
+  var lines: List<Text> = [""]
+  for _ in 0..8 {
+    lines = lines.flat_map(line => ["a", " ", "*", `\`].map(key => "{line}{key}"))
+    for line in lines { expect (line, parse(line)) == (line, plainly_parsed(line)) }
+  }
+}
+
 type Key = a | star | backslash | question
 
 table typed(key: Key) -> Char {
