@@ -214,20 +214,91 @@ fn split_at_spaces(letters: [Letter]) -> List<Word> {
 
 // The text that `parse` reads as these words.
 pub fn write(words: [Word]) -> Text {
-  var text = "", is_bold = false
+  // `parse` joins an accent to its letter, so this leaves out words in which the two are apart.
+  claim if words.all(is_whole) and unicode.nfc(result) == result {
+    if parse(result) returns read_back { read_back == words }
+  }
+
+  chars = with_markup(words)
+  text = text_of(chars)
+  proof reads_back(text, chars, words)
+  text
+}
+
+proof fn reads_back(text: Str, chars: [Char], words: [Word]) {
+  require utf8_chars(text) == chars.map(char => Int(char))
+  claim if markup.is_tidy(chars)
+      and markup.words_in(chars) == letters_of(words)
+      and unicode.nfc(text) == text {
+    if parse(text) returns read_back { read_back == words }
+  }
+}
+
+fn text_of(chars: [Char]) -> Text {
+  claim utf8_chars(result) == chars.map(char => Int(char))
+
+  var text = ""
+  for char in chars { text.push_char(char) }
+  text
+}
+
+fn with_markup(words: [Word]) -> List<Char> {
+  claim if words.all(is_whole) {
+    markup.is_tidy(result) and markup.words_in(result) == letters_of(words)
+  }
+
+  var chars = List<Char>(), is_bold = false
   for index, word in words {
+    invariant if words.all(is_whole) {
+      ends_at_letter(chars, is_bold, index > 0)
+        and markup.words_in(chars) == letters_of(words[..index])
+    }
+
     for at, letter in word.letters {
-      if is_bold and not letter.is_bold { text.push('*') }
-      if index > 0 and at == 0 { text.push(' ') }
-      if letter.is_bold and not is_bold { text.push('*') }
-      if can_be_markup(letter.char) { text.push('\\') }
-      text.push_char(letter.char)
+      invariant if words.all(is_whole) { ends_at_letter(chars, is_bold, index > 0 or at > 0) }
+      invariant if words.all(is_whole) and at == 0 {
+        markup.words_in(chars) == letters_of(words[..index])
+      }
+
+      invariant if words.all(is_whole) and at > 0 {
+        parted_in(chars)
+          == markup.Parted { ended: letters_of(words[..index]), open: word.letters[..at] }
+      }
+
+      add_letter(edit chars, letter, is_bold, index > 0 and at == 0)
       is_bold = letter.is_bold
     }
   }
 
-  if is_bold { text.push('*') }
-  text
+  if is_bold { chars.push('*') }
+  chars
+}
+
+spec fn parted_in(chars: [Char]) -> markup.Parted { markup.parted(markup.letters_in(chars)) }
+
+spec fn ends_at_letter(chars: [Char], is_bold: Bool, has_begun: Bool) -> Bool {
+  if not has_begun { return chars.size == 0 and not is_bold }
+  markup.state_after(chars) == markup.State { latest: :letter, stars: if is_bold { 1 } else { 0 } }
+}
+
+fn add_letter(edit chars: List<Char>, letter: Letter, was_bold: Bool, needs_space: Bool) {
+  spec before = parted_in(old chars)
+  claim if ends_at_letter(old chars, was_bold, needs_space or old chars.size > 0)
+      and not markup.parts_words(letter.char) {
+    ends_at_letter(chars, letter.is_bold, true)
+      and parted_in(chars)
+        == if needs_space {
+          markup.Parted { ended: markup.finished(before), open: [letter] }
+        } else {
+          markup.Parted { ..before, open: before.open + [letter] }
+        }
+  }
+
+  if was_bold and not letter.is_bold { chars.push('*') }
+  if needs_space { chars.push(' ') }
+  if letter.is_bold and not was_bold { chars.push('*') }
+  if can_be_markup(letter.char) { chars.push('\\') }
+  chars.push(letter.char)
 }
 
 // The words with no marks of emphasis.

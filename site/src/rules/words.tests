@@ -93,3 +93,16 @@ test "written words read back with their emphasis" (keys: List<List<(Key, Bool)>
 
   expect parse(write(words)) == words
 }
+
+// These include an accent, and the two halves of a Korean syllable, which Unicode joins up.
+const joining_keys: List<Text> = ["e", "\u{301}", "\u{1100}", "\u{1161}", " ", "*", `\`]
+
+test "whatever was typed is written back with its accents as they were" {
+  var lines: List<Text> = [""]
+  for _ in 0..5 {
+    lines = lines.flat_map(line => joining_keys.map(key => "{line}{key}"))
+    for line in lines {
+      expect (line, parse(write(parse(line)))) == (line, parse(line))
+    }
+  }
+}
