@@ -2,7 +2,7 @@
 // in the same place on every device, and so that the rules can measure type without a browser.
 
 // `strokes` is an SVG path. A capital runs from y = 0 down to the baseline at y = 20.
-pub data Glyph { width: Int, strokes: Text }
+pub data Glyph { width: Size, strokes: Text }
 
 // Letterers keep the I with crossbars for the pronoun.
 pub const crossbar_i = Glyph { width: 9, strokes: "M0 .5L9 0M4.7 .3L4.3 19.7M0 20L9 19.5" }
@@ -12,7 +12,7 @@ pub fn glyph(capital: Char) -> Glyph? {
   Glyph { width, strokes }
 }
 
-table drawing(capital: Char) -> (Int, Str)? {
+table drawing(capital: Char) -> (Size, Str)? {
   'A'         => (15, "M0 20Q3 9 7.5 0Q12 9 15 20M2.2 13.6L12.6 12.4")
   'B'         => (13, "M.6 .8L.4 20M0 1Q12-1.8 11.5 4.5Q11 8.5 3 9.8Q13.5 8 13 14Q12.5 19.5 0 20")
   'C'         => (14, "M13 2.5C8-3.2 0 2 0 11C0 21.5 9 22 14 16.5")

@@ -37,6 +37,10 @@ pub fn Lettered.words(self) -> List<Word> { @lines.flat_map(line => line) }
 
 spec fn words_in(balloon: Lettered) -> [Word] { balloon.lines.flat_map(line => line) }
 
+spec fn holds_its_words(balloon: Lettered) -> Bool {
+  stacks.encloses(balloon.oval.half_width, balloon.oval.half_height, balloon.lines)
+}
+
 pub fn letter_page(page: Page) -> List<Scene> {
   frames = page.layout().frames()
   List.filled_by(page.panels.size, at => letter_panel(page.panels[at], frames[at]))
@@ -56,6 +60,10 @@ pub fn letter_panel(panel: Panel, frame: Rect) -> Scene {
   // Every scripted word appears exactly once, in order, with its emphasis.
   claim result.balloons.flat_map(words_in) == panel.speeches.flat_map(speech => speech.words())
   claim every balloon in result.balloons { stacks.bulges(balloon.lines) }
+
+  // So words can't leave the panel without their oval, which is flagged.
+  claim every balloon in result.balloons { holds_its_words(balloon) }
+  claim result.frame == frame
 
   var balloons = List<Lettered>(), tails = List<Tail>()
   for speech in panel.speeches {
@@ -82,6 +90,7 @@ pub fn letter_speech(speech: Speech, frame: Rect) -> List<Lettered> {
       and 0 <= balloon.part < speech.balloons.size
       and balloon.oval.center == speech.balloons[balloon.part].spot.point_in(frame)
       and stacks.bulges(balloon.lines)
+      and holds_its_words(balloon)
   }
 
   parts = speech.words_by_balloon()

@@ -58,6 +58,7 @@ pub fn Speech.words_by_balloon(self) -> List<List<Word>> {
 // The saved breaks are only trusted if they still make an oval of these words.
 pub fn Balloon.stack(self, said: [Word]) -> Stack {
   claim result.lines.flat_map(line => line) == said and stacks.bulges(result.lines)
+  claim stacks.encloses(result.half_width, result.half_height, result.lines)
 
   stacks.with_breaks(said, @breaks) else stacks.best(said)
 }

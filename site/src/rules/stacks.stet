@@ -1,4 +1,5 @@
 // Breaks a balloon's words into lines that stack as an oval, and fits the oval round them.
+import ./ellipses
 import ./geometry { Oval, Point, rounded }
 import ./line_breaks
 import ./pieces
@@ -8,6 +9,9 @@ import ./words { Word }
 // The least air between the corner of a line and the outline.
 const side_padding = 10
 const top_padding = 7
+
+// The air that the claims promise on every side, whatever the padding is.
+const least_air = 7
 
 // Width over height. A balloon looks best near the first, and isn't offered far outside the others.
 const best_aspect = 1.6
@@ -31,11 +35,37 @@ pub spec fn bulges(lines: [List<Word>]) -> Bool {
   }
 }
 
+// Every line lies inside an oval of this size that's centered on them, with air to spare.
+pub spec fn encloses(half_width: Int, half_height: Int, lines: [List<Word>]) -> Bool {
+  half_width > 0 and half_height > 0 and every at, line in lines {
+    clears_line(half_width, half_height, typesetting.line_width(line), at, lines.size)
+  }
+}
+
+spec fn clears(half_width: Int, half_height: Int, widths: [Int]) -> Bool {
+  half_width > 0 and half_height > 0 and every line, width in widths {
+    clears_line(half_width, half_height, width, line, widths.size)
+  }
+}
+
+spec fn clears_line(half_width: Int, half_height: Int, width: Int, line: Int, count: Int) -> Bool {
+  ellipses.is_within(side_reach(width), line_reach(line, count), half_width, half_height)
+}
+
+// These run from the middle of a balloon to the far edge of the air round a line.
+spec fn side_reach(width: Int) -> Int { width / 2 + 1 + least_air }
+
+spec fn line_reach(line: Int, count: Int) -> Int {
+  ((2 * line + 1 - count) * leading / 2).abs() + cap_height / 2 + least_air
+}
+
 // The stack with these breaks, or none if that has an empty line or isn't widest in the middle.
 pub fn with_breaks(said: [Word], breaks: [Int]) -> Stack? {
   claim if result is some(stack) {
     stack.lines.flat_map(line => line) == said and bulges(stack.lines)
   }
+
+  claim if result is some(stack) { encloses(stack.half_width, stack.half_height, stack.lines) }
 
   lines = pieces.cut(said, breaks)
   if lines.size > 1 and lines.any(line => line.is_empty()) { return none }
@@ -46,6 +76,8 @@ pub fn with_breaks(said: [Word], breaks: [Int]) -> Stack? {
 }
 
 fn fitted(breaks: [Int], take lines: List<List<Word>>) -> Stack {
+  claim result.lines == old lines and encloses(result.half_width, result.half_height, result.lines)
+
   (half_width, half_height) = fit_oval(lines.map(line => typesetting.line_width(line)))
   Stack { breaks, lines, half_width, half_height }
 }
@@ -53,6 +85,7 @@ fn fitted(breaks: [Int], take lines: List<List<Word>>) -> Stack {
 // If the search finds no oval, the words go on one line.
 pub fn best(said: [Word]) -> Stack {
   claim result.lines.flat_map(line => line) == said and bulges(result.lines)
+  claim encloses(result.half_width, result.half_height, result.lines)
 
   breaks = candidates(said).min_by(ugliness)?.breaks else []
   with_breaks(said, breaks) else fitted([], pieces.cut(said, []))
@@ -100,28 +133,71 @@ fn ugliness(stack: Stack) -> Int {
 
 // The half width and half height of the smallest oval that clears the corners of every line.
 fn fit_oval(widths: [Int]) -> (Int, Int) {
-  text_reach = corner_height(0, widths.size)
-  ovals = List.filled_by(12, step => {
-    half_height = text_reach + 8 + step * text_reach / 20
-    (half_width_for(widths, half_height), half_height)
-  })
+  proved require every width in widths { width >= 0 }
+  claim clears(result.0, result.1, widths)
 
-  (half_width, half_height) =
-    ovals.min_by(((across, down)) => across * down) else panic("there are twelve")
+  text_reach = corner_height(0, widths.size)
+  half_height = List
+      .filled_by(12, step => text_reach + 8 + step * text_reach / 20)
+      .min_by(down => half_width_for(widths, down) * down)
+    else panic("there are twelve")
+  half_width = half_width_for(widths, half_height)
 
   // One long line would otherwise get a cigar.
-  (half_width, max(half_height, min(half_width / 3, 2 * text_reach + 16)))
+  taller = max(half_height, min(half_width / 3, 2 * text_reach + 16))
+  prove every line, width in widths {
+    clears_line(half_width, taller, width, line, widths.size)
+  } by {
+    stays_clear(half_width, half_height, half_width, taller, width, line, widths.size)
+  }
+
+  (half_width, taller)
 }
 
 fn half_width_for(widths: [Int], half_height: Int) -> Int {
+  proved require half_height > 1 and every width in widths { width >= 0 }
+  claim clears(result, half_height, widths)
+
   var half_width = half_height * 3 / 4
   for line, width in widths {
-    rise = F64(corner_height(line, widths.size)) / F64(half_height)
-    half_width =
-      max(half_width, rounded(F64(width / 2 + side_padding) / (1.0 - rise * rise).sqrt()))
+    invariant half_width > 0
+    invariant every done in 0..line {
+      clears_line(half_width, half_height, widths[done], done, widths.size)
+    }
+
+    (x, y) = (width / 2 + side_padding, corner_height(line, widths.size))
+    needed = ellipses.half_width_through(x, y, half_height)
+    wider = max(half_width, needed)
+    proof ellipses.stays_within(
+      x - 1,
+      y,
+      needed,
+      half_height,
+      side_reach(width),
+      wider,
+      half_height,
+    )
+    prove every done in 0..line {
+      clears_line(wider, half_height, widths[done], done, widths.size)
+    } by {
+      stays_clear(half_width, half_height, wider, half_height, widths[done], done, widths.size)
+    }
+
+    half_width = wider
   }
 
   half_width
+}
+
+proof fn stays_clear(a: Int, b: Int, wider: Int, taller: Int, width: Int, line: Int, count: Int) {
+  require 0 < a <= wider
+    and 0 < b <= taller
+    and width >= 0
+    and clears_line(a, b, width, line, count)
+  claim clears_line(wider, taller, width, line, count)
+
+  x = side_reach(width)
+  ellipses.stays_within(x, line_reach(line, count), a, b, x, wider, taller)
 }
 
 fn corner_height(line: Int, line_count: Int) -> Int {

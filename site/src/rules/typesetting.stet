@@ -23,17 +23,40 @@ pub type Setting = penned(List<Capital>) | device_font
 
 pub data SetWord { word: Word, x: Int, width: Int, setting: Setting }
 
-pub fn width_of(word: Word) -> Int { set_word(word, 0).width }
+pub fn width_of(word: Word) -> Int {
+  claim result >= 0
 
-pub fn line_width(line: [Word]) -> Int { line.sum(width_of) + word_space * max(line.size - 1, 0) }
+  set_word(word).width
+}
+
+pub fn line_width(line: [Word]) -> Int {
+  claim result >= 0
+
+  line.sum(width_of) + word_space * max(line.size - 1, 0)
+}
 
 // Sets a line so that its middle is at x = 0.
 pub fn set_line(line: [Word]) -> List<SetWord> {
   claim result.map(set => set.word) == line
 
+  // The words run from left to right, apart from each other, and within the line's measure.
+  claim every at in 1..result.size { result[at - 1].x + result[at - 1].width < result[at].x }
+  claim every set in result {
+    set.width >= 0
+      and -(line_width(line) / 2) <= set.x
+      and set.x + set.width <= line_width(line) / 2 + 1
+  }
+
   var placed = List<SetWord>(), x = -line_width(line) / 2
-  for word in line {
-    set = set_word(word, x)
+  for at, word in line {
+    invariant placed.size == at
+    invariant x == -(line_width(line) / 2) + line[..at].sum(width_of) + word_space * at
+    invariant x >= -(line_width(line) / 2)
+    invariant every set in placed {
+      set.width >= 0 and -(line_width(line) / 2) <= set.x and set.x + set.width + word_space <= x
+    }
+
+    set = SetWord { ..set_word(word), x }
     x += set.width + word_space
     placed.push(set)
   }
@@ -41,13 +64,15 @@ pub fn set_line(line: [Word]) -> List<SetWord> {
   placed
 }
 
-fn set_word(word: Word, x: Int) -> SetWord {
+fn set_word(word: Word) -> SetWord {
+  claim result.word == word and result.x == 0 and result.width >= 0
+
   if pen(word) is some(capitals) {
-    return SetWord { word, x, width: capitals.sum(advance), setting: :penned(capitals) }
+    return SetWord { word, x: 0, width: capitals.sum(advance), setting: :penned(capitals) }
   }
 
   columns = max(unicode.display_width(word.text()), 1)
-  SetWord { word, x, width: columns * device_column, setting: :device_font }
+  SetWord { word, x: 0, width: columns * device_column, setting: :device_font }
 }
 
 fn pen(word: Word) -> List<Capital>? {
