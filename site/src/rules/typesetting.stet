@@ -14,6 +14,9 @@ const bold_letter_space = 7
 // The room for one column of the device's own font, which is generous since that can't be measured.
 const device_column = 20
 
+// These are about as wide as the font is high, so they get half as much again.
+const broad_capitals = "MWÆŒЖМФШЩЫЮЉЊΜ@%—…"
+
 // A capital whose left edge is `x` from its word's.
 pub data Capital { x: Int, glyph: alphabet.Glyph, accents: Text, is_bold: Bool }
 
@@ -71,8 +74,13 @@ fn set_word(word: Word) -> SetWord {
     return SetWord { word, x: 0, width: capitals.sum(advance), setting: :penned(capitals) }
   }
 
-  columns = max(unicode.display_width(word.text()), 1)
-  SetWord { word, x: 0, width: columns * device_column, setting: :device_font }
+  SetWord { word, x: 0, width: device_width(word), setting: :device_font }
+}
+
+fn device_width(word: Word) -> Size {
+  drawn = unicode.upper(word.text())
+  broad = drawn.chars.list().count(char => broad_capitals.contains("{char}"))
+  max(unicode.display_width(drawn), 1) * device_column + broad * device_column / 2
 }
 
 fn pen(word: Word) -> List<Capital>? {

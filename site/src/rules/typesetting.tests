@@ -41,3 +41,8 @@ test "a word in another script is left to the device's font" {
   set = set_line(words.parse("Привет"))[0]
   expect set.setting == :device_font and set.width == 120
 }
+
+test "the device's font gets room for broad letters, and for capitals that are two letters" {
+  expect line_width(words.parse("Мышь")) == 30 + 30 + 30 + 20
+  expect line_width(words.parse("ß~")) == line_width(words.parse("ss~"))
+}

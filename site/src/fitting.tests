@@ -1,0 +1,55 @@
+// The proofs are about the words as they're measured. These look at what Chromium draws.
+import test_tabs { BoundingBox, css, open_tab }
+
+with test_tabs
+
+fn is_inside(x: F64, y: F64, oval: BoundingBox) -> Bool {
+  ((x - oval.x) / oval.width - 0.5).hypot((y - oval.y) / oval.height - 0.5) < 0.5
+}
+
+test "every stroke of the pen is drawn inside the oval" {
+  set_time_limit(120s)
+  tab = open_tab("/")
+  for text in [
+    "I",
+    "*Åçé!*",
+    "*{"W".repeat(40)}*",
+    "The *quick* brown fox (aged 1234567890) jumps over “the lazy dog”; doesn't it? ¡Sí!",
+  ] {
+    tab.type("Words of line 1 of panel 2", text)
+    oval = tab.bounding_box(css(".fill .oval[cx='469'][cy='615']"))
+    strokes = tab.bounding_boxes(css("#sheet [data-speech='123'] path"))
+    expect strokes.size >= text.replace("*", "").replace(" ", "").char_count()
+    for stroke in strokes {
+      for x in [stroke.x, stroke.x + stroke.width] {
+        expect is_inside(x, stroke.y, oval) and is_inside(x, stroke.y + stroke.height, oval)
+      }
+    }
+  }
+}
+
+test "a word in the device's font is drawn inside the oval, and apart from the next" {
+  set_time_limit(120s)
+  tab = open_tab("/")
+  for text in [
+    "Привет, мир!",
+    "*Шшшшшшшшшшшш!* Жжжжжжжж!",
+    "*Шшшш* *Жжжж* *Мышь* *шумно* *жужжащую* *муху* *ищет* *ночью*",
+    "*Mmmmmmmmmmmmmmmmmm~*",
+    "*Awwwwwwwwwwwwwwww♥*",
+    "Schei{"ß".repeat(12)}e~",
+  ] {
+    tab.type("Words of line 1 of panel 2", text)
+    oval = tab.bounding_box(css(".fill .oval[cx='469'][cy='615']"))
+    drawn = tab.bounding_boxes(css("#sheet [data-speech='123'] .word text"))
+    expect drawn.size == text.words().list().size
+    for at, word in drawn {
+      middle = word.y + word.height / 2.0
+      expect (
+        text,
+        is_inside(word.x, middle, oval) and is_inside(word.x + word.width, middle, oval),
+      ) == (text, true)
+      if drawn.get(at + 1) is some(next) and next.y < middle { expect word.x + word.width < next.x }
+    }
+  }
+}
