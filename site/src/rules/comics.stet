@@ -50,6 +50,10 @@ fn Panel.ids(self) -> List<Int> {
   [@id] + @faces.map(face => face.id) + @speeches.map(speech => speech.id)
 }
 
+fn Panel.holds(self, id: Int) -> Bool {
+  @id == id or @faces.any(face => face.id == id) or @speeches.any(speech => speech.id == id)
+}
+
 // The chosen layout is remembered while it doesn't suit, in case a panel is put back.
 pub fn Page.layout(self) -> Layout {
   suitable = layouts.suiting(@panels.size)
@@ -58,6 +62,10 @@ pub fn Page.layout(self) -> Layout {
 
 pub fn Comic.frame_at(self, place: Place) -> Rect {
   @pages[place.page].layout().frames()[place.panel]
+}
+
+pub spec fn Comic.has_panel(self, place: Place) -> Bool {
+  0 <= place.page < @pages.size and 0 <= place.panel < @pages[place.page].panels.size
 }
 
 pub fn Comic.panel_at(self, place: Place) -> edit Panel { @pages[place.page].panels[place.panel] }
@@ -70,8 +78,17 @@ pub fn Comic.unused_id(self) -> Int { (@ids().max() else 0) + 1 }
 
 // Finds the panel that has this id, or that holds the face or the speech that has.
 pub fn Comic.place_of(self, id: Int) -> Place? {
+  claim if result is some(place) { @has_panel(place) and @panel_at(place).holds(id) }
+  claim every at, page in @pages {
+    every number, panel in page.panels {
+      if panel.holds(id) {
+        result is some(place) and (place.page < at or (place.page == at and place.panel <= number))
+      }
+    }
+  }
+
   for at, page in @pages {
-    if page.panels.find_where(panel => panel.ids().has(id)) is some(found) {
+    if page.panels.find_where(panel => panel.holds(id)) is some(found) {
       return Place { page: at, panel: found }
     }
   }
@@ -80,6 +97,12 @@ pub fn Comic.place_of(self, id: Int) -> Place? {
 }
 
 pub fn Comic.speech(self, id: Int) -> Speech? {
+  claim if result is some(found) {
+    found.id == id and @place_of(id) is some(place) and @panel_at(place).speeches.has(found)
+  } else if @place_of(id) is some(place) {
+    every speech in @panel_at(place).speeches { speech.id != id }
+  }
+
   @panel_at(try @place_of(id)).speeches.first_where(speech => speech.id == id)
 }
 
@@ -104,24 +127,41 @@ pub fn Comic.cast(self) -> List<Text> {
   cast
 }
 
-// Whether two pages differ in nothing but the speech with this id.
-pub spec fn differs_only_in(id: Int, before: Page, after: Page) -> Bool {
-  after.chosen_layout == before.chosen_layout
-    and after.panels.size == before.panels.size
-    and every at, panel in before.panels {
-      after.panels[at].faces == panel.faces
-        and after.panels[at].speeches.size == panel.speeches.size
-        and every turn, speech in panel.speeches {
-          speech.id == id or after.panels[at].speeches[turn] == speech
+// Whether two comics differ in nothing but the speech with this id, which keeps its turn.
+pub spec fn differs_only_in(id: Int, before: Comic, after: Comic) -> Bool {
+  has_same_staging(before, after) and every at, page in before.pages {
+    every number, panel in page.panels {
+      keeps_turns(id, panel.speeches, after.pages[at].panels[number].speeches)
+    }
+  }
+}
+
+spec fn keeps_turns(id: Int, before: [Speech], after: [Speech]) -> Bool {
+  after.size == before.size and every turn, speech in before {
+    if speech.id == id { after[turn].id == id } else { after[turn] == speech }
+  }
+}
+
+// Whether two comics differ in nothing but their speeches.
+pub spec fn has_same_staging(before: Comic, after: Comic) -> Bool {
+  after.title == before.title
+    and after.pages.size == before.pages.size
+    and every at, page in before.pages {
+      Page { ..after.pages[at], panels: page.panels } == page
+        and after.pages[at].panels.size == page.panels.size
+        and every number, panel in page.panels {
+          Panel { ..after.pages[at].panels[number], speeches: panel.speeches } == panel
         }
     }
 }
 
-// Replaces the speech that has the same id. Every edit of a speech, other than a drag, ends here.
+// Replaces the speech that has the same id.
 pub fn Comic.put_speech(edit self, place: Place, edited: Speech) {
-  claim @pages.size == old @pages.size
-  claim every at, page in old @pages { differs_only_in(edited.id, page, @pages[at]) }
+  claim differs_only_in(edited.id, old self, self)
   claim @pages[place.page].panels[place.panel].speeches.has(edited)
+  claim if old @place_of(edited.id) == place {
+    @place_of(edited.id) == place and @speech(edited.id) == edited
+  }
 
   edit held = @pages[place.page].panels[place.panel].speeches
   turn = held.find_where(speech => speech.id == edited.id) else panic("the speech isn't there")

@@ -1,9 +1,10 @@
-// The changes that the page makes to a comic's speeches.
+// The changes that the page makes to a comic's speeches. Each claims that it leaves every other
+// balloon where it was, and says what becomes of its own speech.
 import ./comics { Comic, Place }
 import ./seating
-import ./speeches { Speech }
+import ./speeches { Speech, Voice }
 
-pub fn change_speech(edit comic: Comic, id: Int, change: fn(edit Speech)) {
+fn change_speech(edit comic: Comic, id: Int, change: fn(edit Speech)) {
   place = comic.place_of(id) else return
   var speech = comic.speech(id) else return
   change(edit speech)
@@ -11,17 +12,57 @@ pub fn change_speech(edit comic: Comic, id: Int, change: fn(edit Speech)) {
 }
 
 pub fn rewrite(edit comic: Comic, id: Int, text: Str) {
-  // Editing one speech leaves every other balloon where it was.
-  claim comic.pages.size == old comic.pages.size
-  claim every at, page in old comic.pages { comics.differs_only_in(id, page, comic.pages[at]) }
+  claim comics.differs_only_in(id, old comic, comic)
+  claim if old comic.speech(id) is some(before) {
+    comic.speech(id) is some(after) and speeches.is_rewritten(before, after, text)
+  }
 
   change_speech(edit comic, id, speech => speech.rewrite(text))
 }
 
+pub fn set_speaker(edit comic: Comic, id: Int, speaker: Text) {
+  claim comics.differs_only_in(id, old comic, comic)
+  claim if old comic.speech(id) is some(before) {
+    comic.speech(id) is some(after) and after == Speech { ..before, speaker }
+  }
+
+  change_speech(edit comic, id, speech => speech.speaker = speaker)
+}
+
+pub fn set_voice(edit comic: Comic, id: Int, voice: Voice) {
+  claim comics.differs_only_in(id, old comic, comic)
+  claim if old comic.speech(id) is some(before) {
+    comic.speech(id) is some(after) and after == Speech { ..before, voice }
+  }
+
+  change_speech(edit comic, id, speech => speech.voice = voice)
+}
+
+// Lets the tail follow the speaker's face again.
+pub fn release_tail(edit comic: Comic, id: Int) {
+  claim comics.differs_only_in(id, old comic, comic)
+  claim if old comic.speech(id) is some(before) {
+    comic.speech(id) is some(after) and after == Speech { ..before, tail: none }
+  }
+
+  change_speech(edit comic, id, speech => speech.tail = none)
+}
+
+pub fn restack(edit comic: Comic, id: Int, part: Int, breaks: [Int]) {
+  claim comics.differs_only_in(id, old comic, comic)
+  claim if old comic.speech(id) is some(before) {
+    comic.speech(id) is some(after) and speeches.is_restacked(before, after, part, breaks)
+  }
+
+  change_speech(edit comic, id, speech => speech.restack(part, breaks))
+}
+
 // Moves one balloon to the best free place in its panel.
 pub fn seat(edit comic: Comic, id: Int, part: Int) {
-  claim comic.pages.size == old comic.pages.size
-  claim every at, page in old comic.pages { comics.differs_only_in(id, page, comic.pages[at]) }
+  claim comics.differs_only_in(id, old comic, comic)
+  claim if old comic.speech(id) is some(before) {
+    comic.speech(id) is some(after) and speeches.moves_only(before, after, part)
+  }
 
   place = comic.place_of(id) else return
   spot = seating.find_room(comic.panel_at(place), comic.frame_at(place), id, part) else return
@@ -30,11 +71,22 @@ pub fn seat(edit comic: Comic, id: Int, part: Int) {
 
 // Ends a balloon after `count` words, and finds room for a linked one that has the rest.
 pub fn split(edit comic: Comic, id: Int, part: Int, count: Size) {
-  claim comic.pages.size == old comic.pages.size
-  claim every at, page in old comic.pages { comics.differs_only_in(id, page, comic.pages[at]) }
+  claim comics.differs_only_in(id, old comic, comic)
+  claim if old comic.speech(id) is some(before) {
+    comic.speech(id) is some(after) and speeches.is_split(before, after, part, count)
+  }
 
   change_speech(edit comic, id, speech => speech.split(part, count))
   seat(edit comic, id, part + 1)
+}
+
+pub fn join(edit comic: Comic, id: Int, part: Int) {
+  claim comics.differs_only_in(id, old comic, comic)
+  claim if old comic.speech(id) is some(before) {
+    comic.speech(id) is some(after) and speeches.is_joined(before, after, part)
+  }
+
+  change_speech(edit comic, id, speech => speech.join(part))
 }
 
 // Adds an empty speech as number `turn` of a panel.

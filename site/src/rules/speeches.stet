@@ -63,11 +63,82 @@ pub fn Balloon.stack(self, said: [Word]) -> Stack {
   stacks.with_breaks(said, @breaks) else stacks.best(said)
 }
 
+pub spec fn spots_of(balloons: [Balloon]) -> [Spot] { balloons.map(balloon => balloon.spot) }
+
+// Whether `after` is `before` with some spots left out, or none, and the rest in the same order.
+pub spec fn is_thinned(after: [Spot], before: [Spot]) -> Bool {
+  claim if result { after.size < before.size or after == before }
+
+  last = before.last() else return after.size == 0
+  is_thinned(after, before[..before.size - 1])
+    or (after.last() == last and is_thinned(after[..after.size - 1], before[..before.size - 1]))
+}
+
+// Whether a speech has this text now, and those of its balloons that are left haven't moved.
+pub spec fn is_rewritten(before: Speech, after: Speech, text: Str) -> Bool {
+  after.text == text
+    and after == Speech { ..before, text: after.text, balloons: after.balloons, struck: none }
+    and is_thinned(spots_of(after.balloons), spots_of(before.balloons))
+}
+
+// Whether one balloon has these breaks now, and nothing else has changed.
+pub spec fn is_restacked(before: Speech, after: Speech, part: Int, breaks: [Int]) -> Bool {
+  replaces_balloons(before, after, part, 1, 1)
+    and after.balloons[part].breaks == breaks
+    and starts_alike(before.balloons[part], after.balloons[part])
+}
+
+// Whether a balloon has stayed put, and a new one after it starts `count` words later.
+pub spec fn is_split(before: Speech, after: Speech, part: Int, count: Int) -> Bool {
+  replaces_balloons(before, after, part, 1, 2)
+    and starts_alike(before.balloons[part], after.balloons[part])
+    and after.balloons[part + 1].first_word == before.balloons[part].first_word + count
+}
+
+// Whether a balloon has stayed put, and the one after it has gone.
+pub spec fn is_joined(before: Speech, after: Speech, part: Int) -> Bool {
+  replaces_balloons(before, after, part, 2, 1)
+    and starts_alike(before.balloons[part], after.balloons[part])
+}
+
+// Whether nothing has changed but where one balloon is.
+pub spec fn moves_only(before: Speech, after: Speech, part: Int) -> Bool {
+  after == before
+    or (replaces_balloons(before, after, part, 1, 1)
+      and after.balloons[part]
+        == Balloon { ..before.balloons[part], spot: after.balloons[part].spot })
+}
+
+// Whether all that's changed is that `removed` balloons, from number `part` on, became `added`.
+pub spec fn replaces_balloons(
+  before: Speech,
+  after: Speech,
+  part: Int,
+  removed: Size,
+  added: Size,
+) -> Bool {
+  after == Speech { ..before, balloons: after.balloons }
+    and 0 <= part <= before.balloons.size - removed
+    and after.balloons.size == before.balloons.size - removed + added
+    and every at, balloon in before.balloons {
+      if at < part {
+        after.balloons[at] == balloon
+      } else if at >= part + removed {
+        after.balloons[at - removed + added] == balloon
+      }
+    }
+}
+
+spec fn starts_alike(a: Balloon, b: Balloon) -> Bool {
+  a.first_word == b.first_word and a.spot == b.spot
+}
+
 // Changes the words. Each split stays between the words that it was between, and a balloon whose
 // words have all gone goes too.
 pub fn Speech.rewrite(edit self, text: Str) {
   claim self == Speech { ..old self, text, balloons: @balloons, struck: none }
   claim every balloon in @balloons { (old @balloons).any(before => before.spot == balloon.spot) }
+  claim is_rewritten(old self, self, text)
 
   parts_before = @words_by_balloon()
   changes =
@@ -75,6 +146,9 @@ pub fn Speech.rewrite(edit self, text: Str) {
   cuts = @balloons[1..].map(balloon => follow(balloon.first_word, changes))
   var kept = List<Balloon>(), first_word: Size = 0
   for at, part in pieces.cut(words.parse(text), cuts) {
+    invariant is_thinned(spots_of(kept), spots_of(@balloons[..at]))
+    invariant at == 0 or is_thinned([@balloons[0].spot], spots_of(@balloons[..at]))
+
     if part.is_empty() { continue }
     breaks = breaks_after_edit(@balloons[at], parts_before[at], part)
     kept.push(Balloon { ..@balloons[at], first_word, breaks })
@@ -118,6 +192,8 @@ fn breaks_after_edit(balloon: Balloon, before: [Word], after: [Word]) -> List<In
 }
 
 pub fn Speech.restack(edit self, part: Int, breaks: [Int]) {
+  claim is_restacked(old self, self, part, breaks)
+
   @balloons[part].breaks = breaks
   @balloons[part].is_hand_stacked = true
 }
@@ -125,6 +201,7 @@ pub fn Speech.restack(edit self, part: Int, breaks: [Int]) {
 // Leaves a balloon its first `count` words, and gives the rest to a new one in the same spot.
 pub fn Speech.split(edit self, part: Int, count: Size) {
   claim @text == old @text and @balloons.size == old @balloons.size + 1
+  claim is_split(old self, self, part, count)
 
   said = @words_by_balloon()[part]
   (first_word, spot) = (@balloons[part].first_word, @balloons[part].spot)
@@ -137,6 +214,7 @@ pub fn Speech.split(edit self, part: Int, count: Size) {
 pub fn Speech.join(edit self, part: Int) {
   require 0 <= part < @balloons.size - 1
   claim @text == old @text and @balloons.size == old @balloons.size - 1
+  claim is_joined(old self, self, part)
 
   _ = @balloons.remove(part + 1)
   @balloons[part].breaks = stacks.best(@words_by_balloon()[part]).breaks

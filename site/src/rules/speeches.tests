@@ -79,3 +79,40 @@ test "no edit leaves an empty balloon or stale breaks" (steps: List<Step>) {
     }
   }
 }
+
+type Fate = kept | stressed | deleted | replaced | followed
+
+test "a word that outlasts an edit stays in its balloon" (fates: [Fate; 8], splits: [Bool; 7]) {
+  var speech = Speech(1, "Odo", "0 1 2 3 4 5 6 7")
+  for at in reverse 0..7 {
+    if splits[at] { speech.split(0, at + 1) }
+  }
+
+  for at in 0..speech.balloons.size { speech.balloons[at].spot = Spot { across: at, down: 0 } }
+  before = spot_of_each_word(speech)
+  speech.rewrite(
+    List
+      .filled_by(8, at => match fates[at] {
+        :kept => "{at}"
+        :stressed => "*{at}*"
+        :deleted => ""
+        :replaced => "new"
+        :followed => "{at} new new"
+      })
+      .join(" ")
+  )
+
+  after = spot_of_each_word(speech)
+  for at, fate in fates {
+    if fate is not :deleted | :replaced { expect after["{at}"] == before["{at}"] }
+  }
+}
+
+fn spot_of_each_word(speech: Speech) -> Map<Text, Spot> {
+  var spots = Map<Text, Spot>()
+  for at, part in speech.words_by_balloon() {
+    for word in part { spots[word.text()] = speech.balloons[at].spot }
+  }
+
+  spots
+}

@@ -39,14 +39,11 @@ pub view SpeechRow(speech: Speech, place: Place, turn: Int) {
   }
 
   fn rename(speaker: Str) {
-    editor.change(
-      it => edits.change_speech(edit it, speech.id, said => said.speaker = speaker),
-      part_of: :naming(speech.id),
-    )
+    editor.change(it => edits.set_speaker(edit it, speech.id, speaker), part_of: :naming(speech.id))
   }
 
   fn set_voice(voice: Voice) {
-    editor.change(it => edits.change_speech(edit it, speech.id, said => said.voice = voice))
+    editor.change(it => edits.set_voice(edit it, speech.id, voice))
   }
 
   <div

@@ -14,17 +14,15 @@ pub view BalloonControls(speech: Speech, part: Int) {
   live count = speech.balloons.size
 
   fn restack(breaks: [Int]) {
-    editor.change(it => edits.change_speech(edit it, speech.id, held => held.restack(part, breaks)))
+    editor.change(it => edits.restack(edit it, speech.id, part, breaks))
   }
 
   fn join(first: Int) {
-    editor.change(it => edits.change_speech(edit it, speech.id, held => held.join(first)))
+    editor.change(it => edits.join(edit it, speech.id, first))
     editor.select(:balloon(speech.id, first))
   }
 
-  fn release_tail() {
-    editor.change(it => edits.change_speech(edit it, speech.id, held => held.tail = none))
-  }
+  fn release_tail() { editor.change(it => edits.release_tail(edit it, speech.id)) }
 
   <h2 class="heading">
     "{comics.display_name(speech.speaker)}’s balloon"
