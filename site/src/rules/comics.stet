@@ -142,6 +142,37 @@ spec fn keeps_turns(id: Int, before: [Speech], after: [Speech]) -> Bool {
   }
 }
 
+// The same, but that speech may also have come, gone, or moved to another turn or panel.
+pub spec fn is_same_without(id: Int, before: Comic, after: Comic) -> Bool {
+  has_same_staging(before, after) and every at, page in before.pages {
+    every number, panel in page.panels {
+      others(id, after.pages[at].panels[number].speeches) == others(id, panel.speeches)
+    }
+  }
+}
+
+pub spec fn others(id: Int, said: [Speech]) -> [Speech] { said.filter(speech => speech.id != id) }
+
+pub proof fn keeps_the_others(id: Int, before: Comic, after: Comic) {
+  require differs_only_in(id, before, after)
+  claim is_same_without(id, before, after)
+
+  prove every at, page in before.pages {
+    every number, panel in page.panels {
+      others(id, after.pages[at].panels[number].speeches) == others(id, panel.speeches)
+    }
+  } by {
+    keeps_others_in_panel(id, panel.speeches, after.pages[at].panels[number].speeches)
+  }
+}
+
+proof fn keeps_others_in_panel(id: Int, before: [Speech], after: [Speech]) {
+  require keeps_turns(id, before, after)
+  claim others(id, after) == others(id, before)
+
+  if before.size > 0 { keeps_others_in_panel(id, before[1..], after[1..]) }
+}
+
 // Whether two comics differ in nothing but their speeches.
 pub spec fn has_same_staging(before: Comic, after: Comic) -> Bool {
   after.title == before.title
@@ -168,16 +199,33 @@ pub fn Comic.put_speech(edit self, place: Place, edited: Speech) {
   held[turn] = edited
 }
 
+pub fn Comic.remove_speech(edit self, id: Int) {
+  claim is_same_without(id, old self, self)
+  claim every at, page in old @pages {
+    every number, panel in page.panels {
+      @pages[at].panels[number].speeches
+        == if old @place_of(id) == (Place { page: at, panel: number }) {
+          others(id, panel.speeches)
+        } else {
+          panel.speeches
+        }
+    }
+  }
+
+  place = @place_of(id) else return
+  @panel_at(place).speeches.retain(speech => speech.id != id)
+}
+
 // Removes whatever has this id, unless it's the comic's only page or a page's only panel.
 pub fn Comic.remove(edit self, id: Int) {
   if @pages.size > 1 and @pages.find_where(page => page.id == id) is some(at) {
     _ = @pages.remove(at)
   }
 
+  @remove_speech(id)
   place = @place_of(id) else return
   edit panels = @pages[place.page].panels
   panels[place.panel].faces.retain(face => face.id != id)
-  panels[place.panel].speeches.retain(speech => speech.id != id)
   if panels.size > 1 and panels[place.panel].id == id { _ = panels.remove(place.panel) }
 }
 

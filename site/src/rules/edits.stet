@@ -64,6 +64,14 @@ pub fn seat(edit comic: Comic, id: Int, part: Int) {
     comic.speech(id) is some(after) and speeches.moves_only(before, after, part)
   }
 
+  claim every at, page in old comic.pages {
+    every number, panel in page.panels {
+      every turn, speech in panel.speeches {
+        comic.pages[at].panels[number].speeches[turn].text == speech.text
+      }
+    }
+  }
+
   place = comic.place_of(id) else return
   spot = seating.find_room(comic.panel_at(place), comic.frame_at(place), id, part) else return
   change_speech(edit comic, id, speech => speech.balloons[part].spot = spot)
@@ -91,6 +99,11 @@ pub fn join(edit comic: Comic, id: Int, part: Int) {
 
 // Adds an empty speech as number `turn` of a panel.
 pub fn add_speech(edit comic: Comic, place: Place, turn: Int, id: Int) {
+  claim comics.is_same_without(id, old comic, comic)
+  claim comic.panel_at(place).speeches.get(turn) is some(added)
+    and added.id == id
+    and added.text == ""
+
   speaker = next_speaker(comic, place, turn)
   comic.panel_at(place).speeches.insert(turn, Speech { id, speaker })
 }
@@ -107,12 +120,39 @@ fn next_speaker(comic: Comic, place: Place, turn: Int) -> Text {
 
 // Makes a speech number `turn` of a panel. Its balloons only move if that's another panel.
 pub fn move_speech(edit comic: Comic, id: Int, to: Place, turn: Int) {
+  claim comics.is_same_without(id, old comic, comic)
+  claim if old comic.speech(id) is some(before) {
+    comic.panel_at(to).speeches.get(turn) is some(after)
+      and after.id == id
+      and after.text == before.text
+      and (old comic.place_of(id) != to or after == before)
+  }
+
+  claim if old comic.speech(id) is not none
+      and old comic.place_of(id) is some(from)
+      and from != to {
+    every left in comic.panel_at(from).speeches { left.id != id }
+  }
+
+  spec start = comic.place_of(id)
   is_leaving = comic.place_of(id) != to
   speech = comic.speech(id) else return
-  comic.remove(id)
-  comic.panel_at(to).speeches.insert(turn, speech)
-  if is_leaving {
-    comic.panel_at(to).speeches[turn].tail = none
-    for part in 0..speech.balloons.size { seat(edit comic, id, part) }
+  spec said = speech.text
+  comic.remove_speech(id)
+  comic.panel_at(to).speeches
+    .insert(turn, if is_leaving { Speech { ..speech, tail: none } } else { speech })
+  if not is_leaving { return }
+  for part in 0..speech.balloons.size {
+    invariant comics.is_same_without(id, old comic, comic)
+    invariant comic.has_panel(to)
+      and comic.pages[to.page].panels[to.panel].speeches.get(turn)?.id == id
+    invariant comic.pages[to.page].panels[to.panel].speeches[turn].text == said
+    invariant start is some(from)
+      and comic.has_panel(from)
+      and every left in comic.pages[from.page].panels[from.panel].speeches { left.id != id }
+
+    spec unseated = comic
+    seat(edit comic, id, part)
+    proof comics.keeps_the_others(id, unseated, comic)
   }
 }

@@ -3,6 +3,7 @@ import ./comics { Page, Panel }
 import ./geometry { Point }
 import ./layouts { Spot }
 import ./lettering { Scene }
+import ./speeches { Speech }
 
 pub type Handle = balloon(speech: Int, part: Int) | tail(speech: Int) | face(id: Int)
 
@@ -46,6 +47,13 @@ fn put(edit panel: Panel, handle: Handle, spot: Spot) {
       and (before.id == handle.owner() or panel.speeches[at] == before)
   }
 
+  // It moves what's held, and not a balloon that's linked to it.
+  claim if (old panel.speeches).find_where(speech => speech.id == handle.owner()) is some(at) {
+    is_dragged((old panel.speeches)[at], panel.speeches[at], handle, spot)
+  }
+
+  claim handle is :face(_) or panel.faces == old panel.faces
+
   if handle is :face(id) {
     if panel.faces.find_where(face => face.id == id) is some(at) { panel.faces[at].spot = spot }
     return
@@ -55,5 +63,14 @@ fn put(edit panel: Panel, handle: Handle, spot: Spot) {
   match handle {
     :balloon(_, part) => panel.speeches[turn].balloons[part].spot = spot
     else => panel.speeches[turn].tail = spot
+  }
+}
+
+spec fn is_dragged(before: Speech, after: Speech, handle: Handle, spot: Spot) -> Bool {
+  match handle {
+    :balloon(_, part) =>
+      speeches.moves_only(before, after, part) and after.balloons.get(part)?.spot == spot
+    :tail(_) => after == Speech { ..before, tail: spot }
+    :face(_) => after == before
   }
 }

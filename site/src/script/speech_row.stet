@@ -82,7 +82,7 @@ pub view SpeechRow(speech: Speech, place: Place, turn: Int) {
       class="ghost icon small delete"
       aria-label="Delete {@name}"
       data-tip="Delete this line"
-      on.click={editor.change(it => it.remove(speech.id))}
+      on.click={editor.change(it => it.remove_speech(speech.id))}
     >
       <Icon name={icons.x}/>
     </button>
