@@ -1,3 +1,5 @@
+import ./layouts { Spot }
+
 // Nothing fits in this, so every cut is made.
 const keyhole = Rect { left: 0, top: 0, width: 20, height: 20 }
 
@@ -46,4 +48,45 @@ test "a small cut is given back if a large one is needed anyway" {
   opening = "I rowed all night long through the worst storm that anyone on this coast can remember."
   frame = Rect { ..keyhole, width: 400, height: 400 }
   expect trimmed("{opening} Brr. Do just let me in.", frame) == "Brr. Do just let me in."
+}
+
+// A speech that's split after each of these words, whose balloons are numbered by their spots.
+fn split_panel(text: Str, splits: [Bool]) -> Panel {
+  var speech = Speech(2, "Odo", text)
+  for at in reverse 0..splits.size {
+    if splits[at] { speech.split(0, at + 1) }
+  }
+
+  for at in 0..speech.balloons.size { speech.balloons[at].spot = Spot { across: at, down: 0 } }
+  Panel { id: 1, speeches: [speech] }
+}
+
+// Each word, with the number of its balloon.
+fn homes(speech: Speech) -> List<(Text, Int)> {
+  var found = List<(Text, Int)>()
+  for at, part in speech.words_by_balloon() {
+    for word in part {
+      found.push((words.write([word]), speech.balloons[at].spot.across))
+    }
+  }
+
+  found
+}
+
+test "a cut takes the word that was struck, and not its twin in another balloon" {
+  panel = apply(split_panel("No. No.", [true]), Set.of([Cut { speech: 2, word: 0 }]))
+  expect homes(panel.speeches[0]) == [("No.", 1)]
+}
+
+type Said = no | yes | stressed
+
+test "every word that's spared stays in its balloon" (line: [(Said, Bool); 7], splits: [Bool; 6]) {
+  text = line.map(((said, _)) => if said == :stressed { "*no*" } else { said.name }).join(" ")
+  panel = split_panel(text, splits)
+  var struck = Set<Cut>(), spared = List<(Text, Int)>()
+  for at, home in homes(panel.speeches[0]) {
+    if line[at].1 { struck.add(Cut { speech: 2, word: at }) } else { spared.push(home) }
+  }
+
+  expect homes(apply(panel, struck).speeches[0]) == spared
 }

@@ -140,10 +140,18 @@ pub fn Speech.rewrite(edit self, text: Str) {
   claim every balloon in @balloons { (old @balloons).any(before => before.spot == balloon.spot) }
   claim is_rewritten(old self, self, text)
 
-  parts_before = @words_by_balloon()
   changes =
     diff.items(@words().map(word => word.text()), words.parse(text).map(word => word.text()))
-  cuts = @balloons[1..].map(balloon => follow(balloon.first_word, changes))
+  @refill(text, @balloons[1..].map(balloon => follow(balloon.first_word, changes)))
+}
+
+// Changes the words, given where in them each balloon after the first now starts.
+pub fn Speech.refill(edit self, text: Str, cuts: [Int]) {
+  require cuts.size == @balloons.size - 1
+  claim is_rewritten(old self, self, text)
+  claim every balloon in @balloons { (old @balloons).any(before => before.spot == balloon.spot) }
+
+  parts_before = @words_by_balloon()
   var kept = List<Balloon>(), first_word: Size = 0
   for at, part in pieces.cut(words.parse(text), cuts) {
     invariant is_thinned(spots_of(kept), spots_of(@balloons[..at]))
