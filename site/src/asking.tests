@@ -1,5 +1,8 @@
+import json
 import test_tabs { BrowserTab, css, open_tab }
 import ./driving { lettered }
+import ./rules/edits
+import ./rules/sample
 
 with test_tabs
 
@@ -55,6 +58,17 @@ test "cuts aren't made over what another tab has written meanwhile" {
   tab = open_note()
   open_tab("/").type("Words of line 1 of panel 4", "Once.")
   tab.click("Writer agreed: make the cuts")
+  expect lettered(tab, 142) == "ONCE."
+}
+
+test "nor are they made or marked over a change that this tab hasn't yet heard of" {
+  button = each("Writer agreed: make the cuts", css(".markup button", text: "single"))
+  tab = open_note()
+  var theirs = sample.story()
+  edits.rewrite(edit theirs, 142, "Once.")
+  theirs.pages.truncate(each(3, 1))
+  tab.store(:local, "comic", json.encode(theirs), is_heard: false)
+  tab.click(button)
   expect lettered(tab, 142) == "ONCE."
 }
 

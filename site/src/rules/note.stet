@@ -1,5 +1,5 @@
 // Writes the note that asks the writer for cuts.
-import ./comics { Comic, Panel, Place }
+import ./comics { Comic, Page, Panel, Place }
 import ./crowding
 import ./cuts { Cut }
 import ./geometry { Rect }
@@ -41,6 +41,32 @@ pub fn Request.toggled(self, cut: Cut) -> Panel {
   var struck = copy @struck
   if struck.has(cut) { _ = struck.swap_remove(cut) } else { struck.add(cut) }
   cuts.mark(@panel, struck)
+}
+
+// A request is out of date if another tab has changed its panel since it was drawn.
+pub fn Request.is_current(self, comic: Comic) -> Bool {
+  comic.pages.get(@place.page)?.panels.get(@place.panel) == @panel
+}
+
+// Makes the cuts in each panel that's still as its request found it.
+pub fn make_cuts(edit comic: Comic, agreed: [Request]) {
+  claim comics.has_same_staging(old comic, comic)
+  claim every at, page in old comic.pages {
+    every number, panel in page.panels { is_granted(panel, comic.pages[at].panels[number], agreed) }
+  }
+
+  comic.pages = comic.pages.map(page => Page { ..page, panels: page.panels.map(panel => after_cuts(panel, agreed)) })
+}
+
+fn after_cuts(panel: Panel, agreed: [Request]) -> Panel {
+  claim is_granted(panel, result, agreed)
+
+  agreed.first_where(request => request.panel == panel)?.granted() else panel
+}
+
+spec fn is_granted(before: Panel, after: Panel, agreed: [Request]) -> Bool {
+  request = agreed.first_where(it => it.panel == before) else return after == before
+  cuts.is_cut(before, after, request.struck)
 }
 
 pub fn write(title: Str, wanted: [Request]) -> Text {
