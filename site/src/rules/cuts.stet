@@ -26,18 +26,47 @@ data Proposal { loss: Loss, cuts: List<Cut> }
 // Strikes the cheapest words until the panel fits, or there's nothing more to offer. It spares
 // emphasis, questions, and each speech's last sentence, apart from the fillers in them.
 pub fn suggest(panel: Panel, frame: Rect) -> Set<Cut> {
+  claim every cut in result { is_plain_word_in(panel, cut) }
+
   var taken = List<Proposal>()
-  for proposal in panel.speeches.flat_map(proposals).sorted_by(proposal => Int(proposal.loss)) {
+  for proposal in cheapest_first(panel) {
+    invariant spare_emphasis(taken, panel)
+
     if fits(panel, frame, taken) { break }
     taken.push(proposal)
   }
 
   // The last cut may have been large enough to spare some of the others.
   for at in reverse 0..taken.size {
+    invariant spare_emphasis(taken, panel)
+
     if fits(panel, frame, taken[..at] + taken[at + 1..]) { _ = taken.remove(at) }
   }
 
   words_of(taken)
+}
+
+fn cheapest_first(panel: Panel) -> List<Proposal> {
+  claim spare_emphasis(result, panel)
+
+  panel.speeches.flat_map(proposals).sorted_by(proposal => Int(proposal.loss))
+}
+
+spec fn spare_emphasis(offered: [Proposal], panel: Panel) -> Bool {
+  every proposal in offered {
+    every cut in proposal.cuts { is_plain_word_in(panel, cut) }
+  }
+}
+
+spec fn is_plain_word_in(panel: Panel, cut: Cut) -> Bool {
+  any speech in panel.speeches { is_plain_word_of(speech, cut) }
+}
+
+// Whether a cut is a word of this speech, and one with no bold letter.
+spec fn is_plain_word_of(speech: Speech, cut: Cut) -> Bool {
+  cut.speech == speech.id
+    and speech.words().get(cut.word) is some(word)
+    and every letter in word.letters { not letter.is_bold }
 }
 
 fn fits(panel: Panel, frame: Rect, taken: [Proposal]) -> Bool {
@@ -47,9 +76,18 @@ fn fits(panel: Panel, frame: Rect, taken: [Proposal]) -> Bool {
 fn words_of(taken: [Proposal]) -> Set<Cut> { Set.of(taken.flat_map(proposal => proposal.cuts)) }
 
 fn proposals(speech: Speech) -> List<Proposal> {
+  claim every proposal in result {
+    every cut in proposal.cuts { is_plain_word_of(speech, cut) }
+  }
+
   said = speech.words()
   var found = List<Proposal>(), start = 0
   for at, word in said {
+    invariant 0 <= start <= at
+    invariant every proposal in found {
+      every cut in proposal.cuts { is_plain_word_of(speech, cut) }
+    }
+
     if at > start and is_filler(word, said[at - 1]) {
       found.push(Proposal { loss: :filler, cuts: [Cut { speech: speech.id, word: at }] })
     }

@@ -50,6 +50,28 @@ test "a small cut is given back if a large one is needed anyway" {
   expect trimmed("{opening} Brr. Do just let me in.", frame) == "Brr. Do just let me in."
 }
 
+table Token   | text: Str {
+  plain       | "sea"
+  filler      | "very"
+  bold_filler | "*very*"
+  half_bold   | "re*ally*"
+  stop        | "end."
+  bold_stop   | "end*!*"
+  question    | "why?"
+}
+
+test "the deepest cuts spare all emphasis, each question mark and the last sentence" (
+  tokens: [Token; 10],
+) {
+  panel = panel_of(tokens.map(token => token.text).join(" "))
+  struck = suggest(panel, keyhole)
+  last_stop = tokens[..9].find_last_where(token => token is :stop | :bold_stop | :question) else -1
+  for cut in struck {
+    expect tokens[cut.word] is :plain | :filler | :stop
+    expect cut.word <= last_stop or (cut.word > last_stop + 1 and tokens[cut.word] == :filler)
+  }
+}
+
 // A speech that's split after each of these words, whose balloons are numbered by their spots.
 fn split_panel(text: Str, splits: [Bool]) -> Panel {
   var speech = Speech(2, "Odo", text)

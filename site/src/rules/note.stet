@@ -55,7 +55,10 @@ pub fn make_cuts(edit comic: Comic, agreed: [Request]) {
     every number, panel in page.panels { is_granted(panel, comic.pages[at].panels[number], agreed) }
   }
 
-  comic.pages = comic.pages.map(page => Page { ..page, panels: page.panels.map(panel => after_cuts(panel, agreed)) })
+  comic.pages = comic.pages.map(page => Page {
+    ..page,
+    panels: page.panels.map(panel => after_cuts(panel, agreed)),
+  })
 }
 
 fn after_cuts(panel: Panel, agreed: [Request]) -> Panel {
