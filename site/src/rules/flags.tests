@@ -1,3 +1,4 @@
+import ./comics
 import ./speeches { Speech }
 import ./staging { face_at, scene_of, speech_at, spot }
 
@@ -76,4 +77,49 @@ test "a panel is crowded once its balloons fill over 35%" {
   expect crowding.percent(scene) == 35 and said(scene).is_empty()
   scene.balloons[0].oval = geometry.circle(scene.frame.center(), 339)
   expect said(scene) == ["Crowded panel: Balloons fill 36% of panel 3"]
+}
+
+// How far a point is from the nearest part of an oval, found by walking all round its outline.
+fn distance_from(oval: geometry.Oval, point: Point) -> F64 {
+  (x, y) = (F64(point.x - oval.center.x), F64(point.y - oval.center.y))
+  (across, down) = (F64(oval.half_width), F64(oval.half_height))
+  if (x / across).hypot(y / down) <= 1.0 { return 0.0 }
+  var least = x.hypot(y)
+  for step in 0..720 {
+    angle = (F64(step) / 2.0).to_radians()
+    least = min(least, (x - across * angle.cos()).hypot(y - down * angle.sin()))
+  }
+
+  least
+}
+
+type Degrees = Int where 0 <= it < 360
+
+test "a face is flagged as it slides under a balloon" (radius: comics.Radius, from: Degrees) {
+  text = each("I", "When did a ship last come by?", "A".repeat(24), "la ".repeat(90))
+  var scene = scene_of([speech_at(1, "Odo", text, 500, 500)], faces: [face_at(2, "Wren", 0, 0)])
+  oval = scene.balloons[0].oval
+  for step in 0..100 {
+    center = geometry.circle(oval.center, 6 * step).edge_at(from)
+    scene.heads[0].oval = geometry.circle(center, radius)
+    depth = F64(radius) - distance_from(oval, center)
+
+    // Outlines are sampled, so a sliver may be missed. This one is as thin as the ink round a
+    // balloon.
+    if depth > 5.5 { expect covered_faces(scene).size == 1 }
+    if depth < -1.0 { expect covered_faces(scene).is_empty() }
+  }
+}
+
+test "every balloon of an answer is flagged, however much the asker says after the question" {
+  var reply = speech_at(3, "Wren", "Me. Wren.", 200, 100)
+  reply.split(0, 1)
+  reply.balloons[1].spot = spot(800, 100)
+  scene = scene_of([
+    speech_at(1, "Odo", "Who?", 200, 500),
+    speech_at(2, "Odo", "Speak.", 800, 500),
+    reply,
+  ])
+  expect find(scene, 3).map(flag => (flag.problem, flag.balloon))
+    == [(:early_answer, 2), (:early_answer, 3)]
 }

@@ -136,8 +136,22 @@ fn Segment.parts_ends_of(self, other: Segment) -> Bool {
   start < 0 < end or end < 0 < start
 }
 
+// Whether the lines through two segments meet strictly between the ends of each. By Cramer's rule,
+// they meet `along_a / whole` of the way along the first.
+pub spec fn do_cross(a: Segment, b: Segment) -> Bool {
+  opaque
+  (a_x, a_y) = (a.to.x - a.from.x, a.to.y - a.from.y)
+  (b_x, b_y) = (b.to.x - b.from.x, b.to.y - b.from.y)
+  (gap_x, gap_y) = (b.from.x - a.from.x, b.from.y - a.from.y)
+  whole = a_x * b_y - a_y * b_x
+  (along_a, along_b) = (gap_x * b_y - gap_y * b_x, gap_x * a_y - gap_y * a_x)
+  (0 < along_a < whole and 0 < along_b < whole) or (whole < along_a < 0 and whole < along_b < 0)
+}
+
 // Where two segments cross. Those that only touch don't.
 pub fn Segment.crossing(self, other: Segment) -> Point? {
+  claim (result is not none) == do_cross(self, other)
+
   if not (@parts_ends_of(other) and other.parts_ends_of(self)) { return none }
   (start, end) = (F64(other.side_of(@from)), F64(other.side_of(@to)))
   @from.toward(@to, @from.distance_to(@to) * start / (start - end))
