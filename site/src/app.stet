@@ -6,7 +6,15 @@ import widgets/tooltips
 import ./editor
 import ./faces
 import ./masthead { Masthead }
+import ./rules/history { History }
 import ./workspace { Workspace }
+
+// No control saves a comic behind Undo's back.
+claim never uses Storage.set except [editor.change, editor.undo_step, editor.redo_step]
+
+claim before Storage.set {
+  History.record called or History.undo returned true or History.redo returned true
+}
 
 type Command = undo | redo
 

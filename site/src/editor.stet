@@ -1,18 +1,14 @@
 // The comic that's open, its history, and what's selected in it. Every change goes through
 // `change`, which saves it and makes it a step that can be undone.
 import storage
-import extra/undo
 import ./rules/comics { Comic, Page }
 import ./rules/geometry { Point }
 import ./rules/handles { Handle }
+import ./rules/history { Burst, History }
 import ./rules/lettering
 import ./rules/sample
 
-const undo_steps = 200
 const burst_pause = 2s
-
-// Small changes that follow each other closely, and that are undone together.
-pub type Burst = nudging(Handle) | typing(id: Int) | naming(id: Int) | sizing(id: Int) | titling
 
 live store = storage.slot(
   "comic",
@@ -21,8 +17,7 @@ live store = storage.slot(
   on.outside_change: forget_history(),
 )
 
-var history = undo.History<Comic>.new(undo_steps)
-var burst: Burst? = none
+var steps = History()
 var wanted_page = 0
 
 // Where the thing that's being dragged has got to. The comic doesn't change until it's dropped.
@@ -33,8 +28,8 @@ pub var selected: Handle? = none
 pub live comic = @store.value
 pub live cast = @comic.cast()
 pub live is_save_unreadable = @store.is_unreadable
-pub live can_undo = @history.can_undo()
-pub live can_redo = @history.can_redo()
+pub live can_undo = @steps.can_undo()
+pub live can_redo = @steps.can_redo()
 pub live page_index = min(@wanted_page, @comic.pages.size - 1)
 pub live page = @comic.pages[@page_index]
 pub live scenes = lettering.letter_page(with_carried(@page, @carried))
@@ -56,41 +51,40 @@ pub fn change(make_change: fn(edit Comic), part_of: Burst? = none) {
   var changed = copy @comic
   make_change(edit changed)
   if changed == @comic { return }
-  if part_of is none or part_of != @burst { @history.record(@comic) }
+  @steps.record(@comic, part_of)
   @carried = none
   @store.set(changed)
-  keep_burst(part_of)
+  end_burst_after_pause()
 }
 
-action keep_burst(latest: Burst?) {
+action end_burst_after_pause() {
   restart if running
 
-  @burst = latest
   await sleep(burst_pause)
-  @burst = none
+  @steps.end_burst()
 }
 
 pub fn undo_step() {
   var restored = copy @comic
-  if @history.undo(edit restored) { restore(restored) }
+  if @steps.undo(edit restored) { restore(restored) }
 }
 
 pub fn redo_step() {
   var restored = copy @comic
-  if @history.redo(edit restored) { restore(restored) }
+  if @steps.redo(edit restored) { restore(restored) }
 }
 
 // This turns to the page that changes, so that nothing is undone out of sight.
 fn restore(restored: Comic) {
-  (@burst, @carried) = (none, none)
+  @carried = none
   if comics.first_changed_page(@comic, restored) is some(index) { show_page(index) }
   @store.set(restored)
 }
 
 // Undo would otherwise erase what another tab has just saved.
 fn forget_history() {
-  @history.clear()
-  (@burst, @carried) = (none, none)
+  @steps = History()
+  @carried = none
 }
 
 pub fn pick_up(handle: Handle) {
