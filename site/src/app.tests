@@ -1,5 +1,6 @@
 import test_tabs { css, open_tab, role }
-import ./driving { answer, center_of }
+import ./driving { answer, center_of, expect_shown, saved_comic }
+import ./rules/comics { Comic }
 
 with test_tabs
 
@@ -72,10 +73,33 @@ test "a balloon's words run left to right and top to bottom, inside its outline"
   }
 }
 
-test "the page survives being used at random" {
-  set_time_limit(180s)
+test "after being used at random, the page shows what's saved, and Redo retraces Undo" {
+  set_time_limit(300s)
   tab = open_tab("/")
-  tab.run_random_steps(120)
+  var undone = 0
+  for steps in [120, 15, 15, 15] {
+    tab.run_random_steps(steps)
+
+    // That may have left a menu or a dialog open.
+    for _ in 0..2 { tab.press("escape") }
+    expect_shown(tab, saved_comic(tab))
+    var later = List<Comic>()
+    while tab.is_enabled("Undo") {
+      later.push(saved_comic(tab))
+      tab.click("Undo")
+      expect_shown(tab, saved_comic(tab))
+    }
+
+    for version in reverse later {
+      tab.click("Redo")
+      expect saved_comic(tab) == version
+    }
+
+    undone += later.size
+  }
+
+  // A reload empties the history, so this makes sure that there was something to check.
+  expect undone >= 5
 }
 
 test "the thread runs from each number to the next" {

@@ -1,5 +1,8 @@
 // Steps and questions that the page tests share.
 import test_tabs { BrowserTab, css }
+import unicode
+import ./rules/comics { Comic }
+import ./rules/sample
 
 // Some of the sample's balloons, by their labels.
 pub const question = "WREN: When did a ship last come by?"
@@ -40,4 +43,33 @@ pub fn snags(tab: BrowserTab) -> List<Text> { tab.texts(css(".callout .title")) 
 // The words that the proof shows for a speech.
 pub fn lettered(tab: BrowserTab, speech: Int) -> Text {
   tab.texts(css("#sheet [data-speech='{speech}'] .word")).join(" ")
+}
+
+// Nothing is saved until the sample is changed.
+pub fn saved_comic(tab: BrowserTab) -> Comic {
+  text = tab.stored(:local, "comic") else return sample.story()
+  comics.from_json(text) else panic("the page has saved a comic that it would refuse to read")
+}
+
+// Expects the page that's open to have a comic's words and emphasis, with each balloon on its spot.
+pub fn expect_shown(tab: BrowserTab, comic: Comic) {
+  number = tab.texts(css("#headline"))[0].words().list()[1].to_int() else panic("it names the page")
+  page = comic.pages[number - 1]
+  said = page.panels.flat_map(panel => panel.speeches).flat_map(speech => speech.words())
+  expect tab.texts(css("#sheet .word")) == said.map(word => unicode.upper(word.text()))
+  bold = said.flat_map(word => word.letters).filter(letter => letter.is_bold)
+  expect tab.texts(css("#sheet tspan.bold")).join("") == unicode.upper(bold.map(letter => "{letter.char}").join(""))
+
+  var placed = List<Text>()
+  for at, frame in page.layout().frames() {
+    for speech in page.panels[at].speeches.filter(it => not it.words().is_empty()) {
+      for balloon in speech.balloons {
+        center = balloon.spot.point_in(frame)
+        placed.push(".balloon-words[data-speech='{speech.id}'][transform='translate({center.x} {center.y})']")
+      }
+    }
+  }
+
+  expect tab.count(css(".balloon-words")) == placed.size
+  expect placed.is_empty() or tab.count(css(placed.join(", "))) == placed.size
 }

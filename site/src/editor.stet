@@ -65,11 +65,13 @@ action end_burst_after_pause() {
 }
 
 pub fn undo_step() {
+  @store.read_again()
   var restored = copy @comic
   if @steps.undo(edit restored) { restore(restored) }
 }
 
 pub fn redo_step() {
+  @store.read_again()
   var restored = copy @comic
   if @steps.redo(edit restored) { restore(restored) }
 }
