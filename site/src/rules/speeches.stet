@@ -151,9 +151,16 @@ pub fn Speech.refill(edit self, text: Str, cuts: [Int]) {
   claim is_rewritten(old self, self, text)
   claim every balloon in @balloons { (old @balloons).any(before => before.spot == balloon.spot) }
 
+  // A balloon only goes if it's left with no words.
+  claim if pieces.cut(words.parse(text), cuts) returns parts {
+    @balloons.size == max(parts.count(part => part.size > 0), 1)
+  }
+
   parts_before = @words_by_balloon()
+  parts_after = pieces.cut(words.parse(text), cuts)
   var kept = List<Balloon>(), first_word: Size = 0
-  for at, part in pieces.cut(words.parse(text), cuts) {
+  for at, part in parts_after {
+    invariant kept.size == parts_after[..at].count(done => done.size > 0)
     invariant is_thinned(spots_of(kept), spots_of(@balloons[..at]))
     invariant at == 0 or is_thinned([@balloons[0].spot], spots_of(@balloons[..at]))
 

@@ -205,4 +205,9 @@ fn corner_height(line: Int, line_count: Int) -> Int {
 }
 
 // How far the middle of a line is below the middle of its balloon.
-pub fn line_offset(line: Int, line_count: Int) -> Int { (2 * line + 1 - line_count) * leading / 2 }
+pub fn line_offset(line: Int, line_count: Int) -> Int {
+  // The page draws each line where `encloses` takes it to be.
+  claim result.abs() + cap_height / 2 + least_air == line_reach(line, line_count)
+
+  (2 * line + 1 - line_count) * leading / 2
+}
