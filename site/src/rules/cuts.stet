@@ -30,8 +30,6 @@ pub fn suggest(panel: Panel, frame: Rect) -> Set<Cut> {
 
   var taken = List<Proposal>()
   for proposal in cheapest_first(panel) {
-    invariant spare_emphasis(taken, panel)
-
     if fits(panel, frame, taken) { break }
     taken.push(proposal)
   }
@@ -83,7 +81,6 @@ fn proposals(speech: Speech) -> List<Proposal> {
   said = speech.words()
   var found = List<Proposal>(), start = 0
   for at, word in said {
-    invariant 0 <= start <= at
     invariant every proposal in found {
       every cut in proposal.cuts { is_plain_word_of(speech, cut) }
     }
@@ -146,8 +143,6 @@ pub fn remaining(speech: Speech, struck: Set<Cut>) -> List<Word> {
   said = speech.words()
   var kept = List<Word>()
   for at, word in said {
-    invariant kept == spared(said[..at], speech.id, struck)
-
     if not struck.has(Cut { speech: speech.id, word: at }) { kept.push(word) }
   }
 

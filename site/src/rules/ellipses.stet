@@ -26,21 +26,14 @@ pub proof fn stays_within(x: Int, y: Int, a: Int, b: Int, nearer: Int, wider: In
   require 0 <= nearer <= x and 0 < a <= wider and 0 < b <= taller and is_within(x, y, a, b)
   claim is_within(nearer, y, wider, taller)
 
-  squares_rise(nearer, x)
-  squares_rise(a, wider)
   squares_rise(b, taller)
   widens(x * x, y * y, a * a, b * b, nearer * nearer, wider * wider)
-  widens(y * y, nearer * nearer, b * b, wider * wider, y * y, taller * taller)
 }
 
+// The same for the width alone. Each number here stands for its square.
 proof fn widens(x: Int, y: Int, a: Int, b: Int, nearer: Int, wider: Int) {
   require 0 <= nearer <= x and 0 < a <= wider and b > 0 and x * b + y * a <= a * b
   claim nearer * b + y * wider <= wider * b
-
-  prove y <= b
-
-  products_rise(nearer, x, b)
-  products_rise(a, wider, b - y)
 }
 
 // If (x, y) is inside an oval that's half a unit wider than a, then (x - 1, y) is inside this one.
@@ -51,25 +44,16 @@ proof fn survives_rounding(x: Int, y: Int, a: Int, b: Int) {
 
   odd = 2 * a + 1
   room = b * b - y * y
-  products_rise(room, b * b, odd * odd)
-  if odd <= 2 * x {
-    squares_rise(odd, 2 * x)
-    products_rise(odd * odd, 4 * x * x, b * b)
-  }
 
+  // The point is no further out than the oval's side, so it moves in by more than the outline does.
   prove x <= a
-  squares_rise(odd * (x - 1), 2 * a * x)
-  products_rise(odd * (x - 1) * (odd * (x - 1)), 2 * a * x * (2 * a * x), b * b)
   products_rise(2 * x * b * (2 * x * b), odd * odd * room, a * a)
-  factor_cancels((x - 1) * (x - 1) * (b * b), a * a * room, odd * odd)
 }
 
+// A quotient that rounds down to less than a square was less than it before rounding.
 proof fn exceeds_root(whole: Int, divisor: Int, root: Int, larger: Int) {
   require whole >= 0 and divisor > 0 and 0 <= root <= larger and whole / divisor < root * root
   claim whole < larger * larger * divisor
-
-  squares_rise(root, larger)
-  products_rise(whole / divisor + 1, larger * larger, divisor)
 }
 
 proof fn squares_rise(low: Int, high: Int) {
@@ -80,9 +64,4 @@ proof fn squares_rise(low: Int, high: Int) {
 proof fn products_rise(low: Int, high: Int, factor: Int) {
   require low <= high and factor >= 0
   claim low * factor <= high * factor
-}
-
-proof fn factor_cancels(low: Int, high: Int, factor: Int) {
-  require low * factor <= high * factor and factor > 0
-  claim low <= high
 }

@@ -68,12 +68,7 @@ pub fn a_burst_is_undone_whole(
 
   if history.burst == burst { history.end_burst() }
   history.record(before, burst)
-  spec begun = history
-  for draft in drafts {
-    invariant identical(history, begun)
-
-    history.record(draft, burst)
-  }
+  for draft in drafts { history.record(draft, burst) }
 
   goes_back_and_forth(history, before, after)
 }

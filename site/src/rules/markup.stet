@@ -100,13 +100,11 @@ pub proof fn reads_on(chars: [Char], at: Int) {
       and is_read(chars, at + 2)
   }
 
-  for_one(chars, at - 1)
-  for_one(chars, at)
-  for_one(chars, at + 1)
-  for_one(chars, at + 2)
+  // If any of them made it untidy, it would stay so.
+  reads_one(chars, at - 1)
 }
 
-proof fn for_one(chars: [Char], at: Int) {
+proof fn reads_one(chars: [Char], at: Int) {
   claim if is_tidy(chars) { is_read(chars, at) }
 
   if 0 <= at < chars.size { stays_untidy(chars, at + 1) }

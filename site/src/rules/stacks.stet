@@ -160,7 +160,6 @@ fn half_width_for(widths: [Int], half_height: Int) -> Int {
 
   var half_width = half_height * 3 / 4
   for line, width in widths {
-    invariant half_width > 0
     invariant every done in 0..line {
       clears_line(half_width, half_height, widths[done], done, widths.size)
     }

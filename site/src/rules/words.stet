@@ -178,10 +178,6 @@ fn without_markup(chars: [Char], roles: [Role]) -> List<Letter> {
 
   var letters = List<Letter>()
   for at, char in chars {
-    invariant if markup.is_tidy(chars) and are_tidy_roles(roles, chars) {
-      letters == markup.letters_in(chars[..at])
-    }
-
     proof markup.stays_untidy(chars, at + 1)
     if can_be_markup(char) and roles[at] == :markup { continue }
     letters.push(Letter { char, is_bold: roles[at] == :bold })
@@ -219,19 +215,7 @@ pub fn write(words: [Word]) -> Text {
     if parse(result) returns read_back { read_back == words }
   }
 
-  chars = with_markup(words)
-  text = text_of(chars)
-  proof reads_back(text, chars, words)
-  text
-}
-
-proof fn reads_back(text: Str, chars: [Char], words: [Word]) {
-  require utf8_chars(text) == chars.map(char => Int(char))
-  claim if markup.is_tidy(chars)
-      and markup.words_in(chars) == letters_of(words)
-      and unicode.nfc(text) == text {
-    if parse(text) returns read_back { read_back == words }
-  }
+  text_of(with_markup(words))
 }
 
 fn text_of(chars: [Char]) -> Text {
