@@ -23,7 +23,8 @@ The page opens with a short story that has six snags to mend.
   downloads a copy of the comic, and prints a proof.
 
 One comic is saved in the browser as you work. Undo (Ctrl+Z) goes back 200 steps, and starts over
-after a reload or a change in another tab.
+after a reload or a change in another tab. A burst of typing in one field, or of nudging one thing,
+is a single step, which ends at a pause of two seconds.
 
 ## How a pasted script is read
 
@@ -65,38 +66,100 @@ starts a speech, which runs to the next cue or heading, or to a blank line after
 ## The rules that it keeps
 
 The proofs are about the code in site/src/rules, and cover calls that return. What the page draws,
-and what its controls do, is only tested.
+and which edit each control makes, is only tested.
 
-**Every scripted word appears exactly once, in order, with its emphasis.** It's proved that the
-lines of a panel's balloons hold exactly the words of its speeches, whatever splits and line breaks
-were saved. It's also proved that taking out the markup loses only stars and backslashes, and that
-parting the words loses only spaces. Deciding which stars pair up is only tested.
+**Every scripted word appears exactly once, in order, with its emphasis.**
 
-**A balloon is widest in the middle.** It's proved that no line measures wider than the middle one,
-or than the wider of the middle two. One long line would pass that, so finding a shapely stack is
-only tested. So are measuring the letters and fitting the oval round them.
+- Proved: the lines of a panel's balloons hold exactly the words of its speeches, whatever splits
+  and line breaks were saved. Taking out the markup loses only stars and backslashes, and parting
+  the words loses only spaces.
+- Proved: a *tidy* line is parted at its spaces, and its bold letters are just those between a pair
+  of stars. In a tidy line, one or two stars open a phrase and as many close it, both touching its
+  words, and any other star or backslash has a backslash before it.
+- Proved: words that are written back as markup read the same, with the same emphasis, if that text
+  has its accents joined to their letters (Unicode's NFC).
+- Only tested: that its accents are joined, which stars pair up in an untidy line such as
+  `d*mn *you*`, and turning letters into capitals.
 
-**Type never shrinks, and overflow is flagged.** The code has one size of type. It's proved that
-every oval which crosses its panel's border gets a flag. If one runs off the paper, the view of the
-whole page widens to show it, which is only tested.
+**A balloon is widest in the middle.**
 
-**Editing one speech leaves the other balloons where they were.** It's proved that rewriting,
-splitting or finding room for a speech changes no other speech, no face and no layout, and that
-each balloon is centered on its own saved spot.
+- Proved: no line measures wider than the middle one, or than the wider of the middle two.
+- Only tested: finding a shapely stack, since one long line would pass that.
 
-**Undo restores words and positions together.** Each step is a copy of the whole comic. This is only
-tested.
+**Type never shrinks, and overflow is flagged.** The code has one size of type.
+
+- Proved: every line, as it's measured, lies inside its oval with at least 7 units of air on each
+  side, where a capital is 20 high. Its words run from left to right without touching. Every oval
+  that crosses its panel's border gets a flag.
+- Only tested: that what's drawn keeps to the measure, that an oval isn't needlessly large, and that
+  the view widens to show one that runs off the paper. A word in the device's font is measured by
+  an estimate, which a very wide font could overrun.
+
+**Editing one speech leaves the other balloons where they were.**
+
+- Proved: none of the edits below changes another speech, a face, a layout, a description or the
+  title. This is proved of the speech that's edited:
+
+  | The edit | Its own speech |
+  |-|-|
+  | Rewriting | has the new text, and the balloons that remain keep their spots and their order |
+  | A new speaker or voice, or aiming the tail | changes in that alone |
+  | Choosing line breaks | saves those breaks, and no balloon moves |
+  | Splitting or joining | gains or loses the next balloon, and no other moves |
+  | Finding room | changes in nothing but that balloon's spot |
+  | Adding or deleting a line | is at the turn that was asked for, or is gone from its panel |
+  | Moving a line | is at the new turn with the same text, and is unchanged if that's in the same panel |
+
+- Proved: making the cuts leaves each speech just the words that weren't struck, with the same
+  condition on accents as above, and moves no balloon or face. A speech with none struck keeps its
+  text and all its balloons.
+- Proved: each balloon is centered on its own saved spot. Within a panel, dragging a balloon or a
+  tail moves that, and no other balloon, tail or face.
+- Only tested: that a split stays between the same words through a rewrite or a cut, which decides
+  whether a linked balloon is left empty and goes. So are finding a good place for a balloon, doing
+  that only while it's new, and that no two things get the same id, by which edits find a speech.
+
+**Undo restores words and positions together.** Each step is a copy of the whole comic.
+
+- Proved, whatever came before: Undo brings back exactly the comic from before a change, or before
+  a whole burst of them, and Redo the one from after it. Two changes are undone in turn. Redo
+  reverses any Undo.
+- Proved of the page, on Stet's experimental model of pages: only a change, an Undo or a Redo saves
+  the comic, and each has gone through the history first.
+- Only tested: that the page hands the history the right comic, and going back further than two
+  steps. The tests keep a plain list of every comic that the page saves, and expect Undo and Redo to
+  walk it.
 
 **The thread follows one rule.** Panels are read in tiers, from the left. Within a panel, one balloon
 is *above* another if the other starts below its middle, and the reader takes the leftmost balloon
-that has nothing unread above it. It's proved that this order has each of a panel's balloons once,
-and never goes back to one that's above, or to one that starts further left and no lower.
+that has nothing unread above it. A tie goes to the one that's earlier in the script.
+
+- Proved: a panel's order is exactly that, and has each balloon once. It never goes back to one
+  that's above, or to one that starts further left and no lower. In a panel with two level balloons,
+  the left one is read first, even if it starts lower.
+- Only tested: the order of the panels.
+
+**The three callouts.**
+
+- Proved: a balloon is flagged as an answer before its question just if the thread comes to it
+  first. The next section says what counts as a question and an answer.
+- Proved: a panel has as many flags for crossed tails as it has pairs of tails that cross. A tail
+  counts as the straight line from its root to its tip.
+- Proved: it has as many flags for covered faces as it has faces that a balloon is found to meet.
+- Only tested: finding that they meet. That samples an outline, so it may miss a sliver a few units
+  deep. So are each callout's words and place, and where a tail runs.
+
+**Suggested cuts never take an emphasized word.**
+
+- Proved: no word that's suggested has a bold letter.
+- Only tested: that any are suggested, that they're enough, and that they spare questions and last
+  sentences.
 
 **Every word of a pasted script lands exactly once,** in the title, a description, a speaker's name
 or a speech. Only the headings' keywords and numbers, line numbers and directions may go, and a cue
 or a heading is never lettered as part of the speech before it. This is only tested.
 
-The other flags, the crowding figures, the suggested cuts and the note are only tested.
+The other flags, the crowding figures and the note are only tested.
 
 ## Choices that the brief left open
 
@@ -110,6 +173,8 @@ The other flags, the crowding figures, the suggested cuts and the note are only 
   word, or the whole of a question or of a speech's last sentence.
 - A new balloon looks for room while it's first being typed, and then stays put. A linked balloon
   goes when its last word is deleted.
+- Typing follows a split by comparing the old words with the new. So if linked balloons repeat each
+  other, as in `No. No.`, deleting either word empties the second. Cuts know which word was struck.
 - Positions are shares of a panel, so they follow it into another layout. A page has up to nine panels.
 - The capitals are the page's own pen strokes, so lines break alike on every device. A word with any
   other character is drawn in the device's font, at an estimated width. Lines only break at spaces,
@@ -119,7 +184,8 @@ The other flags, the crowding figures, the suggested cuts and the note are only 
 ## The code
 
 In site/src, rules/ has no vars or views. editor.stet has the comic, its history and the selection.
-script/, proof/ and sidebar/ draw the three columns.
+script/, proof/ and sidebar/ draw the three columns. rules/markup.stet is never built, and only says
+what a tidy line means, for the claims.
 
 It uses Stet's look, panes, zoomable, sortable, undo, uploads, icons, dialog, toasts, tabs, menus,
 tooltips, shortcuts and combobox. These parts were left:
