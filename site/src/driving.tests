@@ -58,14 +58,17 @@ pub fn expect_shown(tab: BrowserTab, comic: Comic) {
   said = page.panels.flat_map(panel => panel.speeches).flat_map(speech => speech.words())
   expect tab.texts(css("#sheet .word")) == said.map(word => unicode.upper(word.text()))
   bold = said.flat_map(word => word.letters).filter(letter => letter.is_bold)
-  expect tab.texts(css("#sheet tspan.bold")).join("") == unicode.upper(bold.map(letter => "{letter.char}").join(""))
+  expect tab.texts(css("#sheet tspan.bold")).join("")
+    == unicode.upper(bold.map(letter => "{letter.char}").join(""))
 
   var placed = List<Text>()
   for at, frame in page.layout().frames() {
     for speech in page.panels[at].speeches.filter(it => not it.words().is_empty()) {
       for balloon in speech.balloons {
         center = balloon.spot.point_in(frame)
-        placed.push(".balloon-words[data-speech='{speech.id}'][transform='translate({center.x} {center.y})']")
+        placed.push(
+          ".balloon-words[data-speech='{speech.id}'][transform='translate({center.x} {center.y})']"
+        )
       }
     }
   }
