@@ -1,5 +1,8 @@
+import json
 import test_tabs { open_blank_tab, open_tab, role }
-import ./driving { answer, center_of, question }
+import ./driving { answer, center_of, question, saved_comic }
+import ./rules/sample
+import ./rules/structure
 
 with test_tabs
 
@@ -45,4 +48,24 @@ test "the title and a panel's description are saved" {
   tab.type("What panel 2 shows", "A ladder.")
   tab.reload()
   expect (tab.value("Title"), tab.value("What panel 2 shows")) == ("Low Tide", "A ladder.")
+}
+
+test "the comic outlasts a line that's added in a tab that has missed a change" {
+  tab = open_tab("/")
+  var theirs = sample.story()
+  structure.add_page(edit theirs)
+  tab.store(:local, "comic", json.encode(theirs), is_heard: false)
+  tab.click("Add a line to panel 1")
+  tab.reload()
+  expect tab.count(role(:tab)) == 4
+}
+
+test "a tab that has missed a change doesn't delete a page that it isn't showing" {
+  tab = open_tab("/")
+  var theirs = sample.story()
+  theirs.pages.swap(0, 1)
+  tab.store(:local, "comic", json.encode(theirs), is_heard: false)
+  tab.click("Options for this page")
+  tab.click("Delete page")
+  expect saved_comic(tab).pages.map(page => page.id).has(200)
 }
