@@ -1,5 +1,5 @@
 import json
-import test_tabs { open_blank_tab, open_tab, role }
+import test_tabs { BrowserTab, open_blank_tab, open_tab, role }
 import ./driving { answer, center_of, question, saved_comic }
 import ./rules/sample
 import ./rules/structure
@@ -68,4 +68,48 @@ test "a tab that has missed a change doesn't delete a page that it isn't showing
   tab.click("Options for this page")
   tab.click("Delete page")
   expect saved_comic(tab).pages.map(page => page.id).has(200)
+}
+
+// `first` is clicked to reach the control.
+table Control   | first: Str?             | target: Str {
+  add_page      | none                    | "Add a page"
+  move_page     | "Options for this page" | "Move page later"
+  delete_page   | "Options for this page" | "Delete page"
+  change_layout | none                    | "Belt layout"
+  add_panel     | none                    | "Add a panel"
+  move_panel    | "Options for panel 1"   | "Move panel later"
+  delete_panel  | "Options for panel 1"   | "Delete panel"
+  describe      | none                    | "What panel 1 shows"
+  add_line      | none                    | "Add a line to panel 1"
+  write         | none                    | "Words of line 1 of panel 2"
+  delete_line   | none                    | "Delete line 1 of panel 1"
+  split         | answer                  | "Split after word 3, It"
+  nudge         | none                    | answer
+  add_face      | none                    | "Add a face to panel 1"
+  retitle       | none                    | "Title"
+  start_afresh  | "File"                  | "Start a blank comic"
+}
+
+fn operate(tab: BrowserTab, control: Control) {
+  if control.first is some(first) { tab.click(first) }
+  match control {
+    :describe | :write | :retitle => tab.press_in(control.target, "x")
+    :nudge => tab.press_in(control.target, "down")
+    else => tab.click(control.target)
+  }
+}
+
+test "a control only changes a comic that its tab has shown" {
+  set_time_limit(120s)
+  control = Control.all[each(0..Control.all.size)]
+  tab = open_tab("/")
+  var theirs = sample.story()
+  theirs.title = "Theirs"
+  tab.store(:local, "comic", json.encode(theirs), is_heard: false)
+  operate(tab, control)
+  expect saved_comic(tab) == theirs
+  expect tab.value("Title") == "Theirs" and tab.screen().contains("Another tab had changed")
+  expect tab.value(Control.write.target) == "When did a ship last come by?"
+  operate(tab, control)
+  expect saved_comic(tab) != theirs
 }
