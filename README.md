@@ -24,7 +24,8 @@ The page opens with a short story that has six snags to mend.
 
 One comic is saved in the browser as you work. Undo (Ctrl+Z) goes back 200 steps, and starts over
 after a reload or a change in another tab. A burst of typing in one field, or of nudging one thing,
-is a single step, which ends at a pause of two seconds.
+is a single step, which ends at a pause of two seconds. A tab that has missed another's change shows
+it at the next edit, and asks for that edit again.
 
 ## How a pasted script is read
 

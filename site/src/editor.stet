@@ -1,6 +1,7 @@
 // The comic that's open, its history, and what's selected in it. Every change goes through
 // `change`, which saves it and makes it a step that can be undone.
 import storage
+import widgets/toasts
 import ./rules/comics { Comic, Page }
 import ./rules/geometry { Point }
 import ./rules/handles { Handle }
@@ -46,15 +47,23 @@ pub fn show_page(index: Int) {
 
 pub fn select(handle: Handle?) { @selected = handle }
 
-pub fn change(make_change: fn(edit Comic), part_of: Burst? = none) {
-  @store.read_again()
+// A control takes its positions and ids from the comic on the screen. So if another tab has saved
+// since, this shows that tab's comic, changes nothing and returns false.
+pub fn change(make_change: fn(edit Comic), part_of: Burst? = none) -> ignorable Bool {
   var changed = copy @comic
+  @store.read_again()
+  if @comic != changed {
+    toasts.show("Another tab had changed the comic. Look it over, and try again.", kind: :error)
+    return false
+  }
+
   make_change(edit changed)
-  if changed == @comic { return }
+  if changed == @comic { return true }
   @steps.record(@comic, part_of)
   @carried = none
   @store.set(changed)
   end_burst_after_pause()
+  true
 }
 
 action end_burst_after_pause() {

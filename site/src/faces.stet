@@ -14,8 +14,7 @@ pub fn set_marking(is_on: Bool) { @is_marking = is_on }
 
 pub fn mark(place: Place, spot: Spot) {
   id = editor.comic.unused_id()
-  editor.change(it => structure.mark_face(edit it, place, spot, id))
-  editor.select(:face(id))
+  if editor.change(it => structure.mark_face(edit it, place, spot, id)) { editor.select(:face(id)) }
 }
 
 pub fn mark_at(point: Point) {

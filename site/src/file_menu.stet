@@ -37,14 +37,13 @@ pub view FileMenu() {
   }
 }
 
-fn replace_comic(comic: Comic) {
-  if comic != editor.comic {
-    toasts.show("Opened. Undo brings back the comic that was here.")
-  }
-
-  editor.change(it => it = comic)
+fn replace_comic(comic: Comic) -> ignorable Bool {
+  is_another = comic != editor.comic
+  if not editor.change(it => it = comic) { return false }
+  if is_another { toasts.show("Opened. Undo brings back the comic that was here.") }
   editor.show_page(0)
   editor.select(none)
+  true
 }
 
 fn download() {
@@ -58,7 +57,7 @@ view ImportDialog(edit draft: Text, on.close) {
   live script = manuscript.parse(@draft)
 
   fn letter() {
-    replace_comic(@script.to_comic())
+    if not replace_comic(@script.to_comic()) { return }
     @draft = ""
     on.close()
   }

@@ -6,7 +6,7 @@ import ./file_menu { FileMenu }
 import ./rules/structure
 
 fn add_page() {
-  editor.change(it => structure.add_page(edit it))
+  if not editor.change(it => structure.add_page(edit it)) { return }
   editor.show_page(editor.comic.pages.size - 1)
 }
 

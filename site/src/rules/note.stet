@@ -43,11 +43,6 @@ pub fn Request.toggled(self, cut: Cut) -> Panel {
   cuts.mark(@panel, struck)
 }
 
-// A request is out of date if another tab has changed its panel since it was drawn.
-pub fn Request.is_current(self, comic: Comic) -> Bool {
-  comic.pages.get(@place.page)?.panels.get(@place.panel) == @panel
-}
-
 // Makes the cuts in each panel that's still as its request found it.
 pub fn make_cuts(edit comic: Comic, agreed: [Request]) {
   claim comics.has_same_staging(old comic, comic)

@@ -11,8 +11,7 @@ live is_page_full = editor.page.panels.size == layouts.most_panels
 
 pub view PageControls(index: Int) {
   fn move_to(other: Int) {
-    editor.change(it => it.pages.swap(index, other))
-    editor.show_page(other)
+    if editor.change(it => it.pages.swap(index, other)) { editor.show_page(other) }
   }
 
   <div class="page-controls">

@@ -10,7 +10,7 @@ import ../rules/speeches { Speech, Voice }
 
 pub fn add_line(place: Place, turn: Int) {
   id = editor.comic.unused_id()
-  editor.change(it => edits.add_speech(edit it, place, turn, id))
+  if not editor.change(it => edits.add_speech(edit it, place, turn, id)) { return }
   Window.focus(if editor.comic.speech(id)?.speaker == "" { "speaker-{id}" } else { "words-{id}" })
 }
 

@@ -38,17 +38,7 @@ view NoteDialog(on.close) {
 
   fn make_cuts() {
     granted = copy @requests
-    var is_current = true
-    editor.change(it => {
-      is_current = granted.all(request => request.is_current(it))
-      if is_current { note.make_cuts(edit it, granted) }
-    })
-
-    if not is_current {
-      toasts.show("Another tab has changed the script. Look over the cuts again.", kind: :error)
-      return
-    }
-
+    if not editor.change(it => note.make_cuts(edit it, granted)) { return }
     toasts.show("The cuts are made. Undo brings the words back.")
     on.close()
   }
@@ -92,9 +82,7 @@ view NoteDialog(on.close) {
 // A panel's lines as an editor would mark them up, under a bar for how full it would then be.
 view Markup(request: Request) {
   fn toggle(cut: Cut) {
-    editor.change(it => {
-      if request.is_current(it) { it.panel_at(request.place) = request.toggled(cut) }
-    })
+    editor.change(it => it.panel_at(request.place) = request.toggled(cut))
   }
 
   <section class="markup">
