@@ -113,3 +113,12 @@ test "a control only changes a comic that its tab has shown" {
   operate(tab, control)
   expect saved_comic(tab) != theirs
 }
+
+test "a comic that has the highest id outlasts a new line" {
+  tab = open_blank_tab()
+  tab.store(:local, "comic", `{"title":"Mine","pages":[{"id":0,"panels":[{"id":4294967295}]}]}`)
+  tab.visit("/")
+  tab.click("Add a line to panel 1")
+  tab.reload()
+  expect tab.value("Title") == "Mine" and tab.is_visible("Words of line 1 of panel 1")
+}
