@@ -74,7 +74,17 @@ pub fn Comic.ids(self) -> List<Int> {
   @pages.flat_map(page => [page.id] + page.panels.flat_map(panel => panel.ids()))
 }
 
-pub fn Comic.unused_id(self) -> Int { (@ids().max() else 0) + 1 }
+// Whether everything has an id of its own, and none is out of all reason.
+pub fn Comic.has_sound_ids(self) -> Bool {
+  ids = @ids()
+  Set.of(ids).size == ids.size and ids.all(id => u32.of(id) is not none)
+}
+
+pub fn Comic.unused_id(self) -> Int {
+  claim not @ids().has(result) and u32.of(result) is not none
+
+  (@ids().max() else 0) + 1
+}
 
 // Finds the panel that has this id, or that holds the face or the speech that has.
 pub fn Comic.place_of(self, id: Int) -> Place? {
@@ -237,9 +247,7 @@ pub fn first_changed_page(before: Comic, after: Comic) -> Int? {
   none
 }
 
-// Reads a saved comic. It's refused if two things share an id, or if an id is out of all reason.
 pub fn from_json(text: Str) -> Comic? {
   comic = try json.try_decode<Comic>(text)
-  ids = comic.ids()
-  if Set.of(ids).size == ids.size and ids.all(id => u32.of(id) is not none) { comic } else { none }
+  if comic.has_sound_ids() { comic } else { none }
 }
