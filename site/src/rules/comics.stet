@@ -83,7 +83,10 @@ pub fn Comic.has_sound_ids(self) -> Bool {
 pub fn Comic.unused_id(self) -> Int {
   claim not @ids().has(result) and u32.of(result) is not none
 
-  (@ids().max() else 0) + 1
+  used = @ids()
+  var id = u32.wrap(used.max() else 0)
+  while used.has(Int(id)) { id = id +% 1 }
+  Int(id)
 }
 
 // Finds the panel that has this id, or that holds the face or the speech that has.

@@ -7,7 +7,10 @@ const standing_spots = [2500, 7500, 5000, 1000, 9000].map(across => Spot { acros
 
 pub fn add_page(edit comic: Comic) {
   id = comic.unused_id()
-  comic.pages.push(Page { id, panels: [Panel { id: id + 1 }] })
+  comic.pages.push(Page { id, panels: [Panel { id }] })
+
+  // A second id can only be found once the first is in use.
+  comic.pages[comic.pages.size - 1].panels[0].id = comic.unused_id()
 }
 
 pub fn add_panel(edit comic: Comic, at: Place) {
