@@ -1,5 +1,7 @@
-import test_tabs { css, open_tab, role }
-import ./driving { answer, center_of, drag, is_at, lettered, number_of, question, snags }
+import test_tabs { BrowserTab, css, open_tab, role }
+import ./driving {
+  answer, center_of, drag, is_at, lettered, number_of, question, saved_comic, snags,
+}
 import ./rules/alphabet
 
 with test_tabs
@@ -114,4 +116,35 @@ test "a snag in the script selects its balloon" {
   tab = open_tab("/")
   tab.click("Answer before question. WREN hasn’t asked yet.")
   expect tab.name_of(css(".grip.selected")) == answer
+}
+
+const linked_field = "Words of line 2 of panel 1"
+
+// Puts the caret `from_end` characters before the end of a speech, and presses keys.
+fn press_at(tab: BrowserTab, from_end: Int, keys: Str) {
+  tab.press_in(linked_field, "ctrl+end")
+  for _ in 0..from_end { tab.press("left") }
+  for key in keys.words() { tab.press(key) }
+}
+
+test "retyping a word or a space at a split leaves the balloons as they were" {
+  set_time_limit(120s)
+  (from_end, keys) = each((0, "backspace backspace backspace G o ."), (3, "backspace space"))
+  tab = open_tab("/")
+  tab.type(linked_field, "No. Go.")
+  tab.click("Split after word 1, No.")
+  placed = center_of(tab, "ODO: Go.")
+  press_at(tab, from_end, keys)
+  expect tab.count(css(".balloon-words[data-speech='114']")) == 2
+  expect center_of(tab, "ODO: Go.") == placed
+}
+
+test "deleting a word that's said twice empties its own balloon" {
+  set_time_limit(120s)
+  tab = open_tab("/")
+  tab.type(linked_field, "No. No.")
+  tab.click("Split after word 1, No.")
+  second = saved_comic(tab).speech(114)?.balloons[1].spot
+  press_at(tab, 3, "shift+home backspace")
+  expect lettered(tab, 114) == "NO." and saved_comic(tab).speech(114)?.balloons[0].spot == second
 }
