@@ -103,7 +103,7 @@ and which edit each control makes, is only tested.
 
   | The edit | Its own speech |
   |-|-|
-  | Rewriting | has the new text, and the balloons that remain keep their spots and their order |
+  | Rewriting | has the new text, and its balloons have the spots and the order that they had when that run of typing began, though some may be gone |
   | A new speaker or voice, or aiming the tail | changes in that alone |
   | Choosing line breaks | saves those breaks, and no balloon moves |
   | Splitting or joining | gains or loses the next balloon, and no other moves |
@@ -174,8 +174,10 @@ The other flags, the crowding figures and the note are only tested.
   word, or the whole of a question or of a speech's last sentence.
 - A new balloon looks for room while it's first being typed, and then stays put. A linked balloon
   goes when its last word is deleted.
-- Typing follows a split by comparing the old words with the new. So if linked balloons repeat each
-  other, as in `No. No.`, deleting either word empties the second. Cuts know which word was struck.
+- Typed words go in the balloon of the words that they replace or are typed against, even if that
+  was empty for a moment. This lasts for a *run* of typing, which ends when she types elsewhere,
+  leaves or empties the field, or changes over three words across a split. An edit across a split
+  places it by comparing the old words with the new.
 - Positions are shares of a panel, so they follow it into another layout. A page has up to nine panels.
 - The capitals are the page's own pen strokes, so lines break alike on every device. A word with any
   other character is drawn in the device's font, at an estimated width. Lines only break at spaces,

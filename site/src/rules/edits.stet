@@ -3,6 +3,7 @@
 import ./comics { Comic, Place }
 import ./seating
 import ./speeches { Speech, Voice }
+import ./typing { Run }
 
 fn change_speech(edit comic: Comic, id: Int, change: fn(edit Speech)) {
   place = comic.place_of(id) else return
@@ -11,13 +12,25 @@ fn change_speech(edit comic: Comic, id: Int, change: fn(edit Speech)) {
   comic.put_speech(place, speech)
 }
 
-pub fn rewrite(edit comic: Comic, id: Int, text: Str) {
+// Returns the run of typing that this is part of, to pass as `earlier` with the next key.
+pub fn rewrite(
+  edit comic: Comic,
+  id: Int,
+  text: Str,
+  caret: Int? = none,
+  earlier: Run? = none,
+) -> ignorable Run? {
   claim comics.differs_only_in(id, old comic, comic)
   claim if old comic.speech(id) is some(before) {
-    comic.speech(id) is some(after) and speeches.is_rewritten(before, after, text)
+    result is some(run)
+      and typing.starts_fairly(run, before, earlier)
+      and comic.speech(id) is some(after)
+      and speeches.is_rewritten(run.start, after, text)
   }
 
-  change_speech(edit comic, id, speech => speech.rewrite(text))
+  run = typing.after_edit(try comic.speech(id), text, caret else text.size, earlier)
+  change_speech(edit comic, id, speech => speech = run.typed)
+  run
 }
 
 pub fn set_speaker(edit comic: Comic, id: Int, speaker: Text) {

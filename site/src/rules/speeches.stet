@@ -133,16 +133,31 @@ spec fn starts_alike(a: Balloon, b: Balloon) -> Bool {
   a.first_word == b.first_word and a.spot == b.spot
 }
 
+// How many of a speech's first words, and of its last, an edit is known to have left alone.
+pub data Untouched { leading: Size = 0, trailing: Size = 0 }
+
 // Changes the words. Each split stays between the words that it was between, and a balloon whose
 // words have all gone goes too.
-pub fn Speech.rewrite(edit self, text: Str) {
+pub fn Speech.rewrite(edit self, text: Str, untouched: Untouched = Untouched {}) {
   claim self == Speech { ..old self, text, balloons: @balloons, struck: none }
   claim every balloon in @balloons { (old @balloons).any(before => before.spot == balloon.spot) }
   claim is_rewritten(old self, self, text)
 
-  changes =
-    diff.items(@words().map(word => word.text()), words.parse(text).map(word => word.text()))
-  @refill(text, @balloons[1..].map(balloon => follow(balloon.first_word, changes)))
+  (before, after) = (touched(@text, untouched), touched(text, untouched))
+  changes = diff.items(before, after)
+  cuts = @balloons[1..].map(balloon => {
+    position = balloon.first_word - untouched.leading
+    if position >= before.size { return balloon.first_word - before.size + after.size }
+    if position <= 0 { return Int(balloon.first_word) }
+    untouched.leading + min(follow(position, changes), after.size)
+  })
+
+  @refill(text, cuts)
+}
+
+fn touched(text: Str, untouched: Untouched) -> List<Text> {
+  all = words.spellings(text)
+  copy all[untouched.leading..all.size - untouched.trailing]
 }
 
 // Changes the words, given where in them each balloon after the first now starts.

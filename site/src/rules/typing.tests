@@ -1,14 +1,13 @@
 import ./layouts { Spot }
-import ./speeches { Speech }
-import ./words
 
 // A speech's field, in which each key is an edit of its own.
-type Field { speech: Speech, caret: Int = 0 }
+type Field { speech: Speech, caret: Int = 0, run: Run? = none }
 
 fn Field.replace(edit self, from: Int, to: Int, typed: Str) {
   text = "{@speech.text[..from]}{typed}{@speech.text[to..]}"
   @caret = from + typed.size
-  @speech.rewrite(text)
+  run = after_edit(@speech, text, @caret, @run)
+  (@speech, @run) = (run.typed, run)
 }
 
 fn Field.type_in(edit self, keys: Str) {

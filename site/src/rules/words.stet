@@ -285,5 +285,7 @@ fn add_letter(edit chars: List<Char>, letter: Letter, was_bold: Bool, needs_spac
   chars.push(letter.char)
 }
 
+pub fn spellings(text: Str) -> List<Text> { parse(text).map(word => word.text()) }
+
 // The words with no marks of emphasis.
 pub fn plain_text(words: [Word]) -> Text { words.map(word => word.text()).join(" ") }

@@ -7,6 +7,7 @@ import ../rules/comics { Place }
 import ../rules/edits
 import ../rules/layouts { Spot }
 import ../rules/speeches { Speech, Voice }
+import ../rules/typing { Run }
 
 pub fn add_line(place: Place, turn: Int) {
   id = editor.comic.unused_id()
@@ -18,6 +19,7 @@ pub view SpeechRow(speech: Speech, place: Place, turn: Int) {
   // While a speech is first typed, its balloon keeps looking for room as it grows. This is the
   // place that it last found, until the field is left.
   var seat: Spot? = none
+  var typing_run: Run? = none
 
   live name = "line {turn + 1} of panel {place.panel + 1}"
   live is_selected = editor.selected?.owner() == speech.id
@@ -28,10 +30,10 @@ pub view SpeechRow(speech: Speech, place: Place, turn: Int) {
     Window.scroll_into_view("speech-{speech.id}")
   }
 
-  fn rewrite(text: Str) {
+  fn rewrite(text: Str, caret: Int?) {
     needs_seat = speech.is_unplaced() or @seat == speech.balloons[0].spot
     editor.change(it => {
-      edits.rewrite(edit it, speech.id, text)
+      @typing_run = edits.rewrite(edit it, speech.id, text, caret: caret, earlier: @typing_run)
       if needs_seat { edits.seat(edit it, speech.id, 0) }
     }, part_of: :typing(speech.id))
 
@@ -74,8 +76,8 @@ pub view SpeechRow(speech: Speech, place: Place, turn: Int) {
       aria-label="Words of {@name}"
       placeholder="What they say"
       value={speech.text}
-      on.input={rewrite(value)}
-      on.blur={@seat = none}
+      on.input={rewrite(value, event.selection?.1)}
+      on.blur={(@seat, @typing_run) = (none, none)}
       on.keydown.enter.prevent={if not speech.text.is_blank() { add_line(place, turn + 1) }}
     ></textarea>
     <button
