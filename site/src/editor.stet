@@ -59,7 +59,10 @@ pub fn change(make_change: fn(edit Comic), part_of: Burst? = none) -> ignorable 
 
   make_change(edit changed)
   if changed == @comic { return true }
-  if not changed.has_sound_ids() { panic("this comic couldn't be read again, so it isn't saved") }
+  if not changed.has_sound_ids() {
+    panic("this comic couldn't be read again, so it isn't saved")
+  }
+
   @steps.record(@comic, part_of)
   @carried = none
   @store.set(changed)

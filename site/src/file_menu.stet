@@ -40,7 +40,10 @@ pub view FileMenu() {
 fn replace_comic(comic: Comic) -> ignorable Bool {
   is_another = comic != editor.comic
   if not editor.change(it => it = comic) { return false }
-  if is_another { toasts.show("Opened. Undo brings back the comic that was here.") }
+  if is_another {
+    toasts.show("Opened. Undo brings back the comic that was here.")
+  }
+
   editor.show_page(0)
   editor.select(none)
   true
