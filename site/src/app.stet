@@ -1,4 +1,5 @@
 // A script editor for comics, with a live proof of the lettering.
+import page
 import widgets/shortcuts
 import widgets/tabs
 import widgets/toasts
@@ -41,6 +42,19 @@ view Page() {
     }
   }
 
+  // The browser's own Undo, from its menus, would do the same. It also comes here from a dialog
+  // that has nothing left to undo, and mustn't change the comic behind that.
+  fn hear_menu(input: TextEvent) {
+    if page.rect("dialog[open]") is not none { return }
+    match input.input_type {
+      "historyUndo" => editor.undo_step()
+      "historyRedo" => editor.redo_step()
+      else => return
+    }
+
+    input.prevent_default()
+  }
+
   <div class="app light" on.keydown={hear(event)}>
     <Masthead/>
     if editor.is_save_unreadable {
@@ -48,7 +62,9 @@ view Page() {
         "The comic that this browser saved couldn't be read, so this is the sample."
       </p>
     }
-    <main><tabs.Panel id="pages" class="workspace"><Workspace/></tabs.Panel></main>
+    <main on.beforeinput={hear_menu(event)}>
+      <tabs.Panel id="pages" class="workspace"><Workspace/></tabs.Panel>
+    </main>
     <tooltips.Tooltips/>
     <toasts.ToastList/>
   </div>

@@ -97,3 +97,14 @@ test "a pasted spread, long name and joint heading reach the right balloons and 
     expect tab.texts(css("#sheet .word")).join(" ") == words
   }
 }
+
+test "Ctrl+Z in the dialog undoes the typing there, and nothing behind it" {
+  tab = open_tab("/")
+  tab.type("Title", "Mine")
+  choose(tab, "Paste a script or open a file…")
+  tab.type("Script to letter", "A")
+  for _ in 0..3 { tab.press("ctrl+z") }
+  expect tab.value("Script to letter") == ""
+  tab.click("Cancel")
+  expect tab.value("Title") == "Mine"
+}
