@@ -73,3 +73,18 @@ test "the middle one of three balloons joins the one that's asked for" {
   tab.click(button)
   expect tab.name_of(css(".grip.selected")) == joined
 }
+
+fn tab_to_controls(tab: BrowserTab) {
+  for _ in 0..60 {
+    tab.press("tab")
+    if tab.count(css(".inspector :focus")) > 0 { return }
+  }
+}
+
+test "the keyboard alone can split the balloon that it's on" {
+  set_time_limit(120s)
+  tab = open_tab("/")
+  tab.press_in(answer, "enter")
+  tab_to_controls(tab)
+  expect tab.texts(css(".splitter")) == ["Nineteen eighty-six. It was lost."]
+}
