@@ -88,3 +88,19 @@ test "the keyboard alone can split the balloon that it's on" {
   tab_to_controls(tab)
   expect tab.texts(css(".splitter")) == ["Nineteen eighty-six. It was lost."]
 }
+
+test "the keyboard reaches the controls of everything on the proof, in any window" {
+  set_time_limit(180s)
+  (width, key) = each((1280, "space"), (800, "enter"))
+  tab = open_tab("/")
+  tab.resize(width, 800)
+  tab.click("Page 3")
+  expect tab.count(css(".grip")) == 15
+  for number in 1..=15 {
+    grip = css(".grip:nth-of-type({number})")
+    tab.press_in(grip, key)
+    tab.press("tab")
+    expect tab.count(css(".inspector :focus")) == 1
+    expect tab.name_of(css(".grip.selected")) == tab.name_of(grip)
+  }
+}
