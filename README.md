@@ -16,7 +16,8 @@ The page opens with a short story that has six snags to mend.
   reorder it, or to move it to another panel.
 - **Stage** it on the proof. Mark faces, and drag balloons, faces and the tips of tails, or nudge
   them with the arrow keys. Escape abandons a drag.
-- **Shape** a selected balloon in the sidebar, by choosing its line breaks or splitting it.
+- **Shape** a selected balloon in the sidebar, by choosing its line breaks or splitting it. Enter or
+  Space goes there from a balloon or a face.
 - **Ask for cuts** where the bars show a crowded panel. Strike or spare words, copy the note, and
   make the cuts once the writer agrees.
 - **File** brings in a script that's typed as `PAGE 1`, `PANEL 1` and `NAME: words`. It also

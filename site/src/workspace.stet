@@ -22,6 +22,14 @@ table Tool  | label: Str {
   chart     | "Crowding"
 }
 
+// The one that a narrow window shows.
+var tool = Tool.script
+
+pub fn go_to_inspector() {
+  @tool = :inspector
+  Window.focus("inspector")
+}
+
 pub view Workspace() {
   var is_narrow = Window.matches_media(narrow)
 
@@ -56,8 +64,6 @@ view Stacked() {
 }
 
 view Drawer() {
-  var tool = Tool.script
-
   <div class="drawer">
     <tabs.Tabs
       id="tools"

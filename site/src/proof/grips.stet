@@ -6,6 +6,7 @@ import ../rules/geometry { Oval, Point, rounded }
 import ../rules/handles { Handle }
 import ../rules/layouts
 import ../rules/words
+import ../workspace
 import ./balloons { Ellipse }
 
 const tail_grip_radius = 17
@@ -83,7 +84,13 @@ pub view Grips() {
 }
 
 view Grip(handle: Handle, oval: Oval, label: Str, on.press: PointerEvent) {
-  fn nudge(key: KeyEvent) {
+  fn hear(key: KeyEvent) {
+    // Tab would select every other grip on its way there.
+    if key.key is "Enter" | " " {
+      key.prevent_default()
+      return workspace.go_to_inspector()
+    }
+
     (dx, dy) = direction(key.key) else return
     key.prevent_default()
     key.stop_propagation()
@@ -103,7 +110,7 @@ view Grip(handle: Handle, oval: Oval, label: Str, on.press: PointerEvent) {
     on.pointerdown={on.press(event)}
     on.dblclick={event.stop_propagation()}
     on.focus={editor.select(handle)}
-    on.keydown={nudge(event)}
+    on.keydown={hear(event)}
   />
 }
 

@@ -13,7 +13,7 @@ pub view Inspector() {
   live face = if editor.selected is some(:face(id)) { editor.comic.face(id) } else { none }
   live part = if editor.selected is some(:balloon(_, number)) { number } else { 0 }
 
-  <section class="inspector" aria-label="Selection" tabindex="-1">
+  <section id="inspector" class="inspector" aria-label="Selection" tabindex="-1">
     if @speech is some(speech) {
       // Undo may have taken away the balloon that was selected.
       <BalloonControls speech={speech} part={min(@part, speech.balloons.size - 1)}/>
@@ -35,5 +35,6 @@ view Tips() {
     </li>
     <li><b>"Select a balloon"</b>" to choose its line breaks here, or to split it in two."</li>
     <li><b>"Arrow keys nudge"</b>" what you've clicked, and go further with Shift."</li>
+    <li><b>"Enter"</b>" goes from a balloon or a face to its controls here."</li>
   </ul>
 }
