@@ -123,3 +123,13 @@ test "every balloon of an answer is flagged, however much the asker says after t
   expect find(scene, 3).map(flag => (flag.problem, flag.balloon))
     == [(:early_answer, 2), (:early_answer, 3)]
 }
+
+test "a caption between a question and its reply isn't taken for the answer" {
+  caption = Speech { ..speech_at(2, "Caption", "A pause.", 500, 800), voice: :narration }
+  scene = scene_of([
+    speech_at(1, "Odo", "Who?", 600, 300),
+    caption,
+    speech_at(3, "Wren", "Me.", 200, 300),
+  ])
+  expect said(scene) == ["Answer before question: ODO hasn’t asked yet"]
+}
