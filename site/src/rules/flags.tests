@@ -1,5 +1,5 @@
 import ./comics
-import ./speeches { Speech }
+import ./speeches { Speech, Voice }
 import ./staging { face_at, scene_of, speech_at, spot }
 
 fn said(scene: Scene) -> List<Text> {
@@ -132,4 +132,29 @@ test "a caption between a question and its reply isn't taken for the answer" {
     speech_at(3, "Wren", "Me.", 200, 300),
   ])
   expect said(scene) == ["Answer before question: ODO hasn’t asked yet"]
+}
+
+test "what nobody hears makes no difference to which replies are early" (
+  lines: [(Voice, Bool, u8, u8); 5],
+) {
+  var all = List<Speech>(), heard = List<Speech>()
+  for id, (voice, asks, speaker, x) in lines {
+    is_heard = voice is :spoken | :whisper
+    text = if asks and is_heard { "Eh?" } else { "Oh." }
+    speech = Speech { ..speech_at(id, "{speaker % 3}", text, 4 * Int(x), 500), voice }
+    all.push(speech)
+    if is_heard { heard.push(speech) }
+  }
+
+  expect early_replies(all) == early_replies(heard)
+}
+
+fn early_replies(lines: [Speech]) -> List<Int> {
+  found = find(scene_of(lines), 1).filter(flag => flag.problem == :early_answer)
+  found.map(flag => lines[flag.balloon].id).sorted()
+}
+
+test "a caption or a thought that asks may be answered in any voice" (voice: Voice) {
+  asker = Speech { ..speech_at(1, "Odo", "Who?", 600, 300), voice: each(Voice.narration, :thought) }
+  expect early_replies([asker, Speech { ..speech_at(2, "Wren", "Me.", 200, 300), voice }]) == [2]
 }
