@@ -168,7 +168,8 @@ The other flags, the crowding figures and the note are only tested.
 - A link between balloons doesn't change the reading order. A speech has one tail, from whichever of
   its balloons is nearest to where it points.
 - A question is a balloon with a question mark, and its answer is the next speech in that panel by
-  someone else. Any other departure from the script is "read out of order".
+  someone else. A caption or a thought doesn't answer what's asked aloud. Any other departure from
+  the script is "read out of order".
 - A panel is crowded when its balloons' areas add up to over 35% of it, to the nearest percent. Its
   flag names it, since the label may have to stand in another panel.
 - Suggested cuts take English fillers first, and then whole sentences. They never take an emphasized

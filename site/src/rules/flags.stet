@@ -77,11 +77,16 @@ spec fn is_answer(reply: Int, question: Int, balloons: [Lettered]) -> Bool {
     and has_question_mark(balloons[question])
     and any first in question + 1..balloons.size {
       balloons[first].speech == balloons[reply].speech
-        and balloons[first].speaker != balloons[question].speaker
+        and could_answer(balloons[first], balloons[question])
         and every between in question..first {
-          balloons[between].speaker == balloons[question].speaker
+          not could_answer(balloons[between], balloons[question])
         }
     }
+}
+
+spec fn could_answer(later: Lettered, question: Lettered) -> Bool {
+  later.speaker != question.speaker
+    and if question.voice is :spoken | :whisper { later.voice is :spoken | :whisper }
 }
 
 spec fn has_question_mark(balloon: Lettered) -> Bool {
@@ -143,14 +148,16 @@ fn misreading(scene: Scene, at: Int, unread: [Int]) -> Flag? {
   Flag { problem: :out_of_order, detail, at: rim, balloon: at }
 }
 
-// The answer to a question is the next speech by someone else.
+// The answer to a question is the next speech by someone else, and is aloud if the question was.
 fn answers(balloons: [Lettered], reply: Int, question: Int) -> Bool {
   require 0 <= reply < balloons.size
   claim result == is_answer(reply, question, balloons)
 
   asker = balloons[question]
-  answer =
-    balloons[question..].first_where(later => later.speaker != asker.speaker) else return false
+  answer = balloons[question..].first_where(later => {
+    later.speaker != asker.speaker and (later.voice.is_aloud() or not asker.voice.is_aloud())
+  }) else return false
+
   answer.speech == balloons[reply].speech and asker.words().any(word => word.asks())
 }
 

@@ -16,6 +16,8 @@ pub table Voice | label: Str  | has_tail: Bool {
 
 Voice is Json
 
+pub fn Voice.is_aloud(self) -> Bool { self is :spoken | :whisper }
+
 // `first_word` counts from the start of the speech, and `breaks` from the start of the balloon.
 pub data Balloon is Json {
   first_word: Size = 0,
