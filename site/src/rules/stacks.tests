@@ -49,3 +49,7 @@ test "the oval clears the corners of every line" (lengths: List<WordLength>) {
     }
   }
 }
+
+test "a speech that starts with a scream is still stacked" {
+  expect best(words.parse("{"A".repeat(25)} I have lit this lamp every single")).lines.size > 1
+}
