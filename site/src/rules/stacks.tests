@@ -53,3 +53,21 @@ test "the oval clears the corners of every line" (lengths: List<WordLength>) {
 test "a speech that starts with a scream is still stacked" {
   expect best(words.parse("{"A".repeat(25)} I have lit this lamp every single")).lines.size > 1
 }
+
+type ScreamLength = Int where 1 <= it <= 60
+
+// Any two lines are widest in the middle, so the search can always do that well.
+test "a speech is stacked wherever its longest word is, and is no wider than two even lines" (
+  length: WordLength,
+  count: u8,
+  scream: ScreamLength,
+  place: u8,
+) {
+  var said = words_of(List.filled(8 + Int(count) % 40, length))
+  said.insert(Int(place) % (said.size + 1), words.parse("A".repeat(scream))[0])
+  widest =
+    best(said).lines.map(line => typesetting.line_width(line)).max() else panic("it has a line")
+  longest = said.map(typesetting.width_of).max() else panic("it has a word")
+  expect best(said).lines.size > 1
+  expect widest <= typesetting.line_width(said) / 2 + longest
+}
