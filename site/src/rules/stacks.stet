@@ -114,7 +114,10 @@ fn candidates(said: [Word]) -> List<Stack> {
   widths = said.map(typesetting.width_of)
   likely = rounded((F64(typesetting.line_width(said)) / (F64(leading) * best_aspect)).sqrt())
   var found = List<Stack>()
-  for line_count in max(likely - 2, 1)..=min(likely + 4, said.size) {
+
+  // No stack is narrower than its longest word, so a very long one calls for fewer lines.
+  fewest = min(likely - 2, typesetting.line_width(said) / (widths.max() else 1) - 1)
+  for line_count in max(fewest, 1)..=min(likely + 4, said.size) {
     found.append(
       line_breaks.propose(widths, line_count).filter_map(breaks => with_breaks(said, breaks))
     )
