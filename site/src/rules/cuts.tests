@@ -112,3 +112,8 @@ test "every word that's spared stays in its balloon" (line: [(Said, Bool); 7], s
 
   expect homes(apply(panel, struck).speeches[0]) == spared
 }
+
+test "half of a sentence is never offered as a whole one" {
+  text = each("I work for the U.S. Navy.", "Are you… sure?", "Did J. Smith call?", "Run for it! …")
+  expect trimmed(text, keyhole) == text
+}
