@@ -117,3 +117,22 @@ test "half of a sentence is never offered as a whole one" {
   text = each("I work for the U.S. Navy.", "Are you… sure?", "Did J. Smith call?", "Run for it! …")
   expect trimmed(text, keyhole) == text
 }
+
+const middles: List<Text> = [
+  "the sea", "the U.S. Navy", "J. Smith", "(Dr. Finch)", "“Mr. Finch”", "it at 5 p.m. Friday",
+  "gulls etc. here", "it… Odo", "it... Odo", "it . . . Odo", "“Stop!” there", "it! — there",
+]
+
+const ends: List<Text> = ["today.", "today!", "“today.”", "(today).", "at 5."]
+
+test "a suggested cut takes the whole of a sentence, whatever stops are inside it" {
+  for middle in middles {
+    for end in ends {
+      sentence = "We saw {middle} {end}"
+      expect trimmed("{sentence} {sentence}", keyhole) == sentence
+    }
+  }
+
+  // A letterer may not bother with capitals, since the proof has nothing else.
+  expect trimmed("we saw it. we ran.", keyhole) == "we ran."
+}
