@@ -173,7 +173,8 @@ The other flags, the crowding figures and the note are only tested.
 - A panel is crowded when its balloons' areas add up to over 35% of it, to the nearest percent. Its
   flag names it, since the label may have to stand in another panel.
 - Suggested cuts take English fillers first, and then whole sentences. They never take an emphasized
-  word, or the whole of a question or of a speech's last sentence.
+  word, or the whole of a question or of a speech's last sentence. No sentence ends at a title, an
+  initial or an ellipsis, or before a small letter in a speech that starts with a capital.
 - A new balloon looks for room while it's first being typed, and then stays put. A linked balloon
   goes when its last word is deleted.
 - Typed words go in the balloon of the words that they replace or are typed against, even if that

@@ -24,11 +24,25 @@ pub fn Word.asks(self) -> Bool {
   @letters.any(letter => letter.char is '?' | '？' | '؟' | '‽')
 }
 
-// A closing quote may follow the stop. A title such as "Mr." ends nothing.
+// A closing quote may follow the stop.
 pub fn Word.ends_sentence(self) -> Bool {
   last =
     @letters.last_where(letter => letter.char is not '"' | '”' | '’' | '\'' | ')') else return false
-  last.char is '.' | '!' | '?' | '…' and not titles.has(unicode.lower(@text()))
+  last.char is '.' | '!' | '?' | '…' and not @is_abbreviation()
+}
+
+// That's a title such as "Mr.", or initials such as "J." and "p.m.".
+fn Word.is_abbreviation(self) -> Bool {
+  spelled = unicode.lower(@text())
+  bare = unicode.split_prefix_where(spelled, char => not unicode.is_word_char(char)).1
+  stem = bare.strip_suffix(".") else return false
+  titles.has(bare)
+    or stem.split('.').all(part => part.chars.list() is [only] and unicode.is_letter(only))
+}
+
+// Its first letter or digit.
+pub fn Word.initial(self) -> Char? {
+  @letters.first_where(letter => unicode.is_word_char(letter.char))?.char
 }
 
 // The word in stretches that are each all bold or all plain.
