@@ -33,3 +33,20 @@ test "a whole issue can be pasted, worked on and cut" with test_tabs {
   expect tab.value("Note").contains("WREN: cut “So”")
   expect tab.bounding_box("Copy note").y < 770.0
 }
+
+// With no headings, it all lands in one panel.
+test "a script that has no headings can be pasted, typed in and cut" with test_tabs {
+  set_time_limit(120s)
+  tab = open_tab("/")
+  tab.click("File")
+  tab.click("Paste a script or open a file…")
+  tab.paste(
+    "Script to letter",
+    "WREN: So nobody needs it. It is really a very long way up.\n".repeat(150),
+  )
+  tab.click("Letter it")
+  tab.type("Words of line 1 of panel 1", "No.")
+  tab.click("Ask the writer for cuts")
+  expect tab.value("Note").contains("Page 1, panel 1 (1,789 words")
+  expect tab.bounding_box("Copy note").y < 770.0
+}
