@@ -24,3 +24,13 @@ test "no label or leader is on the words of the sample's crowded panels" {
     }
   }
 }
+
+test "however many snags a panel has, each kind gets a few labels, and no more" {
+  count = each(2, 6, 7, 8, 30)
+  scene = scene_of(List.filled_by(count, id => speech_at(id, "{id}", "Who?", 20, 900 - 20 * id)))
+  (found, placed) = (flags.find(scene, 1), place([scene]))
+  for problem in flags.Problem.all {
+    expect placed.count(callout => callout.flag.problem == problem)
+      == min(found.count(flag => flag.problem == problem), 6)
+  }
+}

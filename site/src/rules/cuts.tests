@@ -136,3 +136,16 @@ test "a suggested cut takes the whole of a sentence, whatever stops are inside i
   // A letterer may not bother with capitals, since the proof has nothing else.
   expect trimmed("we saw it. we ran.", keyhole) == "we ran."
 }
+
+test "cuts are found for thousands of speeches" {
+  set_time_limit(60s)
+  panel = Panel {
+    id: 0,
+    speeches: List.filled_by(4000, id => Speech(id, "Odo", "It is really late. Go.")),
+  }
+
+  frame = Rect { ..keyhole, width: 14_000, height: 14_000 }
+  struck = suggest(panel, frame)
+  expect struck.size > 100
+    and crowding.percent(lettering.letter_panel(apply(panel, struck), frame)) == 35
+}
