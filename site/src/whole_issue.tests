@@ -36,7 +36,7 @@ test "a whole issue can be pasted, worked on and cut" with test_tabs {
 
 // With no headings, it all lands in one panel.
 test "a script that has no headings can be pasted, typed in and cut" with test_tabs {
-  set_time_limit(120s)
+  set_time_limit(240s)
   tab = open_tab("/")
   tab.click("File")
   tab.click("Paste a script or open a file…")

@@ -10,6 +10,9 @@ const title_letter_width = 15
 const detail_letter_width = 12
 const label_height = 62
 
+// For each kind of flag in a panel. More would bury it, and each takes a search.
+const most_labels = 6
+
 const search_step = 24
 const search_margin = 144
 const best_leader = 44
@@ -23,7 +26,9 @@ pub data Callout { flag: Flag, label: Rect, leader: Segment }
 pub fn place(scenes: [Scene]) -> List<Callout> {
   var taken = scenes.flat_map(obstacles), placed = List<Callout>()
   for at, scene in scenes {
+    first = placed.size
     for flag in flags.find(scene, at + 1) {
+      if placed[first..].count(it => it.flag.problem == flag.problem) == most_labels { continue }
       callout = best_callout(flag, scene, taken)
       taken.push(callout.label.grown(8))
       taken.append(boxes_along(callout.leader))

@@ -29,16 +29,25 @@ pub fn suggest(panel: Panel, frame: Rect) -> Set<Cut> {
   claim every cut in result { is_plain_word_in(panel, cut) }
 
   var taken = List<Proposal>()
+  var areas = panel.speeches.map(speech => area_after(taken, speech, frame))
   for proposal in cheapest_first(panel) {
-    if fits(panel, frame, taken) { break }
+    if fits(areas, frame) { break }
     taken.push(proposal)
+    turn = turn_of(proposal, panel)
+    areas[turn] = area_after(taken, panel.speeches[turn], frame)
   }
 
   // The last cut may have been large enough to spare some of the others.
   for at in reverse 0..taken.size {
     invariant spare_emphasis(taken, panel)
 
-    if fits(panel, frame, taken[..at] + taken[at + 1..]) { _ = taken.remove(at) }
+    proposal = taken.remove(at)
+    turn = turn_of(proposal, panel)
+    cut_area = replace(edit areas[turn], area_after(taken, panel.speeches[turn], frame))
+    if not fits(areas, frame) {
+      taken.insert(at, proposal)
+      areas[turn] = cut_area
+    }
   }
 
   words_of(taken)
@@ -67,8 +76,19 @@ spec fn is_plain_word_of(speech: Speech, cut: Cut) -> Bool {
     and every letter in word.letters { not letter.is_bold }
 }
 
-fn fits(panel: Panel, frame: Rect, taken: [Proposal]) -> Bool {
-  not crowding.is_crowded(lettering.letter_panel(apply(panel, words_of(taken)), frame))
+fn fits(areas: [Int], frame: Rect) -> Bool {
+  crowding.percent_of(frame, areas.sum()) <= crowding.limit
+}
+
+fn area_after(taken: [Proposal], speech: Speech, frame: Rect) -> Int {
+  struck = words_of(taken.filter(proposal => proposal.cuts[0].speech == speech.id))
+  crowding.area_of(lettering.letter_speech(shortened(speech, struck), frame))
+}
+
+// The one speech that a proposal shortens, which is all that has to be measured again.
+fn turn_of(proposal: Proposal, panel: Panel) -> Int {
+  panel.speeches.find_where(speech => speech.id == proposal.cuts[0].speech)
+    else panic("it's from this panel")
 }
 
 fn words_of(taken: [Proposal]) -> Set<Cut> { Set.of(taken.flat_map(proposal => proposal.cuts)) }
