@@ -108,3 +108,12 @@ test "Ctrl+Z in the dialog undoes the typing there, and nothing behind it" {
   tab.click("Cancel")
   expect tab.value("Title") == "Mine"
 }
+
+test "a file whose lines end as on an old Mac is read as it's shown" {
+  tab = open_tab("/")
+  tab.add_file("script.txt", "text/plain", "PAGE 1\rANN: Hi.\rPAGE 2\rBO: Yo.")
+  choose(tab, "Paste a script or open a file…")
+  tab.type(file_field, "script.txt")
+  expect tab.texts(css("dialog p[role=status]"))
+    == ["Found 2 pages, 2 panels and 2 lines of dialogue."]
+}
