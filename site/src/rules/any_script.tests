@@ -163,3 +163,13 @@ test "each panel lands on the page that its writer meant" (leaves: [Leaf; 4]) {
   expect parse(text).pages == meant
   expect (parse(text).fault() is none) == leaves.all(leaf => leaf.panels <= 9)
 }
+
+const line_ends: List<Text> = ["\r\n", "\r", "\u{b}", "\u{c}", "\u{85}", "\u{2028}", "\u{2029}"]
+
+test "a script reads the same however its lines end" (scraps: [Scrap; 30]) {
+  text = scraps.map(scrap => scrap.text.replace("%", "W")).join("")
+  for end in line_ends { expect parse(text.replace("\n", end)) == parse(text) }
+
+  // A page break beside a line's end isn't a blank line, which would end a speech.
+  expect parse(text.replace("\n", "\n\u{c}")) == parse(text)
+}
