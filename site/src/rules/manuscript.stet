@@ -24,13 +24,20 @@ type Reader {
 }
 
 pub fn parse(text: Str) -> Manuscript {
-  lines = text.lines().map(line => unicode.trim(line))
+  lines = text.lines()
+    .flat_map(line => unicode.split_where(unicode.trim(line), ends_line))
+    .map(line => unicode.trim(line))
   start = story_start(lines)
   var reader = Reader {}
   for line in lines[..start] { reader.take_prose(line) }
   for line in lines[start..] { reader.take_line(line) }
   reader.finish_page()
   reader.script
+}
+
+// These are Unicode's other line ends, which word processors and older files have.
+fn ends_line(char: Char) -> Bool {
+  char is '\r' | '\u{b}' | '\u{c}' | '\u{85}' | '\u{2028}' | '\u{2029}'
 }
 
 // Credits such as "Writer: Ann Lee" come before the first page, and aren't dialogue.
