@@ -1,3 +1,4 @@
+import ./comics { Panel }
 import ./sample
 import ./staging { face_at, scene_of, speech_at, stage }
 
@@ -32,5 +33,17 @@ test "however many snags a panel has, each kind gets a few labels, and no more" 
   for problem in flags.Problem.all {
     expect placed.count(callout => callout.flag.problem == problem)
       == min(found.count(flag => flag.problem == problem), 6)
+  }
+}
+
+test "a label finds a clear place on the paper, whatever the names and the panel" {
+  set_time_limit(120s)
+  name = "MAN ".repeat(each(1, 4, 6, 8, 40))
+  lines = [speech_at(1, "{name}A", "Go.", 700, 150), speech_at(2, "{name}B", "No.", 200, 150)]
+  for frame in layouts.Layout.all.flat_map(layout => layout.frames()) {
+    scene = lettering.letter_panel(Panel { id: 3, speeches: lines }, frame)
+    label = place([scene])[0].label
+    expect layouts.paper.holds(label)
+    expect scene.balloons.all(balloon => balloon.oval.bounds().shared_area(label) == 0)
   }
 }
