@@ -172,8 +172,8 @@ The other flags, the crowding figures and the note are only tested.
   the script is "read out of order".
 - A panel is crowded when its balloons' areas add up to over 35% of it, to the nearest percent. Its
   flag names it, since the label may have to stand in another panel.
-- The proof labels up to six flags of each kind in a panel. The script lists them all, and the
-  headline counts them.
+- The proof labels up to six flags of each kind in a panel, in up to 64 letters. The script lists
+  them all in full, and the headline counts them.
 - Suggested cuts take English fillers first, and then whole sentences. They never take an emphasized
   word, or the whole of a question or of a speech's last sentence. No sentence ends at a title, an
   initial or an ellipsis, or before a small letter in a speech that starts with a capital.

@@ -1,5 +1,6 @@
 // Finds a clear place for each flag's label, near what it points at. A crowded panel has no room
 // for its labels, so they may stand in the panels round it.
+import unicode
 import ./flags { Flag }
 import ./geometry { Point, Rect, Segment, rounded }
 import ./layouts
@@ -8,7 +9,11 @@ import ./lettering { Scene }
 // A label is two lines in the device's font, so its width is an estimate.
 const title_letter_width = 15
 const detail_letter_width = 12
+const capital_extra_width = 5
 const label_height = 62
+
+// This many capitals fit across the paper.
+const longest_detail = 64
 
 // For each kind of flag in a panel. More would bury it, and each takes a search.
 const most_labels = 6
@@ -29,7 +34,8 @@ pub fn place(scenes: [Scene]) -> List<Callout> {
     first = placed.size
     for flag in flags.find(scene, at + 1) {
       if placed[first..].count(it => it.flag.problem == flag.problem) == most_labels { continue }
-      callout = best_callout(flag, scene, taken)
+      detail = unicode.truncate(flag.detail, longest_detail)
+      callout = best_callout(Flag { ..flag, detail }, scene, taken)
       taken.push(callout.label.grown(8))
       taken.append(boxes_along(callout.leader))
       placed.push(callout)
@@ -57,11 +63,12 @@ fn boxes_along(line: Segment) -> List<Rect> {
 fn best_callout(flag: Flag, scene: Scene, taken: [Rect]) -> Callout {
   width = max(
     flag.problem.title.char_count() * title_letter_width,
-    flag.detail.char_count() * detail_letter_width,
+    unicode.display_width(flag.detail) * detail_letter_width
+      + flag.detail.chars.list().count(unicode.is_upper) * capital_extra_width,
   )
-  room = scene.frame.grown(search_margin - search_step / 2)
+  room = room_for(width, scene.frame)
   nearby = taken.filter(other => other.shared_area(room) > 0)
-  var best = Rect { ..scene.frame, width, height: label_height }, least = Int.max_value()
+  var best: Rect? = none, least = Int.max_value()
   for top in room.top..=room.bottom() - label_height by search_step {
     for left in room.left..=room.right() - width by search_step {
       label = Rect { left, top, width, height: label_height }
@@ -72,7 +79,15 @@ fn best_callout(flag: Flag, scene: Scene, taken: [Rect]) -> Callout {
     }
   }
 
-  Callout { flag, label: best, leader: leader_of(flag, best, scene.frame) }
+  chosen = best else panic("the room is wide enough for any label")
+  Callout { flag, label: chosen, leader: leader_of(flag, chosen, scene.frame) }
+}
+
+// A label that's wider than its panel may stick out on either side by as much as it has to.
+fn room_for(width: Int, frame: Rect) -> Rect {
+  overhang = max(width - frame.width, 0)
+  stretched = Rect { ..frame, left: frame.left - overhang, width: frame.width + 2 * overhang }
+  frame.grown(search_margin - search_step / 2).union(stretched)
 }
 
 // The cost of a label, or none as soon as that reaches `limit`, since this runs all through a drag.
