@@ -1,5 +1,5 @@
 // The proofs are about the words as they're measured. These look at what Chromium draws.
-import test_tabs { BoundingBox, css, open_tab }
+import test_tabs { BoundingBox, css, open_tab, wait }
 
 with test_tabs
 
@@ -68,4 +68,18 @@ test "a callout with two long names is drawn on the paper, and off the words" {
   (label, paper) = (tab.bounding_box(css(".callout .detail")), tab.bounding_box(css("#paper")))
   expect label.x + label.width <= paper.x + paper.width
   expect not tab.bounding_boxes(css("#sheet .word")).any(word => word.overlaps(label))
+}
+
+test "a printout has the whole page, however the proof is zoomed" {
+  set_time_limit(120s)
+  (width, zooms) = each((1280, 0), (1280, 1), (700, 2))
+  tab = open_tab("/")
+  tab.resize(width, 900)
+  for _ in 0..zooms { tab.click("Zoom in") }
+  tab.press_in(css(".desk [aria-label='Page 1']"), "right")
+  wait(1s)
+  tab.set_printing(true)
+  paper = tab.bounding_box(css("#paper"))
+  expect paper.x >= 0.0 and paper.x + paper.width <= F64(width)
+  expect paper.y >= 0.0 and paper.y + paper.height <= 900.5 and paper.height > 800.0
 }
