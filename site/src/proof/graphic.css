@@ -25,3 +25,8 @@ h2 em { color: var(--flag); font-style: normal }
   .legend { gap: 8px; font-size: 11px }
   .tools { flex-direction: column; align-items: end; gap: 2px; zoom: 0.85 }
 }
+
+/* A printout has the whole page, however far it's zoomed. */
+@media print {
+  .desk :global(.zoomable-picture) { scale: none !important; translate: none !important; transition: none !important }
+}
