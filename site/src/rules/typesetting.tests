@@ -46,3 +46,7 @@ test "the device's font gets room for broad letters, and for capitals that are t
   expect line_width(words.parse("Мышь")) == 30 + 30 + 30 + 20
   expect line_width(words.parse("ß~")) == line_width(words.parse("ss~"))
 }
+
+test "two accents on a letter aren't drawn on top of each other" {
+  expect set_line(words.parse("thế"))[0].setting == :device_font
+}
