@@ -50,3 +50,16 @@ test "the device's font gets room for broad letters, and for capitals that are t
 test "two accents on a letter aren't drawn on top of each other" {
   expect set_line(words.parse("thế"))[0].setting == :device_font
 }
+
+test "the pen draws a letter's accents just if each has a place of its own" {
+  above = ['\u{300}', '\u{301}', '\u{302}', '\u{303}', '\u{308}', '\u{30a}', '\u{30c}']
+  for letter in "acenoux".chars {
+    for first in above {
+      expect pen(words.parse("{letter}{first}")[0]) is not none
+      expect pen(words.parse("{letter}{first}\u{327}")[0]) is not none
+      for second in above {
+        expect pen(words.parse("{letter}{first}{second}")[0]) is none
+      }
+    }
+  }
+}
