@@ -185,8 +185,8 @@ The other flags, the crowding figures and the note are only tested.
   places it by comparing the old words with the new.
 - Positions are shares of a panel, so they follow it into another layout. A page has up to nine panels.
 - The capitals are the page's own pen strokes, so lines break alike on every device. A word with any
-  other character is drawn in the device's font, at an estimated width. Lines only break at spaces,
-  and words run from left to right.
+  other character, or with two accents above a letter, is drawn in the device's font, at an
+  estimated width. Lines only break at spaces, and words run from left to right.
 - The page is always light, as a proof on paper is.
 
 ## The code

@@ -80,6 +80,9 @@ table drawing(capital: Char) -> (Size, Str)? {
   else        => none
 }
 
+// The only accent that goes below its letter.
+pub const cedilla: Char = '\u{327}'
+
 // The strokes of a combining accent, for a letter whose middle is at x = 0.
 pub table accent(mark: Char) -> Str? {
   '\u{300}' => "M-2-7.5L1.5-4.5"

@@ -84,10 +84,12 @@ fn device_width(word: Word) -> Size {
 }
 
 fn pen(word: Word) -> List<Capital>? {
-  var capitals = List<Capital>(), x = letter_space / 2
+  var capitals = List<Capital>(), x = letter_space / 2, is_topped = false
   for at, letter in word.letters {
     for char in spelling(letter) {
       if alphabet.accent(char) is some(strokes) and not capitals.is_empty() {
+        // There's room for one accent above a letter.
+        if char != alphabet.cedilla and replace(edit is_topped, true) { return none }
         capitals[capitals.size - 1].accents.add(strokes)
         continue
       }
@@ -96,6 +98,7 @@ fn pen(word: Word) -> List<Capital>? {
       capital = Capital { x, glyph, accents: "", is_bold: letter.is_bold }
       x += advance(capital)
       capitals.push(capital)
+      is_topped = false
     }
   }
 
