@@ -34,6 +34,13 @@ pub fn Handle.position(self, scenes: [Scene]) -> Point? {
 
 // Moves a thing as near to a point as its panel allows.
 pub fn move(edit page: Page, handle: Handle, to: Point) {
+  claim page.panels.size == old page.panels.size
+  claim every number, panel in old page.panels {
+    every turn, speech in panel.speeches {
+      speech.id == handle.owner() or page.panels[number].speeches.get(turn) == speech
+    }
+  }
+
   for at, frame in page.layout().frames() {
     put(edit page.panels[at], handle, layouts.spot_at(to, frame))
   }
@@ -52,7 +59,10 @@ fn put(edit panel: Panel, handle: Handle, spot: Spot) {
     is_dragged((old panel.speeches)[at], panel.speeches[at], handle, spot)
   }
 
-  claim handle is :face(_) or panel.faces == old panel.faces
+  claim panel.faces.size == old panel.faces.size
+  claim every at, before in old panel.faces {
+    handle == :face(before.id) or panel.faces[at] == before
+  }
 
   if handle is :face(id) {
     if panel.faces.find_where(face => face.id == id) is some(at) { panel.faces[at].spot = spot }

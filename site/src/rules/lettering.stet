@@ -42,6 +42,11 @@ spec fn holds_its_words(balloon: Lettered) -> Bool {
 }
 
 pub fn letter_page(page: Page) -> List<Scene> {
+  claim result.size == page.panels.size
+  claim every at, panel in page.panels {
+    result[at].balloons.flat_map(words_in) == panel.speeches.flat_map(speech => speech.words())
+  }
+
   frames = page.layout().frames()
   List.filled_by(page.panels.size, at => letter_panel(page.panels[at], frames[at]))
 }
