@@ -6,7 +6,28 @@ written in Stet, whose pages are experimental. It has only been tried in Chromiu
 
     stet run --watch    # serves the page, and needs Node 22.15 or later
     stet test           # some of the tests need Chromium
+    stet test --scripts # and the one in test/ needs Python too
     stet prove
+
+## Questions for the owner
+
+The first three can lose or misorder what she wrote, so settle them before a release.
+
+1. **Should stars inside two words be taken for bleeps?** `f**k this s**t` is lettered as FK THIS ST,
+   with the middle in bold, unless the stars have backslashes. The alternative is that emphasis
+   which starts inside a word has to end in that word, which could change lines that are saved.
+2. **How safe must the one saved comic be?** Starting or opening another replaces it without asking,
+   and only Undo brings it back, until a reload or a change in another tab. A browser that's killed
+   can lose its last minute of work. The alternatives are a list of comics, and storage that outlasts
+   a crash. Either changes how saves are kept.
+3. **Is it for languages that read from the right, or have no spaces?** A line of Hebrew or Arabic
+   has its words in reverse, and Chinese is never broken into lines. The first needs its own reading
+   rule too.
+4. **Should copying the note fix which cuts were asked for?** Until she strikes or spares a word, a
+   panel's cuts are suggested afresh, and any typing in a line clears its marks. So "make the cuts"
+   makes those in the dialog, which may no longer be those that the writer saw.
+5. **Should dialogue before a first heading of `PAGE 2` be page 1?** It's kept as a description, as
+   credits are. And should `SFX:` get a balloon, as it does?
 
 ## Using it
 
@@ -72,9 +93,9 @@ and which edit each control makes, is only tested.
 
 **Every scripted word appears exactly once, in order, with its emphasis.**
 
-- Proved: the lines of a panel's balloons hold exactly the words of its speeches, whatever splits
-  and line breaks were saved. Taking out the markup loses only stars and backslashes, and parting
-  the words loses only spaces.
+- Proved: in each panel of a page, the balloons' lines hold exactly the words of its speeches,
+  whatever splits and line breaks were saved. Taking out the markup loses only stars and
+  backslashes, and parting the words loses only spaces.
 - Proved: a *tidy* line is parted at its spaces, and its bold letters are just those between a pair
   of stars. In a tidy line, one or two stars open a phrase and as many close it, both touching its
   words, and any other star or backslash has a backslash before it.
@@ -86,7 +107,8 @@ and which edit each control makes, is only tested.
 **A balloon is widest in the middle.**
 
 - Proved: no line measures wider than the middle one, or than the wider of the middle two.
-- Only tested: finding a shapely stack, since one long line would pass that.
+- Only tested: finding a shapely stack, since one long line would pass that. Beside a long word, a
+  stack may still have a short line between two longer ones.
 
 **Type never shrinks, and overflow is flagged.** The code has one size of type.
 
@@ -95,7 +117,7 @@ and which edit each control makes, is only tested.
   that crosses its panel's border gets a flag.
 - Only tested: that what's drawn keeps to the measure, that an oval isn't needlessly large, and that
   the view widens to show one that runs off the paper. A word in the device's font is measured by
-  an estimate, which a very wide font could overrun.
+  an estimate, which a very wide font or sign, such as ‱, overruns.
 
 **Editing one speech leaves the other balloons where they were.**
 
@@ -116,10 +138,13 @@ and which edit each control makes, is only tested.
   condition on accents as above, and moves no balloon or face. A speech with none struck keeps its
   text and all its balloons.
 - Proved: each balloon is centered on its own saved spot. Within a panel, dragging a balloon or a
-  tail moves that, and no other balloon, tail or face.
+  tail moves that, and no drag moves any other balloon, tail or face. Nor does it change another
+  speech on the page.
+- Proved: a new id isn't in use. Edits find a speech by its id, and it's checked on every change
+  that no two things share one.
 - Only tested: that a split stays between the same words through a rewrite or a cut, which decides
-  whether a linked balloon is left empty and goes. So are finding a good place for a balloon, doing
-  that only while it's new, and that no two things get the same id, by which edits find a speech.
+  whether a linked balloon is left empty and goes. So are finding a good place for a balloon, and
+  doing that only while it's new.
 
 **Undo restores words and positions together.** Each step is a copy of the whole comic.
 
