@@ -148,6 +148,17 @@ test "credits make no page before a spread" {
     == [["Writer: Ann [A|spoken|Hi.]"], [""]]
 }
 
+test "page 1 needs no heading before PAGE 2" {
+  text = "The Pier / PANEL 1 / ANN: Hello. / PANEL 2 / BO: Hi. / PAGE 2 / ANN: Bye."
+  expect parse(text.replace(" / ", "\n")).title == "The Pier"
+  expect pasted(text) == [[" [ANN|spoken|Hello.]", " [BO|spoken|Hi.]"], [" [ANN|spoken|Bye.]"]]
+}
+
+test "credits make no page before PAGE 2" {
+  expect pasted("The Pier / WRITER: Ann Lee / PAGE 2 / ANN: Bye.")
+    == [["WRITER: Ann Lee [ANN|spoken|Bye.]"]]
+}
+
 test "a spread of over nine panels is refused" {
   expect parse("PAGE 1\nPAGES 2-3\nPAGES 4-5\n" + "PANEL 1\nA: Hi.\n".repeat(10)).fault()
     == "Page 4 has 10 panels, and a page holds up to 9."
