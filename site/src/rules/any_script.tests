@@ -164,6 +164,20 @@ test "each panel lands on the page that its writer meant" (leaves: [Leaf; 4]) {
   expect (parse(text).fault() is none) == leaves.all(leaf => leaf.panels <= 9)
 }
 
+test "an unheaded first page reads as a headed one, whatever heading comes next" (
+  leaf: Leaf,
+  names_panel: Bool,
+) {
+  heading = page_heading(18 + Sim.below(7), leaf)
+  rest = "{heading}{if names_panel { sim.one_of(partings) } else { "\n" }}PANEL 1\nBO: Bye."
+  first = "PANEL 1\nANN: Hi.\n".repeat(leaf.panels)
+  expect parse("Tides\n{first}{rest}") == parse("Tides\nPAGE 1\n{first}{rest}")
+  expect parse("ANN: Oh.\n{first}{rest}") == parse("PAGE 1\nANN: Oh.\n{first}{rest}")
+
+  // Credits still make no page.
+  expect parse("Tides\nWRITER: Ann Lee\n{rest}").line_count() == 1
+}
+
 const line_ends: List<Text> = ["\r\n", "\r", "\u{b}", "\u{c}", "\u{85}", "\u{2028}", "\u{2029}"]
 
 test "a script reads the same however its lines end" (scraps: [Scrap; 30]) {
