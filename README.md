@@ -26,8 +26,7 @@ The first three can lose or misorder what she wrote, so settle them before a rel
 4. **Should copying the note fix which cuts were asked for?** Until she strikes or spares a word, a
    panel's cuts are suggested afresh, and any typing in a line clears its marks. So "make the cuts"
    makes those in the dialog, which may no longer be those that the writer saw.
-5. **Should dialogue before a first heading of `PAGE 2` be page 1?** It's kept as a description, as
-   credits are. And should `SFX:` get a balloon, as it does?
+5. **Should `SFX:` get a balloon,** as it does?
 
 ## Using it
 
@@ -67,8 +66,8 @@ number. It's never a cue. The rest of the line describes the panel, or the page'
   heading before it, or either number of the spread that it's in. `PAGES 2-3, PANEL 2` likewise stays
   in that spread. A comma, a full stop, a colon, a dash or only a space may part the two halves.
 - What comes before the first PAGE or PAGES isn't lettered. Its first line is the title, and the
-  rest describes the first panel. But before a spread that's numbered 2 or more, it's read as page 1
-  if it opens with a cue or has a PANEL heading.
+  rest describes the first panel. But before a page or a spread that's numbered 2 or more, it's read
+  as page 1 if it opens with a cue or has a PANEL heading.
 - So `PAGE1`, `PANEL 3A` and `PAGE IV` aren't headings, but `Page two is missing.` is one.
   `PAGE TWENTY ONE` is page 20, described as "ONE".
 

@@ -45,8 +45,8 @@ fn story_start(lines: [Str]) -> Int {
   for at, line in lines {
     folio = headings.parse(line)?.folio else continue
 
-    // A writer who doesn't head page 1 still has to head a spread that follows it.
-    return if folio.is_spread and folio.number > 1 and is_story(lines[..at]) { 0 } else { at }
+    // A writer who doesn't head page 1 still has to head the page that follows it.
+    return if folio.number > 1 and is_story(lines[..at]) { 0 } else { at }
   }
 
   0
