@@ -11,22 +11,22 @@ written in Stet, whose pages are experimental. It has only been tried in Chromiu
 
 ## Questions for the owner
 
-The first three can lose or misorder what she wrote, so settle them before a release.
+These can lose what she wrote, so settle them before a release.
 
 1. **Should stars inside two words be taken for bleeps?** `f**k this s**t` is lettered as FK THIS ST,
    with the middle in bold, unless the stars have backslashes. The alternative is that emphasis
    which starts inside a word has to end in that word, which could change lines that are saved.
 2. **How safe must the one saved comic be?** Starting or opening another replaces it without asking,
-   and only Undo brings it back, until a reload or a change in another tab. A browser that's killed
-   can lose its last minute of work. The alternatives are a list of comics, and storage that outlasts
-   a crash. Either changes how saves are kept.
-3. **Is it for languages that read from the right, or have no spaces?** A line of Hebrew or Arabic
-   has its words in reverse, and Chinese is never broken into lines. The first needs its own reading
-   rule too.
-4. **Should copying the note fix which cuts were asked for?** Until she strikes or spares a word, a
+   and only Undo brings it back, until a reload or a change in another tab.
+3. **Should copying the note fix which cuts were asked for?** Until she strikes or spares a word, a
    panel's cuts are suggested afresh, and any typing in a line clears its marks. So "make the cuts"
    makes those in the dialog, which may no longer be those that the writer saw.
-5. **Should `SFX:` get a balloon,** as it does?
+
+## Limits
+
+- It's for languages that read from the left and have spaces.
+- One comic is saved, and a killed browser may lose the last edits.
+- `SFX:` gets a balloon.
 
 ## Using it
 
