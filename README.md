@@ -145,6 +145,12 @@ and which edit each control makes, is only tested.
   whether a linked balloon is left empty and goes. So are finding a good place for a balloon, and
   doing that only while it's new.
 
+**Removing a face, a panel or a page changes nothing else.**
+
+- Proved: it goes, unless it's the comic's only page or a page's only panel. Every other face, and
+  every other panel's contents, are as they were. Spots are shares of a panel, so they follow it if
+  the layout changes.
+
 **Undo restores words and positions together.** Each step is a copy of the whole comic.
 
 - Proved, whatever came before: Undo brings back exactly the comic from before a change, or before

@@ -1,5 +1,5 @@
 import test_tabs { css, open_tab, role }
-import ./driving { answer, center_of, is_at, lettered, number_of, point_to, snags }
+import ./driving { answer, center_of, is_at, lettered, number_of, point_to, saved_comic, snags }
 
 with test_tabs
 
@@ -78,4 +78,27 @@ test "pages are moved and deleted, and Undo shows the one that comes back" {
   tab.click("Page 1")
   tab.click("Undo")
   expect tab.is_visible(answer)
+}
+
+test "removing a face, a panel or a page leaves the rest as it was" {
+  tab = open_tab("/")
+  tab.press_in("Tail of WREN in panel 1", "down")
+  var expected = saved_comic(tab)
+  expect expected.speech(113)?.tail is not none
+
+  tab.focus("Face of ODO in panel 4")
+  tab.click("Remove face")
+  expected.pages[0].panels[3].faces = []
+  expect saved_comic(tab) == expected
+
+  tab.click("Options for panel 5")
+  tab.click("Delete panel")
+  expected.pages[0].panels.truncate(4)
+  expect saved_comic(tab) == expected
+
+  tab.click("Page 3")
+  tab.click("Options for this page")
+  tab.click("Delete page")
+  expected.pages.truncate(2)
+  expect saved_comic(tab) == expected
 }

@@ -231,15 +231,57 @@ pub fn Comic.remove_speech(edit self, id: Int) {
 
 // Removes whatever has this id, unless it's the comic's only page or a page's only panel.
 pub fn Comic.remove(edit self, id: Int) {
+  claim loses_only(id, old self, self)
+
   if @pages.size > 1 and @pages.find_where(page => page.id == id) is some(at) {
     _ = @pages.remove(at)
+    return
   }
 
-  @remove_speech(id)
   place = @place_of(id) else return
   edit panels = @pages[place.page].panels
-  panels[place.panel].faces.retain(face => face.id != id)
-  if panels.size > 1 and panels[place.panel].id == id { _ = panels.remove(place.panel) }
+  if panels.size > 1 and panels[place.panel].id == id {
+    _ = panels.remove(place.panel)
+  } else {
+    panels[place.panel].faces.retain(face => face.id != id)
+    panels[place.panel].speeches.retain(speech => speech.id != id)
+  }
+}
+
+// Whether the thing with this id has gone, and all that wasn't in it is as it was.
+spec fn loses_only(id: Int, before: Comic, after: Comic) -> Bool {
+  if after.title != before.title { return false }
+  if before.pages.size > 1 and before.pages.find_where(page => page.id == id) is some(gone) {
+    return after.pages == before.pages[..gone] + before.pages[gone + 1..]
+  }
+
+  place = before.place_of(id) else return after == before
+  after.pages.size == before.pages.size and every at, page in before.pages {
+    if at == place.page {
+      page_loses_only(id, place.panel, page, after.pages[at])
+    } else {
+      after.pages[at] == page
+    }
+  }
+}
+
+// `number` is that of the panel that has the id, or that holds what has.
+spec fn page_loses_only(id: Int, number: Int, before: Page, after: Page) -> Bool {
+  if after != (Page { ..before, panels: after.panels }) { return false }
+  if before.panels.size > 1 and before.panels[number].id == id {
+    return after.panels == before.panels[..number] + before.panels[number + 1..]
+  }
+
+  after.panels.size == before.panels.size and every at, panel in before.panels {
+    left = after.panels[at]
+    if at != number {
+      left == panel
+    } else {
+      left == Panel { ..panel, faces: left.faces, speeches: left.speeches }
+        and left.faces == panel.faces.filter(face => face.id != id)
+        and left.speeches == others(id, panel.speeches)
+    }
+  }
 }
 
 pub fn first_changed_page(before: Comic, after: Comic) -> Int? {
