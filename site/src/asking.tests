@@ -1,6 +1,6 @@
 import json
 import test_tabs { BrowserTab, css, open_tab }
-import ./driving { lettered }
+import ./driving { lettered, saved_comic }
 import ./rules/edits
 import ./rules/sample
 
@@ -83,4 +83,21 @@ test "her own cuts wait for the writer's answer, unless the line is rewritten" {
   tab.paste("Words of line 1 of panel 4", " Ever.")
   tab.click("Ask the writer for cuts")
   expect not tab.value("Note").contains("cut “single”")
+}
+
+test "the cuts that are made are those in the note that was copied" {
+  tab = open_note()
+  tab.click("Copy note")
+  tab.click("Close")
+  tab.click("Page 2")
+  tab.paste("Words of line 2 of panel 3", " Hold on tight.")
+  tab.reload()
+  tab.click("Ask the writer for cuts")
+  tab.click("Writer agreed: make the cuts")
+  (before, after) = (sample.story(), saved_comic(tab))
+  expect after.speech(233)?.text
+    == "I felt the floor move. I am sure that I did. Why is the island *breathing*?"
+  expect after.speech(234)?.text == before.speech(234).map(it => "{it.text} Hold on tight.")
+  stairs = " It is quite a lot of stairs, when you add them up."
+  expect after.speech(142)?.text == before.speech(142).map(it => it.text.replace(stairs, ""))
 }
