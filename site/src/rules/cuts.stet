@@ -154,6 +154,15 @@ pub fn mark(take panel: Panel, struck: Set<Cut>) -> Panel {
 }
 
 pub fn marked(panel: Panel) -> Set<Cut>? {
+  // Nothing is suggested here. Each of these was saved with the line that it's in.
+  claim if result is some(fixed) {
+    every cut in fixed {
+      any speech in panel.speeches {
+        speech.id == cut.speech and speech.struck is some(positions) and positions.has(cut.word)
+      }
+    }
+  }
+
   if panel.speeches.all(speech => speech.struck is none) { return none }
   Set.of(
     panel.speeches.flat_map(

@@ -63,8 +63,12 @@ fn after_cuts(panel: Panel, agreed: [Request]) -> Panel {
 }
 
 spec fn is_granted(before: Panel, after: Panel, agreed: [Request]) -> Bool {
-  request = agreed.first_where(it => it.panel == before) else return after == before
-  cuts.is_cut(before, after, request.struck)
+  fixed = cuts.marked(before) else return after == before
+  if agreed.any(it => it.panel == before) {
+    cuts.is_cut(before, after, fixed)
+  } else {
+    after == before
+  }
 }
 
 pub fn write(title: Str, wanted: [Request]) -> Text {
