@@ -18,9 +18,6 @@ These can lose what she wrote, so settle them before a release.
    which starts inside a word has to end in that word, which could change lines that are saved.
 2. **How safe must the one saved comic be?** Starting or opening another replaces it without asking,
    and only Undo brings it back, until a reload or a change in another tab.
-3. **Should copying the note fix which cuts were asked for?** Until she strikes or spares a word, a
-   panel's cuts are suggested afresh, and any typing in a line clears its marks. So "make the cuts"
-   makes those in the dialog, which may no longer be those that the writer saw.
 
 ## Limits
 
@@ -39,7 +36,9 @@ The page opens with a short story that has six snags to mend.
 - **Shape** a selected balloon in the sidebar, by choosing its line breaks or splitting it. Enter or
   Space goes there from a balloon or a face.
 - **Ask for cuts** where the bars show a crowded panel. Strike or spare words, copy the note, and
-  make the cuts once the writer agrees.
+  make the cuts once the writer agrees. Only *fixed* cuts are made, and other panels say "Not asked
+  yet". Copying the note fixes all that it shows, as one step to undo, even if the browser won't
+  copy. Striking or sparing a word fixes its panel's.
 - **File** brings in a script that's typed as `PAGE 1`, `PANEL 1` and `NAME: words`. It also
   downloads a copy of the comic, and prints a proof.
 
@@ -181,6 +180,17 @@ that has nothing unread above it. A tie goes to the one that's earlier in the sc
 - Only tested: finding that they meet. That samples an outline, so it may miss a sliver a few units
   deep. So are each callout's words and place, and where a tail runs.
 
+**Making the cuts never takes a word that she hasn't copied in a note, or marked in its panel.**
+
+- Proved: it takes only words that were saved as struck in their lines, and only in the panels that
+  it's given. A panel with nothing fixed is unchanged.
+- Proved of the page, on Stet's experimental model of pages: the note is only copied after the edit
+  that fixes its cuts has gone through.
+- Only tested: that the words which are saved as struck are those that the dialog showed, and that
+  a panel which is no longer crowded leaves the note and isn't cut.
+- Only tested: that fixed cuts outlast a reload, staging, layouts and edits to other lines. Typing in
+  a line drops its own, and a panel that's thereby left with none gets fresh suggestions, unfixed.
+
 **Suggested cuts never take an emphasized word.**
 
 - Proved: no word that's suggested has a bold letter.
@@ -207,6 +217,9 @@ The other flags, the crowding figures and the note are only tested.
 - Suggested cuts take English fillers first, and then whole sentences. They never take an emphasized
   word, or the whole of a question or of a speech's last sentence. No sentence ends at a title, an
   initial or an ellipsis, or before a small letter in a speech that starts with a capital.
+- A line takes its fixed cuts with it to another panel. If she spares all of a panel's cuts, none
+  are suggested until she types in the line where she spared the last. A panel that had none to
+  offer counts as asked until one of its lines is typed in or added.
 - A new balloon looks for room while it's first being typed, and then stays put. A linked balloon
   goes when its last word is deleted.
 - Typed words go in the balloon of the words that they replace or are typed against, even if that

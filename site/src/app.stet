@@ -8,6 +8,7 @@ import ./editor
 import ./faces
 import ./masthead { Masthead }
 import ./rules/history { History }
+import ./rules/note
 import ./workspace { Workspace }
 
 // No control saves a comic behind Undo's back.
@@ -16,6 +17,9 @@ claim never uses Storage.set except [editor.change, editor.undo_step, editor.red
 claim before Storage.set {
   History.record called or History.undo returned true or History.redo returned true
 }
+
+// No note is copied unless its cuts have been fixed and saved.
+claim before Clipboard.write { note.fix_cuts called and editor.change returned true }
 
 type Command = undo | redo
 

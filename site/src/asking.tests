@@ -1,6 +1,7 @@
 import json
 import test_tabs { BrowserTab, css, open_tab }
 import ./driving { lettered, saved_comic }
+import ./rules/comics { Comic }
 import ./rules/edits
 import ./rules/sample
 
@@ -10,6 +11,13 @@ fn open_note() -> BrowserTab {
   tab = open_tab("/")
   tab.click("Ask the writer for cuts")
   tab
+}
+
+fn texts_in(comic: Comic) -> List<Text> { comic.ids().filter_map(id => comic.speech(id)?.text) }
+
+fn not_asked_yet(tab: BrowserTab) -> List<Text> {
+  expect tab.texts(css(".markup .badge")).all(text => text == "Not asked yet")
+  tab.texts(css(".markup header:has(.badge) h3")).map(text => text.lower_ascii())
 }
 
 test "the note names each cut, and copying it leaves the script alone" {
@@ -30,8 +38,13 @@ test "the note names each cut, and copying it leaves the script alone" {
       It would read: “I felt the floor move. I am sure that I did. Why is the island *breathing*?”
     That saves 3 words and brings it to 35%.
     """
+  tab.click("Copy note")
   tab.click("Close")
-  expect tab.is_disabled("Undo")
+  expect texts_in(saved_comic(tab)) == texts_in(sample.story())
+
+  // Fixing the cuts is one step, however often they're copied.
+  tab.click("Undo")
+  expect saved_comic(tab) == sample.story() and tab.is_disabled("Undo")
 }
 
 test "striking and sparing words changes the note" {
@@ -44,6 +57,7 @@ test "striking and sparing words changes the note" {
 
 test "making the cuts gives the figures that the note promised, and is one step to undo" {
   tab = open_note()
+  tab.click("Copy note")
   tab.click("Writer agreed: make the cuts")
   expect tab.is_visible("Page 1, panel 4: 30 words, 31%")
     and tab.is_visible("Page 2, panel 3: 30 words, 35%")
@@ -51,11 +65,14 @@ test "making the cuts gives the figures that the note promised, and is one step 
   expect tab.has_text(css("dialog"), "There's nothing to ask for.")
   tab.press("escape")
   tab.click("Undo")
-  expect tab.texts(css(".chart .over .percent")) == ["39%", "39%"] and tab.is_disabled("Undo")
+  expect tab.texts(css(".chart .over .percent")) == ["39%", "39%"]
+  tab.click("Undo")
+  expect tab.is_disabled("Undo")
 }
 
 test "cuts aren't made over what another tab has written meanwhile" {
   tab = open_note()
+  tab.click("Copy note")
   open_tab("/").type("Words of line 1 of panel 4", "Once.")
   tab.click("Writer agreed: make the cuts")
   expect lettered(tab, 142) == "ONCE."
@@ -64,6 +81,7 @@ test "cuts aren't made over what another tab has written meanwhile" {
 test "nor are they made or marked over a change that this tab hasn't yet heard of" {
   button = each("Writer agreed: make the cuts", css(".markup button", text: "single"))
   tab = open_note()
+  tab.click("Copy note")
   var theirs = sample.story()
   edits.rewrite(edit theirs, 142, "Once.")
   theirs.pages.truncate(each(3, 1))
@@ -100,4 +118,29 @@ test "the cuts that are made are those in the note that was copied" {
   expect after.speech(234)?.text == before.speech(234).map(it => "{it.text} Hold on tight.")
   stairs = " It is quite a lot of stairs, when you add them up."
   expect after.speech(142)?.text == before.speech(142).map(it => it.text.replace(stairs, ""))
+}
+
+test "only the panels that have been asked about are cut" {
+  tab = open_note()
+  expect not_asked_yet(tab) == ["page 1, panel 4", "page 2, panel 3"]
+  expect tab.is_disabled("Writer agreed: make the cuts")
+  tab.click("Copy note")
+  expect not_asked_yet(tab).is_empty()
+  tab.click("Close")
+  tab.paste("Words of line 1 of panel 4", " Ever.")
+  tab.click("Ask the writer for cuts")
+  expect not_asked_yet(tab) == ["page 1, panel 4"]
+  tab.click("Writer agreed: make the cuts")
+  expect saved_comic(tab).speech(142)?.words().size == 43
+  expect tab.is_visible("Page 2, panel 3: 30 words, 35%")
+}
+
+test "a tab that has missed a change copies no note, since it can't fix its cuts" {
+  tab = open_note()
+  theirs = Comic { ..sample.story(), title: "Theirs" }
+  tab.store(:local, "comic", json.encode(theirs), is_heard: false)
+  tab.click("Copy note")
+  expect tab.copied() is none and saved_comic(tab) == theirs
+  tab.click("Copy note")
+  expect tab.copied() == tab.value("Note") and not_asked_yet(tab).is_empty()
 }

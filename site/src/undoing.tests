@@ -21,6 +21,7 @@ type Action =
   | add_line
   | delete_line
   | change_layout
+  | copy_note
   | make_cuts
   | pause
   | undo
@@ -53,9 +54,12 @@ fn perform(tab: BrowserTab, action: Action) {
     :add_line => tab.click("Add a line to panel 1")
     :delete_line => click_if_able(tab, "Delete line 1 of panel 1")
     :change_layout => tab.click("Belt layout")
-    :make_cuts => {
+    :copy_note | :make_cuts => {
       tab.click("Ask the writer for cuts")
-      click_if_able(tab, "Writer agreed: make the cuts")
+      click_if_able(
+        tab,
+        if action == :copy_note { "Copy note" } else { "Writer agreed: make the cuts" },
+      )
       click_if_able(tab, css("dialog footer .ghost"))
     }
     :pause => wait(3s)
@@ -110,8 +114,8 @@ fn retrace(actions: [Action]) -> Int {
 test "each kind of change is undone, on the page and in what's saved" {
   set_time_limit(120s)
 
-  // There are twelve changes, and the first two are one burst.
-  expect retrace(Action.all) == 11
+  // There are thirteen changes, and the first two are one burst.
+  expect retrace(Action.all) == 12
 }
 
 // Each run takes seconds in Chromium, which is too slow for the hundreds that a parameter would

@@ -15,6 +15,9 @@ const fillers: List<Text> = [
 // After one of these a filler does some work, as in "the very end" or "not just yet".
 const filler_keepers: List<Text> = ["a", "an", "the", "not"]
 
+// Marks the line in which she spared a panel's last cut, so that it isn't suggested again.
+const no_word = -1
+
 // One word to strike, by its position in its speech.
 pub data Cut { speech: Int, word: Int }
 
@@ -144,15 +147,26 @@ fn is_filler(word: Word, previous: Word) -> Bool {
     and not filler_keepers.has(unicode.lower(previous.text()))
 }
 
-// Keeps the letterer's own choice of cuts with the panel, while she waits for the writer's answer.
-pub fn mark(take panel: Panel, struck: Set<Cut>) -> Panel {
-  for edit speech in panel.speeches {
-    speech.struck = every_cut(speech).filter(cut => struck.has(cut)).map(cut => cut.word)
-  }
+// Fixes a panel's cuts, while the letterer waits for the writer's answer. If there are none,
+// `spared_in` is the speech in which she spared the last.
+pub fn mark(panel: Panel, struck: Set<Cut>, spared_in: Int? = none) -> Panel {
+  marked_speeches =
+    panel.speeches.map(speech => Speech { ..speech, struck: marks_of(speech, struck, spared_in) })
 
-  panel
+  Panel { ..panel, speeches: marked_speeches }
 }
 
+fn marks_of(speech: Speech, struck: Set<Cut>, spared_in: Int?) -> List<Int>? {
+  if struck.is_empty() {
+    return if spared_in == speech.id { [no_word] } else { [] }
+  }
+
+  positions = every_cut(speech).filter(cut => struck.has(cut)).map(cut => cut.word)
+  if positions.is_empty() { none } else { positions }
+}
+
+// A panel's fixed cuts, which last while any of its lines has a mark. A panel that was asked about
+// with none to offer has an empty list in each line, and that lasts until one of them is typed in.
 pub fn marked(panel: Panel) -> Set<Cut>? {
   // Nothing is suggested here. Each of these was saved with the line that it's in.
   claim if result is some(fixed) {
@@ -163,7 +177,8 @@ pub fn marked(panel: Panel) -> Set<Cut>? {
     }
   }
 
-  if panel.speeches.all(speech => speech.struck is none) { return none }
+  has_marks = panel.speeches.any(speech => speech.struck?.first() is not none)
+  if not has_marks and panel.speeches.any(speech => speech.struck is none) { return none }
   Set.of(
     panel.speeches.flat_map(
       speech => every_cut(speech).filter(cut => speech.struck?.has(cut.word) else false)

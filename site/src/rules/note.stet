@@ -30,20 +30,29 @@ pub fn requests(comic: Comic) -> List<Request> {
 
 pub fn Request.heading(self) -> Text { "Page {@place.page + 1}, panel {@place.panel + 1}" }
 
-pub fn Request.granted(self) -> Panel { cuts.apply(@panel, @struck) }
+// Its cuts are only suggestions until she has copied them, or struck or spared a word.
+pub fn Request.is_fixed(self) -> Bool { cuts.marked(@panel) is not none }
 
 pub fn Request.percent_after(self) -> Int {
-  crowding.percent(lettering.letter_panel(@granted(), @frame))
+  crowding.percent(lettering.letter_panel(cuts.apply(@panel, @struck), @frame))
 }
 
 // The panel with one more word struck, or with that word spared if it was struck already.
 pub fn Request.toggled(self, cut: Cut) -> Panel {
   var struck = copy @struck
   if struck.has(cut) { _ = struck.swap_remove(cut) } else { struck.add(cut) }
-  cuts.mark(@panel, struck)
+  cuts.mark(@panel, struck, spared_in: cut.speech)
 }
 
-// Makes the cuts in each panel that's still as its request found it.
+// Fixes the cuts that a note asks for.
+pub fn fix_cuts(edit comic: Comic, asked: [Request]) {
+  for request in asked {
+    if request.is_fixed() { continue }
+    comic.panel_at(request.place) = cuts.mark(request.panel, request.struck)
+  }
+}
+
+// Makes the fixed cuts in each panel that's still as its request found it.
 pub fn make_cuts(edit comic: Comic, agreed: [Request]) {
   claim comics.has_same_staging(old comic, comic)
   claim every at, page in old comic.pages {
@@ -59,7 +68,8 @@ pub fn make_cuts(edit comic: Comic, agreed: [Request]) {
 fn after_cuts(panel: Panel, agreed: [Request]) -> Panel {
   claim is_granted(panel, result, agreed)
 
-  agreed.first_where(request => request.panel == panel)?.granted() else panel
+  if not agreed.any(request => request.panel == panel) { return panel }
+  cuts.apply(panel, cuts.marked(panel) else return panel)
 }
 
 spec fn is_granted(before: Panel, after: Panel, agreed: [Request]) -> Bool {

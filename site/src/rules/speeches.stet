@@ -37,7 +37,8 @@ pub data Speech is Json {
   voice: Voice = :spoken,
   balloons: Balloons = [Balloon {}],
   tail: Spot? = none,
-  // The positions of the words that she wants the writer to cut, once she has marked up the panel.
+  // The positions of the words that she wants the writer to cut, once the panel's cuts are fixed.
+  // `cuts.mark` writes this, and `cuts.marked` reads it.
   struck: List<Int>? = none,
 }
 

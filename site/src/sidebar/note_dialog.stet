@@ -26,6 +26,9 @@ view NoteDialog(on.close) {
   action copy_note() {
     skip if running
 
+    // This comes first, since she may have to copy the note by hand.
+    asked = copy @requests
+    if not editor.change(it => note.fix_cuts(edit it, asked)) { return }
     if await Clipboard.write(@text) {
       toasts.show("The note is copied.")
     } else {
@@ -51,7 +54,7 @@ view NoteDialog(on.close) {
       </p>
     } else {
       <p class="caption">
-        "Click a word to strike it or to spare it. The script stays as it is until you make the cuts."
+        "Click a word to strike it or to spare it. That, or copying the note, fixes the cuts. The script stays as it is until you make them."
       </p>
       <div class="sides">
         <div>
@@ -66,7 +69,7 @@ view NoteDialog(on.close) {
       <button class="ghost" autofocus={@requests.is_empty()} on.click={on.close()}>"Close"</button>
       if not @requests.is_empty() {
         <button
-          disabled={@requests.all(request => request.struck.is_empty())}
+          disabled={@requests.all(request => not request.is_fixed() or request.struck.is_empty())}
           on.click={make_cuts()}
         >
           "Writer agreed: make the cuts"
@@ -87,7 +90,9 @@ view Markup(request: Request) {
 
   <section class="markup">
     <header>
-      <h3 class="kicker">{request.heading()}</h3><Bar percent={request.percent_after()}/>
+      <h3 class="kicker">{request.heading()}</h3>
+      <Bar percent={request.percent_after()}/>
+      if not request.is_fixed() { <span class="badge">"Not asked yet"</span> }
     </header>
     for speech in request.panel.speeches {
       <p>
