@@ -40,6 +40,14 @@ test "a downloaded copy opens with everything in place" {
   expect center_of(tab, answer) == placed
 }
 
+test "starting a blank comic doesn't destroy the one that she has edited" {
+  tab = open_tab("/")
+  tab.type("Title", "Mine")
+  choose(tab, "Start a blank comic")
+  tab.reload()
+  expect tab.value("Title") == "Mine"
+}
+
 test "a damaged file is refused, and a text file is shown before it's lettered" {
   tab = open_tab("/")
   tab.add_file(
