@@ -16,8 +16,6 @@ These can lose what she wrote, so settle them before a release.
 1. **Should stars inside two words be taken for bleeps?** `f**k this s**t` is lettered as FK THIS ST,
    with the middle in bold, unless the stars have backslashes. The alternative is that emphasis
    which starts inside a word has to end in that word, which could change lines that are saved.
-2. **How safe must the one saved comic be?** Starting or opening another replaces it without asking,
-   and only Undo brings it back, until a reload or a change in another tab.
 
 ## Limits
 
@@ -143,6 +141,11 @@ and which edit each control makes, is only tested.
 - Only tested: that a split stays between the same words through a rewrite or a cut, which decides
   whether a linked balloon is left empty and goes. So are finding a good place for a balloon, and
   doing that only while it's new.
+
+**Her work is never replaced without her say.** This is only tested. Starting a blank comic, opening
+the sample, lettering a script and opening a downloaded copy all ask first, and offer to download the
+comic that would go. They don't ask if that's the untouched sample, an untouched blank comic, or the
+same as what's coming. Cancel or Escape keeps a pasted script, and Undo reverses Replace.
 
 **Removing a face, a panel or a page changes nothing else.**
 

@@ -3,7 +3,7 @@ import browser
 import icons { Icon }
 import json
 import uploads
-import widgets/dialog { Dialog }
+import widgets/dialog { AlertDialog, Dialog }
 import widgets/menus { Menu, MenuItem }
 import widgets/toasts
 import ./editor
@@ -18,26 +18,50 @@ const example = """
   ODO (whispering): Keep your voice down.
   """
 
+// A comic that's to take the place of the one that's open.
+data Arrival { comic: Comic, is_from_draft: Bool = false }
+
 pub view FileMenu() {
   var is_importing = false
+  var awaiting_answer: Arrival? = none
 
   // This is kept here, so that it outlasts a stray click outside the dialog.
   var draft = ""
 
+  fn offer(arrival: Arrival) {
+    if would_lose_work(editor.comic, arrival.comic) {
+      @awaiting_answer = arrival
+    } else {
+      admit(arrival)
+    }
+  }
+
+  fn admit(arrival: Arrival) {
+    if not replace_comic(arrival.comic) { return }
+    if arrival.is_from_draft { @draft = "" }
+    (@is_importing, @awaiting_answer) = (false, none)
+  }
+
   <Menu class="ghost">
     view label() { "File"<Icon name={icons.chevron_down}/> }
     <MenuItem on.click={@is_importing = true}>"Paste a script or open a file…"</MenuItem>
-    <MenuItem on.click={replace_comic(comics.blank())}>"Start a blank comic"</MenuItem>
-    <MenuItem on.click={replace_comic(sample.story())}>"Open the sample story"</MenuItem>
+    <MenuItem on.click={offer(Arrival { comic: comics.blank() })}>"Start a blank comic"</MenuItem>
+    <MenuItem on.click={offer(Arrival { comic: sample.story() })}>"Open the sample story"</MenuItem>
     <MenuItem on.click={download()}>"Download a copy"</MenuItem>
     <MenuItem on.click={Window.print()}>"Print this page's proof"</MenuItem>
   </Menu>
-  if @is_importing {
-    <ImportDialog draft={edit @draft} on.close={@is_importing = false}/>
+  if @awaiting_answer is some(arrival) {
+    <ReplaceDialog on.replace={admit(arrival)} on.close={@awaiting_answer = none}/>
+  } else if @is_importing {
+    <ImportDialog draft={edit @draft} on.offer={offer(value)} on.close={@is_importing = false}/>
   }
 }
 
-fn replace_comic(comic: Comic) -> ignorable Bool {
+fn would_lose_work(going: Comic, coming: Comic) -> Bool {
+  going != coming and going != comics.blank() and going != sample.story()
+}
+
+fn replace_comic(comic: Comic) -> Bool {
   is_another = comic != editor.comic
   if not editor.change(it => it = comic) { return false }
   if is_another {
@@ -49,20 +73,33 @@ fn replace_comic(comic: Comic) -> ignorable Bool {
   true
 }
 
-fn download() {
-  name = if editor.comic.title.is_blank() { "Untitled" } else { editor.comic.title.trim() }
-  Files.download(File([json.encode(editor.comic)], "{name}.json"))
+fn name_of(comic: Comic) -> Text {
+  if comic.title.is_blank() { "Untitled" } else { comic.title.trim() }
 }
 
-view ImportDialog(edit draft: Text, on.close) {
+fn download() {
+  Files.download(File([json.encode(editor.comic)], "{name_of(editor.comic)}.json"))
+}
+
+view ReplaceDialog(on.replace, on.close) {
+  <AlertDialog class="replace" aria-labelledby="replace-question" on.close={on.close()}>
+    <h2 id="replace-question" class="heading">"Replace “{name_of(editor.comic)}”?"</h2>
+    <p>"This browser saves one comic. To keep this one, download a copy first."</p>
+    <footer>
+      <button class="ghost" autofocus on.click={on.close()}>"Cancel"</button>
+      <button on.click={download()}>"Download a copy"</button>
+      <button class="primary" on.click={on.replace()}>"Replace"</button>
+    </footer>
+  </AlertDialog>
+}
+
+view ImportDialog(edit draft: Text, on.offer: Arrival, on.close) {
   var file_problem: Text? = none
 
   live script = manuscript.parse(@draft)
 
   fn letter() {
-    if not replace_comic(@script.to_comic()) { return }
-    @draft = ""
-    on.close()
+    on.offer(Arrival { comic: @script.to_comic(), is_from_draft: true })
   }
 
   action open_file(file: File) {
@@ -71,10 +108,7 @@ view ImportDialog(edit draft: Text, on.close) {
     contents = await Files.read_text(file)
     @file_problem = none
     match contents {
-      some(text) if comics.from_json(text) is some(comic) => {
-        replace_comic(comic)
-        await on.close()
-      }
+      some(text) if comics.from_json(text) is some(comic) => await on.offer(Arrival { comic })
       some(text) if not text.trim().starts_with("\{") => @draft = text
       else => @file_problem = "That isn't a plain text script, or a comic that was downloaded here."
     }

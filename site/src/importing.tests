@@ -32,6 +32,7 @@ test "a downloaded copy opens with everything in place" {
   placed = center_of(tab, answer)
   choose(tab, "Download a copy")
   choose(tab, "Start a blank comic")
+  tab.click("Replace")
   expect tab.count(css("#sheet .word")) == 0
   saved = tab.downloads()[0]
   tab.add_file(saved.name, "application/json", saved.body)

@@ -1,6 +1,6 @@
 import json
 import test_tabs { BrowserTab, css, open_blank_tab, open_tab }
-import ./driving { saved_comic }
+import ./driving { answer, saved_comic }
 import ./rules/comics { Comic }
 import ./rules/manuscript
 import ./rules/sample
@@ -65,4 +65,59 @@ test "no way of bringing in a comic replaces her work until she says so" {
   expect saved_comic(tab) == brought_by(way) and tab.count(css("dialog")) == 0
   if going != brought_by(way) { tab.click("Undo") }
   expect saved_comic(tab) == going
+}
+
+fn question(tab: BrowserTab) -> List<Text> { tab.texts(css("dialog h2")) }
+
+test "she can cancel, or download a copy and open it again later" {
+  set_time_limit(120s)
+  tab = open_tab("/")
+  tab.press_in(answer, "down")
+  nudged = saved_comic(tab)
+  bring(tab, :script)
+  expect question(tab) == ["Replace “The Night Light”?"]
+  if each(true, false) { tab.click("Cancel") } else { tab.press("escape") }
+  expect saved_comic(tab) == nudged and tab.value("Script to letter") == script
+  tab.click("Letter it")
+  tab.click("Download a copy")
+  expect saved_comic(tab) == nudged
+  tab.click("Replace")
+  tab.reload()
+  expect tab.is_visible("ANN: Hi.")
+  open_copy(tab, tab.downloads()[0].body)
+  expect question(tab) == ["Replace “Untitled”?"]
+  tab.click("Replace")
+  expect saved_comic(tab) == nudged and nudged != sample.story()
+}
+
+test "a first visit has nothing to ask about" {
+  tab = open_tab("/")
+  for way in [Way.blank, :sample] {
+    bring(tab, way)
+    expect question(tab).is_empty() and saved_comic(tab) == brought_by(way)
+  }
+}
+
+test "the question follows what another tab saves while it's open" {
+  tab = tab_with(Comic { ..sample.story(), title: "Mine" })
+  bring(tab, :blank)
+  newer = Comic { ..sample.story(), title: "Newer" }
+  is_heard = each(true, false)
+  tab.store(:local, "comic", json.encode(newer), is_heard: is_heard)
+  if not is_heard { tab.click("Replace") }
+  expect saved_comic(tab) == newer and question(tab) == ["Replace “Newer”?"]
+  tab.click("Replace")
+  expect saved_comic(tab) == comics.blank()
+}
+
+test "the question leaves the focus on the File menu, and a lettered script is cleared" {
+  set_time_limit(120s)
+  tab = tab_with(Comic { ..sample.story(), title: "Mine" })
+  bring(tab, each(Way.blank, Way.script))
+  expect tab.is_focused("Cancel") and not tab.overflows_horizontally(css("dialog"))
+  tab.click("Replace")
+  expect tab.is_focused("File")
+  tab.click("File")
+  tab.click("Paste a script or open a file…")
+  expect tab.value("Script to letter") == ""
 }

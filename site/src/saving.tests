@@ -97,6 +97,8 @@ fn operate(tab: BrowserTab, control: Control) {
     :nudge => tab.press_in(control.target, "down")
     else => tab.click(control.target)
   }
+
+  if tab.is_visible("Replace") { tab.click("Replace") }
 }
 
 test "a control only changes a comic that its tab has shown" {
