@@ -28,6 +28,17 @@ test "stars that mark nothing are lettered" {
   expect shown(`\*sigh\*`) == ["*sigh*"]
 }
 
+test "bleeps keep their stars" {
+  for line in ["f**k this s**t", "What the f*ck is this sh*t?", "You #@*%! piece of $*@#!"] {
+    expect shown(line).join(" ") == line
+  }
+}
+
+test "stars beside other punctuation still mark a phrase" {
+  expect shown(`"*Get out*," I said--*right now*!`).join(" ")
+    == `"[Get] [out]," I said--[right] [now]!`
+}
+
 // An escaped character, a run of stars, or any other character.
 fn tokens_of(text: Str) -> List<Text> {
   var tokens = List<Text>()
