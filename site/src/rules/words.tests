@@ -88,6 +88,37 @@ test "every short line, tidy or not, is read as the plain version reads it" {
   }
 }
 
+// A word as a writer types it, and as `shown` should have it outside a phrase.
+table Typed     | text: Str          | meant: Str {
+  plain         | "gull"             | "gull"
+  bleep         | "f*ck"             | "f*ck"
+  long_bleep    | "s**t!"            | "s**t!"
+  signs         | "#@*%!"            | "#@*%!"
+  more_signs    | "$*&"              | "$*&"
+  figures       | "2*3"              | "2*3"
+  accented      | "é*ж"              | "é*ж"
+  stressed_part | "un*believ*able"   | "un[believ]able"
+  stressed_more | "un**believ**able" | "un[believ]able"
+}
+
+type Stars = Int where 0 <= it <= 2
+
+test "a line keeps its bleeps and its emphasis, however they're mixed" (
+  phrases: [([Typed; 2], Stars); 4],
+) {
+  var line = List<Text>(), meant = List<Text>()
+  for (said, stars) in phrases {
+    marks = "*".repeat(stars)
+    line.push("{marks}oh {said[0].text} {said[1].text}{marks}")
+    for word in ["oh", said[0].meant, said[1].meant] {
+      meant.push(if stars == 0 { word } else { "[{word.replace("[", "").replace("]", "")}]" })
+    }
+  }
+
+  expect shown(line.join(" ")) == meant
+  expect shown(write(parse(line.join(" ")))) == meant
+}
+
 type Key = a | star | backslash | question
 
 table typed(key: Key) -> Char {
