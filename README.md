@@ -9,19 +9,14 @@ written in Stet, whose pages are experimental. It has only been tried in Chromiu
     stet test --scripts # and the one in test/ needs Python too
     stet prove
 
-## Questions for the owner
-
-These can lose what she wrote, so settle them before a release.
-
-1. **Should stars inside two words be taken for bleeps?** `f**k this s**t` is lettered as FK THIS ST,
-   with the middle in bold, unless the stars have backslashes. The alternative is that emphasis
-   which starts inside a word has to end in that word, which could change lines that are saved.
-
 ## Limits
 
 - It's for languages that read from the left and have spaces.
 - One comic is saved, and a killed browser may lose the last edits.
 - `SFX:` gets a balloon.
+- A bleep can be taken for emphasis if its word has other stars. `f*ck*ng` is lettered FCKNG with CK
+  in bold, as `un*believ*able` would be, and `*f*ck*` has a bold F. So can a star that isn't inside a
+  word, as in `*uck this shi*`. Write `\*` for those.
 
 ## Using it
 
@@ -29,6 +24,9 @@ The page opens with a short story that has six snags to mend.
 
 - **Write** in the script. `*Stars*` mark emphasis, and `\*` is a plain star. Drag a line's handle to
   reorder it, or to move it to another panel.
+- **Bleep** a word as `f**k` or `#@*%!`. One or two stars are *inside* a word when a letter, a digit
+  or one of `# @ $ % &` touches each side. They pair only with stars in that word, and are otherwise
+  lettered. A star that can close a phrase does that first, so `*holy sh*t*` is a bleep in bold.
 - **Stage** it on the proof. Mark faces, and drag balloons, faces and the tips of tails, or nudge
   them with the arrow keys. Escape abandons a drag.
 - **Shape** a selected balloon in the sidebar, by choosing its line breaks or splitting it. Enter or
@@ -94,11 +92,12 @@ and which edit each control makes, is only tested.
   backslashes, and parting the words loses only spaces.
 - Proved: a *tidy* line is parted at its spaces, and its bold letters are just those between a pair
   of stars. In a tidy line, one or two stars open a phrase and as many close it, both touching its
-  words, and any other star or backslash has a backslash before it.
+  words. If either end is inside a word, the phrase is within that word. Any other star or backslash
+  has a backslash before it.
 - Proved: words that are written back as markup read the same, with the same emphasis, if that text
   has its accents joined to their letters (Unicode's NFC).
-- Only tested: that its accents are joined, which stars pair up in an untidy line such as
-  `d*mn *you*`, and turning letters into capitals.
+- Only tested: that its accents are joined, and turning letters into capitals. So is which stars pair
+  up in an untidy line, and any line with a bleep such as `d*mn` is one.
 
 **A balloon is widest in the middle.**
 

@@ -100,6 +100,14 @@ test "a cut takes the word that was struck, and not its twin in another balloon"
   expect homes(panel.speeches[0]) == [("No.", 1)]
 }
 
+test "a cut keeps the emphasis and the bleeps of the words that are left" {
+  panel = panel_of("Un*real* *man*, this f*cking sh*t is just wild.")
+  left = apply(panel, Set.of([Cut { speech: 2, word: 6 }])).speeches[0].words()
+  expect words.plain_text(left) == "Unreal man, this f*cking sh*t is wild."
+  expect left.flat_map(word => word.runs()).filter(run => run.has_emphasis()).map(run => run.text())
+    == ["real", "man"]
+}
+
 type Said = no | yes | stressed
 
 test "every word that's spared stays in its balloon" (line: [(Said, Bool); 7], splits: [Bool; 6]) {

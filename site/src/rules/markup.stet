@@ -2,14 +2,20 @@
 // code with the reader that it judges.
 //
 // It covers *tidy* lines. In those, one or two stars open a phrase and as many close it, both
-// touching its words. Any other star or backslash has a backslash before it.
+// touching its words. If either end is inside a word, the phrase is within that word. Any other
+// star or backslash has a backslash before it.
+import unicode
 import ./words { Letter }
 
 // What the latest character was. A line that has become untidy stays so.
 pub type Latest = letter | space | escape | opening | half_closing | closing | untidy
 
-// `stars` is how many opened the phrase that's being read, or 0 outside one.
-pub spec data State { latest: Latest, stars: Int }
+// A phrase is `confined` if it was opened inside a word, and `spread` once it has a space.
+pub type Reach = free | confined | spread
+
+// `stars` is how many opened the phrase that's being read, or 0 outside one. `is_in_word` says
+// whether the latest letter or space is one that stars can be inside a word with.
+pub spec data State { latest: Latest, stars: Int, reach: Reach, is_in_word: Bool }
 
 // The words that a space has ended, and the letters since then.
 pub spec data Parted { ended: [[Letter]], open: [Letter] }
@@ -31,29 +37,53 @@ pub spec fn letters_in(chars: [Char]) -> [Letter] {
 
 pub spec fn state_after(chars: [Char]) -> State {
   claim 0 <= result.stars <= 2
+  claim if result.latest is :letter | :space | :escape {
+    result.is_in_word == (chars.last() is some(last) and is_of_word(last))
+      and (result.stars > 0 or result.reach == :free)
+      and (result.latest != :space or result.reach != :confined)
+  }
 
-  char = chars.last() else return State { latest: :space, stars: 0 }
+  char = chars.last()
+    else return State { latest: :space, stars: 0, reach: :free, is_in_word: false }
   step(state_after(chars[..chars.size - 1]), char)
 }
 
 pub spec fn step(state: State, char: Char) -> State {
+  follows_inner_stars =
+    state.is_in_word and is_of_word(char) and state.latest is :opening | :closing
   latest: Latest = match state.latest {
     :escape => if char is '*' | '\\' { :letter } else { :untidy }
     _ if char == '*' => return after_star(state)
     :untidy | :half_closing => :untidy
     :opening if parts_words(char) => :untidy
+    :closing if follows_inner_stars and state.reach == :spread => :untidy
+    :letter if parts_words(char) and state.reach == :confined => :untidy
     else => if char == '\\' { :escape } else if parts_words(char) { :space } else { :letter }
   }
 
-  State { ..state, latest }
+  reach: Reach = if state.stars == 0 {
+    :free
+  } else if follows_inner_stars {
+    :confined
+  } else if parts_words(char) {
+    :spread
+  } else {
+    state.reach
+  }
+
+  State { ..state, latest, reach, is_in_word: is_of_word(char) }
+}
+
+pub spec fn is_of_word(char: Char) -> Bool {
+  char is '#' | '@' | '$' | '%' | '&' or unicode.is_word_char(char)
 }
 
 spec fn after_star(state: State) -> State {
   match (state.latest, state.stars) {
-    (:letter | :space, 0) => State { latest: :opening, stars: 1 }
-    (:opening, 1) => State { latest: :opening, stars: 2 }
-    (:letter, 2) => State { latest: :half_closing, stars: 2 }
-    (:letter, 1) | (:half_closing, _) => State { latest: :closing, stars: 0 }
+    (:letter | :space, 0) => State { ..state, latest: :opening, stars: 1 }
+    (:opening, 1) => State { ..state, latest: :opening, stars: 2 }
+    (:letter, 2) => State { ..state, latest: :half_closing }
+    (:letter, 1) | (:half_closing, _) => State { ..state, latest: :closing, stars: 0 }
     else => State { ..state, latest: :untidy }
   }
 }

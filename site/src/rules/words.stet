@@ -93,6 +93,18 @@ fn is_space(char: Char) -> Bool { char.is_space() and char is not '\u{a0}' | '\u
 
 fn can_be_markup(char: Char) -> Bool { char is '*' | '\\' }
 
+// Whether stars that have these two on either side are inside a word.
+fn are_one_word(before: Char, after: Char) -> Bool {
+  claim result == (markup.is_of_word(before) and markup.is_of_word(after))
+
+  is_word_part(before) and is_word_part(after)
+}
+
+// The signs are those that a curse is spelled with.
+fn is_word_part(char: Char) -> Bool {
+  unicode.is_word_char(char) or char is '#' | '@' | '$' | '%' | '&'
+}
+
 // The role of the last of these characters, in a tidy line.
 spec fn last_role(chars: [Char]) -> Role {
   state = markup.state_after(chars)
@@ -119,21 +131,58 @@ spec fn is_open_at(opening: (Int, Int)?, chars: [Char], at: Int) -> Bool {
     and every i in start..start + stars { last_role(chars[..i + 1]) == :markup }
 }
 
+// Whether the phrase that's open at `at` is known to reach as far as it does.
+spec fn has_reach(
+  is_outer: Bool,
+  is_one_word: Bool,
+  is_inner: Bool,
+  chars: [Char],
+  at: Int,
+) -> Bool {
+  require 0 <= at <= chars.size
+
+  state = markup.state_after(chars[..at])
+  if state.stars == 0 { return not is_outer and not is_inner }
+  is_confined = if state.latest == :opening {
+    state.reach == :free
+      and state.is_in_word
+      and chars.get(at) is some(next)
+      and markup.is_of_word(next)
+  } else {
+    state.reach == :confined
+  }
+
+  is_inner == is_confined
+    and is_outer != is_inner
+    and (is_inner or is_one_word == (state.reach == :free))
+}
+
 fn roles_of(chars: [Char]) -> List<Role> {
   claim if markup.is_tidy(chars) { are_tidy_roles(result, chars) }
 
   var roles = List.filled(chars.size, Role.plain)
-  var opening: (Int, Int)? = none
+  var opening: (Int, Int)? = none, is_opened_in_this_word = false
+
+  // Stars inside a word wait apart, since they may be a bleep in the middle of a phrase.
+  var inner: (Int, Int)? = none
   var at = 0
   while at < chars.size {
     invariant 0 <= at <= chars.size and roles.size == chars.size
     invariant if markup.is_tidy(chars) { markup.is_between_marks(chars, at) }
-    invariant if markup.is_tidy(chars) { is_open_at(opening, chars, at) }
+    invariant if markup.is_tidy(chars) {
+      is_open_at(if inner is none { opening } else { inner }, chars, at)
+    }
+
+    invariant if markup.is_tidy(chars) {
+      has_reach(opening is not none, is_opened_in_this_word, inner is not none, chars, at)
+    }
+
     invariant if markup.is_tidy(chars) {
       every i, role in roles {
         if i >= at {
           role == :plain
-        } else if opening is some((start, stars)) and i >= start {
+        } else if (if inner is none { opening } else { inner }) is some((start, stars))
+            and i >= start {
           i < start + stars or last_role(chars[..i + 1]) == in_phrase(role)
         } else {
           role == last_role(chars[..i + 1])
@@ -148,13 +197,26 @@ fn roles_of(chars: [Char]) -> List<Role> {
       continue
     }
 
+    if is_space(chars[at]) { (inner, is_opened_in_this_word) = (none, false) }
+
     // Three stars or more are a bleeped word, and so is a star that has no partner.
     stars = chars[at..].find_where(char => char != '*') else (chars.size - at)
-    if opening is some((start, size)) and size == stars and not is_space(chars[at - 1]) {
+    is_inside =
+      stars > 0 and 0 < at < chars.size - stars and are_one_word(chars[at - 1], chars[at + stars])
+    can_close = is_opened_in_this_word or not is_inside
+    if opening is some((start, size))
+        and size == stars
+        and can_close
+        and not is_space(chars[at - 1]) {
       emphasize(edit roles[start..at + stars], stars)
-      opening = none
+      (opening, inner) = (none, none)
+    } else if inner is some((start, size)) and size == stars {
+      emphasize(edit roles[start..at + stars], stars)
+      inner = none
+    } else if 1 <= stars <= 2 and is_inside {
+      inner = (at, stars)
     } else if 1 <= stars <= 2 and chars.get(at + stars) is some(next) and not is_space(next) {
-      opening = (at, stars)
+      (opening, inner, is_opened_in_this_word) = ((at, stars), none, true)
     }
 
     at += max(stars, 1)
@@ -252,8 +314,24 @@ fn with_markup(words: [Word]) -> List<Char> {
         and markup.words_in(chars) == letters_of(words[..index])
     }
 
+    invariant if words.all(is_whole) and index > 0 {
+      markup.state_after(chars).reach != :confined or has_inner_stars(words[index - 1])
+    }
+
+    // Stars inside a word can't pair with another word's, so such a word shares no phrase.
+    is_apart = index > 0 and (has_inner_stars(words[index - 1]) or has_inner_stars(word))
     for at, letter in word.letters {
       invariant if words.all(is_whole) { ends_at_letter(chars, is_bold, index > 0 or at > 0) }
+      invariant if words.all(is_whole) and at == 0 {
+        markup.state_after(chars).reach != :confined or is_apart
+      }
+
+      invariant if words.all(is_whole) and at > 0 {
+        markup.state_after(chars).reach != (if has_inner_stars(word) { :spread } else { :confined })
+          and markup.state_after(chars).is_in_word == markup.is_of_word(word.letters[at - 1].char)
+          and is_bold == word.letters[at - 1].is_bold
+      }
+
       invariant if words.all(is_whole) and at == 0 {
         markup.words_in(chars) == letters_of(words[..index])
       }
@@ -263,7 +341,7 @@ fn with_markup(words: [Word]) -> List<Char> {
           == markup.Parted { ended: letters_of(words[..index]), open: word.letters[..at] }
       }
 
-      add_letter(edit chars, letter, is_bold, index > 0 and at == 0)
+      add_letter(edit chars, letter, is_bold, index > 0 and at == 0, is_apart and at == 0)
       is_bold = letter.is_bold
     }
   }
@@ -272,18 +350,56 @@ fn with_markup(words: [Word]) -> List<Char> {
   chars
 }
 
+// Whether its emphasis starts or stops inside it.
+fn has_inner_stars(word: Word) -> Bool {
+  claim result or every at in 1..word.letters.size {
+    word.letters[at - 1].is_bold == word.letters[at].is_bold
+      or not (markup.is_of_word(word.letters[at - 1].char)
+        and markup.is_of_word(word.letters[at].char))
+  }
+
+  for at in 1..word.letters.size {
+    (before, after) = (word.letters[at - 1], word.letters[at])
+    if before.is_bold != after.is_bold and are_one_word(before.char, after.char) { return true }
+  }
+
+  false
+}
+
 spec fn parted_in(chars: [Char]) -> markup.Parted { markup.parted(markup.letters_in(chars)) }
 
 spec fn ends_at_letter(chars: [Char], is_bold: Bool, has_begun: Bool) -> Bool {
   if not has_begun { return chars.size == 0 and not is_bold }
-  markup.state_after(chars) == markup.State { latest: :letter, stars: if is_bold { 1 } else { 0 } }
+  state = markup.state_after(chars)
+  state.latest == :letter and state.stars == if is_bold { 1 } else { 0 }
 }
 
-fn add_letter(edit chars: List<Char>, letter: Letter, was_bold: Bool, needs_space: Bool) {
+fn add_letter(
+  edit chars: List<Char>,
+  letter: Letter,
+  was_bold: Bool,
+  needs_space: Bool,
+  is_apart: Bool,
+) {
   spec before = parted_in(old chars)
+  spec state = markup.state_after(old chars)
+  spec needs_inner_star = was_bold != letter.is_bold
+    and not needs_space
+    and state.is_in_word
+    and markup.is_of_word(letter.char)
+  spec may_spread = needs_space and not is_apart
   claim if ends_at_letter(old chars, was_bold, needs_space or old chars.size > 0)
-      and not markup.parts_words(letter.char) {
+      and not markup.parts_words(letter.char)
+      and (needs_space or not is_apart)
+      and not (may_spread and state.reach == :confined)
+      and not (needs_inner_star and state.reach == :spread) {
     ends_at_letter(chars, letter.is_bold, true)
+      and markup.state_after(chars).is_in_word == markup.is_of_word(letter.char)
+      and match markup.state_after(chars).reach {
+        :free => true
+        :confined => needs_inner_star or (not needs_space and state.reach == :confined)
+        :spread => may_spread or (not needs_space and state.reach == :spread)
+      }
       and parted_in(chars)
         == if needs_space {
           markup.Parted { ended: markup.finished(before), open: [letter] }
@@ -292,9 +408,10 @@ fn add_letter(edit chars: List<Char>, letter: Letter, was_bold: Bool, needs_spac
         }
   }
 
-  if was_bold and not letter.is_bold { chars.push('*') }
+  goes_on = was_bold and letter.is_bold and not is_apart
+  if was_bold and not goes_on { chars.push('*') }
   if needs_space { chars.push(' ') }
-  if letter.is_bold and not was_bold { chars.push('*') }
+  if letter.is_bold and not goes_on { chars.push('*') }
   if can_be_markup(letter.char) { chars.push('\\') }
   chars.push(letter.char)
 }

@@ -39,6 +39,16 @@ test "stars beside other punctuation still mark a phrase" {
     == `"[Get] [out]," I said--[right] [now]!`
 }
 
+test "stars inside a word still pair with others in that word" {
+  expect shown("Un*real* *un*real f*ck*ng *f*ck*") == ["Un[real]", "[un]real", "f[ck]ng", "[f]ck*"]
+}
+
+test "a phrase is written with one pair of stars, unless they'd be inside a word" {
+  for line in ["*ghost stories*.", "Un*real* *man*,", "*so* *un*real"] {
+    expect write(parse(line)) == line
+  }
+}
+
 // An escaped character, a run of stars, or any other character.
 fn tokens_of(text: Str) -> List<Text> {
   var tokens = List<Text>()
@@ -54,16 +64,33 @@ fn tokens_of(text: Str) -> List<Text> {
   tokens
 }
 
+fn is_inside(tokens: [Text], at: Int) -> Bool {
+  tokens.get(at - 1) == "a" and tokens.get(at + 1) == "a"
+}
+
+// Stars close the latest that could open a phrase, or else the latest since then that are inside a
+// word. If either end is inside a word, both have to be in that word.
+fn partner_of(end: Int, tokens: [Text], pairs: [(Int, Int)]) -> Int? {
+  if end == 0 or tokens[end - 1] == " " { return none }
+  phrase_end = pairs.last_where(((start, _)) => not is_inside(tokens, start))?.1 else -1
+  openers = List
+    .filled_by(end, at => Int(at))
+    .filter(at => at > phrase_end and tokens[at] is "*" | "**" and tokens[at + 1] != " ")
+  outer = openers.last_where(at => not is_inside(tokens, at) and not pairs.any(it => it.1 == at))
+  since = max(outer else -1, pairs.last()?.1 else -1)
+  inner = openers.last_where(at => at > since and is_inside(tokens, at))
+  [outer, inner].filter_map(start => start).first_where(start => {
+    tokens[start] == tokens[end]
+      and not (tokens[start..end].has(" ") and (is_inside(tokens, start) or is_inside(tokens, end)))
+  })
+}
+
 // A plain version of `parse`, which looks back from each run of stars for the one that it closes.
 fn plainly_parsed(text: Str) -> List<Word> {
   tokens = tokens_of(text)
   var pairs = List<(Int, Int)>()
-  for end, token in tokens {
-    from = (pairs.last()?.1 else -1) + 1
-    openers = List.filled_by(end - from, at => from + at)
-    start =
-      openers.last_where(at => tokens[at] is "*" | "**" and tokens[at + 1] != " ") else continue
-    if token == tokens[start] and tokens[end - 1] != " " { pairs.push((start, end)) }
+  for end in 0..tokens.size {
+    if partner_of(end, tokens, pairs) is some(start) { pairs.push((start, end)) }
   }
 
   var found: List<Word> = [Word { letters: [] }]
