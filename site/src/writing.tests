@@ -148,3 +148,21 @@ test "deleting a word that's said twice empties its own balloon" {
   press_at(tab, 3, "shift+home backspace")
   expect lettered(tab, 114) == "NO." and saved_comic(tab).speech(114)?.balloons[0].spot == second
 }
+
+test "a balloon that has been deleted a key at a time doesn't come back" {
+  set_time_limit(120s)
+  tab = open_tab("/")
+  tab.type(linked_field, "")
+  tab.type(linked_field, "Well, come back here now.")
+  tab.click("Split after word 1, Well,")
+  second = center_of(tab, "ODO: come back here now.")
+  tab.press_in(linked_field, "ctrl+home")
+  for _ in 0..5 { tab.press("delete") }
+  for (key, word) in [("delete", "come"), ("delete", "ome"), ("C", "Come")] {
+    tab.press(key)
+    expect tab.count(css(".balloon-words[data-speech='114']")) == 1
+    expect center_of(tab, "ODO: {word} back here now.") == second
+  }
+
+  expect lettered(tab, 114) == "COME BACK HERE NOW."
+}
