@@ -28,6 +28,11 @@ pub fn rewrite(
       and speeches.is_rewritten(run.start, after, text)
   }
 
+  // A key that deletes brings no balloon back.
+  claim if old comic.speech(id) is some(before) and text.size < before.text.size {
+    comic.speech(id) is some(after) and speeches.is_rewritten(before, after, text)
+  }
+
   run = typing.after_edit(try comic.speech(id), text, caret else text.size, earlier)
   change_speech(edit comic, id, speech => speech = run.typed)
   run

@@ -19,6 +19,7 @@ pub type Run {
 pub fn after_edit(speech: Speech, text: Str, caret: Int, earlier: Run?) -> Run {
   claim speeches.is_rewritten(result.start, result.typed, text)
   claim starts_fairly(result, speech, earlier)
+  claim if text.size < speech.text.size { speeches.is_rewritten(speech, result.typed, text) }
 
   var start = copy speech, untouched = untouched_by(speech, text, caret)
   if earlier is some(run) and run.typed == speech and run.goes_on_to(text, caret) {

@@ -29,6 +29,7 @@ table Said | text: Str {
   no       | "no"
   yes      | "yes"
   stressed | "*no*"
+  longer   | "snow"
 }
 
 fn text_of(said: [Said]) -> Text { said.map(word => word.text).join(" ") }
@@ -115,4 +116,96 @@ test "a speech that's typed afresh isn't split where it happens to match the old
   field.erase(0, text_of(said).size, eraser)
   field.type_in(text_of(fresh))
   expect field.speech.balloons.size == 1
+}
+
+// The number of the balloon that each byte of the text is in, or none for a space.
+fn Field.homes_by_byte(self) -> List<Int?> {
+  homes = @homes()
+  List.filled_by(@speech.text.size, at => {
+    if @speech.text[at] == ' ' {
+      none
+    } else {
+      homes[@speech.text[..at + 1].words().list().size - 1]
+    }
+  })
+}
+
+fn stretch_of(text: Str, a: u8, b: u8) -> (Int, Int) {
+  from = Int(a) % text.size
+  (from, from + 1 + Int(b) % (text.size - from))
+}
+
+// Two words that run together go by the first.
+test "deleting leaves each word in its own balloon, or where it is if that has gone" (
+  said: [Said; 6],
+  splits: [Bool; 5],
+  ends: (u8, u8),
+  eraser: Eraser,
+) {
+  var field = field_of(said, splits)
+  var own = field.homes_by_byte()
+  (from, to) = stretch_of(text_of(said), ends.0, ends.1)
+  for key in 0..(if eraser == :selection { 1 } else { to - from }) {
+    start = if eraser == :backspace { to - 1 - key } else { from }
+    end = if eraser == :selection { to } else { start + 1 }
+    var last = field.homes_by_byte()
+    standing = field.speech.balloons.map(balloon => balloon.spot.across)
+    field.replace(start, end, "")
+    own.remove_range(start, end)
+    last.remove_range(start, end)
+
+    var expected = List<Int>()
+    for at in 0..own.size {
+      home = own[at] else continue
+      if at > 0 and own[at - 1] is not none { continue }
+      expected.push(if standing.has(home) { home } else { last[at] else panic("it's a letter") })
+    }
+
+    expect field.homes() == expected
+    expect field.speech.balloons.all(balloon => standing.has(balloon.spot.across))
+  }
+}
+
+test "letters that are typed against what's left of a word leave it in its balloon" (
+  said: [Said; 6],
+  splits: [Bool; 5],
+  ends: (u8, u8),
+  eraser: Eraser,
+  fresh: Said,
+  skipped: Count,
+) {
+  var field = field_of(said, splits)
+  (from, to) = stretch_of(text_of(said), ends.0, ends.1)
+  field.erase(from, to, eraser)
+  homes = field.homes()
+  for key in fresh.text[min(skipped, fresh.text.size - 1)..].chars {
+    field.type_in("{key}")
+    if field.speech.text == text_of(said) or field.homes().size > homes.size { return }
+    expect field.homes() == homes
+  }
+}
+
+test "words that are typed against the end of a word go in its balloon, whatever else was erased" (
+  said: [Said; 6],
+  splits: [Bool; 5],
+  first: Position,
+  more: Count,
+  eraser: Eraser,
+  fresh: [Said; 2],
+) {
+  var field = field_of(said, splits)
+  last = min(first + more, 5)
+  field.erase(start_of(first, said), start_of(last, said) + 1, eraser)
+  homes = field.homes()
+  field.type_in("{text_of(fresh)} Z")
+  expect field.homes() == homes[..first] + List.filled(2, homes[first]) + homes[first..]
+}
+
+test "retyping exactly what was erased restores the split" {
+  var field = Field { speech: Speech(1, "Odo", "Well, come back here now.") }
+  field.speech.split(0, 1)
+  split = copy field.speech
+  field.erase(0, 7, each(Eraser.backspace, Eraser.delete, Eraser.selection))
+  field.type_in("Well, c")
+  expect field.speech == split
 }
