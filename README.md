@@ -121,7 +121,7 @@ and which edit each control makes, is only tested.
 
   | The edit | Its own speech |
   |-|-|
-  | Rewriting | has the new text, and its balloons have the spots and the order that they had when that run of typing began, though some may be gone |
+  | Rewriting | has the new text, and its balloons have the spots and the order that they had when that run of typing began, though some may be gone. If the text got shorter, none that had gone is back |
   | A new speaker or voice, or aiming the tail | changes in that alone |
   | Choosing line breaks | saves those breaks, and no balloon moves |
   | Splitting or joining | gains or loses the next balloon, and no other moves |
@@ -138,7 +138,8 @@ and which edit each control makes, is only tested.
 - Proved: a new id isn't in use. Edits find a speech by its id, and it's checked on every change
   that no two things share one.
 - Only tested: that a split stays between the same words through a rewrite or a cut, which decides
-  whether a linked balloon is left empty and goes. So are finding a good place for a balloon, and
+  whether a linked balloon is left empty and goes. So is that a word which has only lost letters
+  stays in its balloon, with those that are then typed against it. So are finding a good place for a balloon, and
   doing that only while it's new.
 
 **Her work is never replaced without her say.** This is only tested. Starting a blank comic, opening
@@ -228,6 +229,9 @@ The other flags, the crowding figures and the note are only tested.
   was empty for a moment. This lasts for a *run* of typing, which ends when she types elsewhere,
   leaves or empties the field, or changes over three words across a split. An edit across a split
   places it by comparing the old words with the new.
+- Two words that run together go in the first one's balloon. If she then deletes the first, the
+  second goes back to its own, unless that has gone. Once a word has lost its beginning, all that's
+  typed before it goes in its balloon, until she has retyped exactly what was erased.
 - Positions are shares of a panel, so they follow it into another layout. A page has up to nine panels.
 - The capitals are the page's own pen strokes, so lines break alike on every device. A word with any
   other character, or with two accents above a letter, is drawn in the device's font, at an

@@ -77,6 +77,36 @@ pub spec fn is_thinned(after: [Spot], before: [Spot]) -> Bool {
     or (after.last() == last and is_thinned(after[..after.size - 1], before[..before.size - 1]))
 }
 
+pub proof fn thins_twice(last: [Spot], middle: [Spot], first: [Spot]) {
+  require is_thinned(last, middle) and is_thinned(middle, first)
+  claim is_thinned(last, first)
+
+  if first.size == 0 { return }
+  rest = first[..first.size - 1]
+  if is_thinned(middle, rest) {
+    thins_twice(last, middle, rest)
+  } else if is_thinned(last, middle[..middle.size - 1]) {
+    thins_twice(last, middle[..middle.size - 1], rest)
+  } else {
+    thins_twice(last[..last.size - 1], middle[..middle.size - 1], rest)
+  }
+}
+
+// Whether each of its balloons stands where one of `other`'s does, in the same order.
+pub fn Speech.has_only_balloons_of(self, other: Speech) -> Bool {
+  claim if result { is_thinned(spots_of(@balloons), spots_of(other.balloons)) }
+
+  var found = 0
+  for at, balloon in other.balloons {
+    invariant 0 <= found <= @balloons.size
+    invariant is_thinned(spots_of(@balloons[..found]), spots_of(other.balloons[..at]))
+
+    if @balloons.get(found)?.spot == balloon.spot { found += 1 }
+  }
+
+  found == @balloons.size
+}
+
 // Whether a speech has this text now, and those of its balloons that are left haven't moved.
 pub spec fn is_rewritten(before: Speech, after: Speech, text: Str) -> Bool {
   after.text == text
@@ -136,29 +166,45 @@ spec fn starts_alike(a: Balloon, b: Balloon) -> Bool {
   a.first_word == b.first_word and a.spot == b.spot
 }
 
-// How many of a speech's first words, and of its last, an edit is known to have left alone.
-pub data Untouched { leading: Size = 0, trailing: Size = 0 }
+// A count of a speech's first words, and one of its last.
+pub data Ends { leading: Size = 0, trailing: Size = 0 }
 
 // Changes the words. Each split stays between the words that it was between, and a balloon whose
-// words have all gone goes too.
-pub fn Speech.rewrite(edit self, text: Str, untouched: Untouched = Untouched {}) {
+// words have all gone goes too. `untouched` has the words that the edit is known to have left
+// alone, and `surviving` those that it's known to have left some letters of.
+pub fn Speech.rewrite(edit self, text: Str, untouched: Ends = Ends {}, surviving: Ends = Ends {}) {
   claim self == Speech { ..old self, text, balloons: @balloons, struck: none }
   claim every balloon in @balloons { (old @balloons).any(before => before.spot == balloon.spot) }
   claim is_rewritten(old self, self, text)
 
   (before, after) = (touched(@text, untouched), touched(text, untouched))
   changes = diff.items(before, after)
-  cuts = @balloons[1..].map(balloon => {
+  compared = @balloons[1..].map(balloon => {
     position = balloon.first_word - untouched.leading
     if position >= before.size { return balloon.first_word - before.size + after.size }
     if position <= 0 { return Int(balloon.first_word) }
     untouched.leading + min(follow(position, changes), after.size)
   })
 
+  // A surviving word stays in its balloon, whatever it now looks like. Two that have run together
+  // go by the first.
+  count = untouched.leading + after.size + untouched.trailing
+  new_words_end = max(count - surviving.trailing, surviving.leading)
+  cuts = List.filled_by(compared.size, at => {
+    first = Int(@balloons[at + 1].first_word)
+    if first < surviving.leading { return first }
+    shifted = first - before.size + after.size
+    if shifted > new_words_end {
+      shifted
+    } else {
+      compared[at].clamp(surviving.leading, new_words_end)
+    }
+  })
+
   @refill(text, cuts)
 }
 
-fn touched(text: Str, untouched: Untouched) -> List<Text> {
+fn touched(text: Str, untouched: Ends) -> List<Text> {
   all = words.spellings(text)
   copy all[untouched.leading..all.size - untouched.trailing]
 }

@@ -197,7 +197,9 @@ test "words that are typed against the end of a word go in its balloon, whatever
   last = min(first + more, 5)
   field.erase(start_of(first, said), start_of(last, said) + 1, eraser)
   homes = field.homes()
-  field.type_in("{text_of(fresh)} Z")
+
+  // The first letter is a new one, since retyping just what was erased restores a split.
+  field.type_in("Z{text_of(fresh)} Z")
   expect field.homes() == homes[..first] + List.filled(2, homes[first]) + homes[first..]
 }
 
@@ -208,4 +210,44 @@ test "retyping exactly what was erased restores the split" {
   field.erase(0, 7, each(Eraser.backspace, Eraser.delete, Eraser.selection))
   field.type_in("Well, c")
   expect field.speech == split
+}
+
+test "a word that's pasted in isn't taken for an old one that began like it" {
+  var field = Field { speech: Speech(1, "Odo", "I said that the end") }
+  field.speech.split(0, 3)
+  field.replace(0, field.speech.text.size, "I said the end")
+  expect field.speech.words_by_balloon().map(part => words.write(part)) == ["I said", "the end"]
+}
+
+test "a long erasure doesn't bring a balloon back for what's typed against the rest of a word" {
+  var field = field_of([Said.no; 6], [false, false, true])
+  field.erase(0, "no no no n".size, :backspace)
+  field.type_in("Oh, s")
+  expect field.speech.text == "Oh, so no no" and field.homes() == [1, 1, 1, 1]
+}
+
+const scraps: List<Text> = ["", "", " ", "é", "è", "*", "no", "no né "]
+
+// Each edit takes some characters on either side of the caret, and puts a scrap in their place.
+test "no run of edits leaves an empty balloon, or brings one back by shortening the text" (
+  said: [Said; 6],
+  splits: [Bool; 5],
+  word: Position,
+  keys: [(Count, Count, u8); 12],
+) {
+  var field = field_of(said, splits)
+  field.caret = start_of(word, said)
+  for (back, ahead, scrap) in keys {
+    before = copy field.speech
+    from = before.text.first_bytes(max(field.caret - back, 0)).size
+    to = before.text.first_bytes(field.caret + ahead / 2).size
+    field.replace(from, to, scraps[Int(scrap) % scraps.size])
+    expect field.speech.text.is_blank()
+      or field.speech.words_by_balloon().all(part => part.size > 0)
+    if field.speech.text.size < before.text.size {
+      expect field.speech.balloons.all(
+        balloon => before.balloons.any(it => it.spot == balloon.spot)
+      )
+    }
+  }
 }
