@@ -98,7 +98,6 @@ pub fn Speech.has_only_balloons_of(self, other: Speech) -> Bool {
 
   var found = 0
   for at, balloon in other.balloons {
-    invariant 0 <= found <= @balloons.size
     invariant is_thinned(spots_of(@balloons[..found]), spots_of(other.balloons[..at]))
 
     if @balloons.get(found)?.spot == balloon.spot { found += 1 }
