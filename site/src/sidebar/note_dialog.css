@@ -7,6 +7,7 @@
 .markup { padding: 8px 0 14px; border-top: 1px solid var(--ink) }
 .markup header { display: flex; align-items: center; gap: 20px; font-size: 12px; --bar: var(--pencil) }
 .markup .kicker { margin: 0 }
+.markup .badge { flex: none; margin-block: -4px; font-size: 11px }
 .markup p { display: flex; flex-wrap: wrap; align-items: baseline; margin: 8px 0 0; font: 17px/1.5 var(--font-heading) }
 .speaker { margin-right: 6px; color: var(--muted-foreground); font: bold 11px var(--font-sans); letter-spacing: 0.06em }
 .markup button { display: block; padding: 0 2px; border-radius: 0; font: inherit; overflow-wrap: anywhere }
