@@ -139,8 +139,8 @@ and which edit each control makes, is only tested.
   that no two things share one.
 - Only tested: that a split stays between the same words through a rewrite or a cut, which decides
   whether a linked balloon is left empty and goes. So is that a word which has only lost letters
-  stays in its balloon, with those that are then typed against it. So are finding a good place for a balloon, and
-  doing that only while it's new.
+  stays in its balloon, with those that are then typed against it. So are finding a good place for a
+  balloon, and doing that only while it's new.
 
 **Her work is never replaced without her say.** This is only tested. Starting a blank comic, opening
 the sample, lettering a script and opening a downloaded copy all ask first, and offer to download the
@@ -185,10 +185,10 @@ that has nothing unread above it. A tie goes to the one that's earlier in the sc
 
 **Making the cuts never takes a word that she hasn't copied in a note, or marked in its panel.**
 
-- Proved: it takes only words that were saved as struck in their lines, and only in the panels that
-  it's given. A panel with nothing fixed is unchanged.
+- Proved: in the panels that it's given, it takes just the words that were saved as struck in their
+  lines. Any other panel is unchanged.
 - Proved of the page, on Stet's experimental model of pages: the note is only copied after the edit
-  that fixes its cuts has gone through.
+  that fixes its cuts has been accepted.
 - Only tested: that the words which are saved as struck are those that the dialog showed, and that
   a panel which is no longer crowded leaves the note and isn't cut.
 - Only tested: that fixed cuts outlast a reload, staging, layouts and edits to other lines. Typing in

@@ -177,13 +177,39 @@ pub fn marked(panel: Panel) -> Set<Cut>? {
     }
   }
 
+  // Nor is any left out.
+  claim every speech in panel.speeches {
+    every word in 0..speech.words().size {
+      if speech.struck is some(positions) and positions.has(word) {
+        result is some(fixed) and any cut in fixed { cut.speech == speech.id and cut.word == word }
+      }
+    }
+  }
+
   has_marks = panel.speeches.any(speech => speech.struck?.first() is not none)
   if not has_marks and panel.speeches.any(speech => speech.struck is none) { return none }
-  Set.of(
-    panel.speeches.flat_map(
-      speech => every_cut(speech).filter(cut => speech.struck?.has(cut.word) else false)
-    )
-  )
+  struck = panel.speeches.flat_map(struck_in)
+
+  // Without this, the second claim takes a long search.
+  prove every speech in panel.speeches {
+    every cut in struck_in(speech) { struck.has(cut) }
+  }
+
+  Set.of(struck)
+}
+
+fn struck_in(speech: Speech) -> List<Cut> {
+  claim every cut in result {
+    cut.speech == speech.id and speech.struck is some(positions) and positions.has(cut.word)
+  }
+
+  claim every word in 0..speech.words().size {
+    if speech.struck is some(positions) and positions.has(word) {
+      any cut in result { cut.speech == speech.id and cut.word == word }
+    }
+  }
+
+  every_cut(speech).filter(cut => speech.struck?.has(cut.word) else false)
 }
 
 fn every_cut(speech: Speech) -> List<Cut> {
