@@ -37,6 +37,9 @@ The page opens with a short story that has six snags to mend.
   copy. Striking or sparing a word fixes its panel's.
 - **File** brings in a script that's typed as `PAGE 1`, `PANEL 1` and `NAME: words`. It also
   downloads a copy of the comic, and prints a proof.
+- **Take in a revised script**, also from File, to get the writer's new draft and keep the staging.
+  A preview lists every difference, and a changed line that's unticked stays as it is. Changed and
+  new lines are then marked "Revised", as are their pages' tabs, until File clears the marks.
 
 One comic is saved in the browser as you work. Undo (Ctrl+Z) goes back 200 steps, and starts over
 after a reload or a change in another tab. A burst of typing in one field, or of nudging one thing,
@@ -79,6 +82,52 @@ starts a speech, which runs to the next cue or heading, or to a blank line after
   `ANN (off) AND BO`, though the rule of three words only looks at those before it.
 - A colon between two digits is a time, and makes no cue.
 - So `Man in the hat: Go.` is taken for prose, and `THE FIRST RULE IS: RUN.` for a cue.
+
+## How a revision is taken in
+
+The script is read and refused as above. "This page only" revises the open page and leaves the
+title. It refuses a script of several pages, and a spread is two.
+
+**Which old thing a new one stands for is a guess,** so look over the preview. Pages are paired,
+then the panels of paired pages, then the lines of paired panels. Each is paired once at most, in
+this order, and a tie goes to the earliest old one and then the earliest new.
+
+1. Those with identical names, dialogue and descriptions. Spacing, the case of a name, and markup
+   that letters the same make no difference here, and nor does a voice.
+2. The most alike, down to one half inclusive. Likeness is twice the words that two share, over both
+   their totals. Names, dialogue and descriptions are counted, with repeats. Words are parted at
+   spaces, and case and all but letters and digits are ignored, so `Eighty-six!` is `eightysix`.
+3. Of those left, pages or panels in the same position, and lines with the same speaker.
+
+The rest are new or removed. The guess has these limits:
+
+- A line that moves to another panel, or a panel that moves to another page, is removed and made
+  afresh. So it loses its staging, as does one part of a page or a panel that's divided in two.
+- So does a page or a panel that's both moved and mostly rewritten, and a line that's mostly
+  rewritten and given to someone else. Whatever has taken its position may get its faces.
+- An unrelated line by the same speaker takes over the balloons of one that was cut.
+- Order plays no part in likeness. Of two lines, panels or pages that say the same, it's the later
+  that goes, whichever the writer cut.
+- Her own descriptions count, so a script that leaves them out is less like the comic.
+
+**The comic gets the script's pages, panels and lines,** in the script's order, as one step to undo.
+
+- A paired page keeps its layout while that suits, and a paired panel keeps its faces.
+- The title and the descriptions are the script's. Hers stay where it gives none, or where it
+  differs only in spacing.
+- A line that differs only in spacing, the case of its speaker's name, or markup that letters the
+  same is unchanged, and keeps everything. The case of its words does count.
+- A reworded line changes as if she had pasted over its words, which drops its fixed cuts. One that
+  only has a new speaker or voice keeps them.
+- A line with a new speaker takes its cue's voice and loses an aimed tail. Otherwise a cue that names
+  no voice keeps hers. `CAPTION:` names one, and no cue names plain speech.
+- A new line finds room around the faces and balloons that stay. So does one that she had added and
+  never typed in, since it has no balloon yet.
+- An unticked line takes its turn in the script's order, and gets no mark. It's ticked again if the
+  pasted text comes to say something else for it, or the dialog is closed.
+- The first page that's new, moved or changed is opened, or else the one after a page that went.
+- A mark stays with its line, even if that's typed in or moved. A tab is marked while its page has a
+  marked line, so a page that has only lost lines isn't.
 
 ## The rules that it keeps
 
