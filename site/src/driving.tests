@@ -1,5 +1,6 @@
 // Steps and questions that the page tests share.
-import test_tabs { BrowserTab, css }
+import json
+import test_tabs { BrowserTab, css, open_blank_tab }
 import unicode
 import ./rules/comics { Comic }
 import ./rules/sample
@@ -7,6 +8,13 @@ import ./rules/sample
 // Some of the sample's balloons, by their labels.
 pub const question = "WREN: When did a ship last come by?"
 pub const answer = "ODO: Nineteen eighty-six. It was lost."
+
+pub fn tab_with(comic: Comic) -> BrowserTab {
+  tab = open_blank_tab()
+  tab.store(:local, "comic", json.encode(comic))
+  tab.visit("/")
+  tab
+}
 
 pub fn number_of(tab: BrowserTab, target: Str, attribute: Str) -> Int {
   tab.attribute(target, attribute)?.to_int() else panic("that attribute isn't a number")
@@ -39,6 +47,17 @@ pub fn is_at(tab: BrowserTab, target: Str, x: Int, y: Int) -> Bool {
 }
 
 pub fn snags(tab: BrowserTab) -> List<Text> { tab.texts(css(".callout .title")) }
+
+pub fn marked_tabs(tab: BrowserTab) -> List<Text> {
+  tab.texts(css("[role=tab]:has([aria-label=Revised])"))
+}
+
+// The lines of the open page that are marked as revised, by their ids.
+pub fn marked_lines(tab: BrowserTab) -> List<Int> {
+  marked = saved_comic(tab).ids().filter(id => tab.texts(css("#speech-{id} .revised")) == ["Revised"])
+  expect tab.count(css(".script .revised")) == marked.size
+  marked
+}
 
 // The words that the proof shows for a speech.
 pub fn lettered(tab: BrowserTab, speech: Int) -> Text {

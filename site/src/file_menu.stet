@@ -45,6 +45,12 @@ pub view FileMenu() {
   <Menu class="ghost">
     view label() { "File"<Icon name={icons.chevron_down}/> }
     <MenuItem on.click={@is_importing = true}>"Paste a script or open a file…"</MenuItem>
+    <MenuItem
+      disabled={not editor.comic.pages.any(page => page.is_revised())}
+      on.click={editor.change(it => it.clear_revision_marks())}
+    >
+      "Clear revision marks"
+    </MenuItem>
     <MenuItem on.click={offer(Arrival { comic: comics.blank() })}>"Start a blank comic"</MenuItem>
     <MenuItem on.click={offer(Arrival { comic: sample.story() })}>"Open the sample story"</MenuItem>
     <MenuItem on.click={download()}>"Download a copy"</MenuItem>

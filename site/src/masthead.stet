@@ -29,7 +29,12 @@ pub view Masthead() {
         selected={editor.page_index}
         on.select={editor.show_page(value)}
       >
-        view label(index) { <span id="page-tab-{index}">"Page {index + 1}"</span> }
+        view label(index) {
+          <span id="page-tab-{index}">"Page {index + 1}"</span>
+          if editor.comic.pages.get(index) is some(page) and page.is_revised() {
+            <span class="revised" role="img" aria-label="Revised" data-tip="Revised"></span>
+          }
+        }
       </tabs.Tabs>
       <button
         class="ghost icon small"

@@ -1,6 +1,6 @@
 import json
-import test_tabs { BrowserTab, css, open_blank_tab, open_tab }
-import ./driving { answer, saved_comic }
+import test_tabs { BrowserTab, css, open_tab }
+import ./driving { answer, saved_comic, tab_with }
 import ./rules/comics { Comic }
 import ./rules/manuscript
 import ./rules/sample
@@ -40,13 +40,6 @@ fn bring(tab: BrowserTab, way: Way) {
       tab.click("Letter it")
     }
   }
-}
-
-fn tab_with(comic: Comic) -> BrowserTab {
-  tab = open_blank_tab()
-  tab.store(:local, "comic", json.encode(comic))
-  tab.visit("/")
-  tab
 }
 
 test "no way of bringing in a comic replaces her work until she says so" {

@@ -60,6 +60,10 @@ pub fn Page.layout(self) -> Layout {
   if suitable.has(@chosen_layout) { @chosen_layout } else { suitable[0] }
 }
 
+pub fn Page.is_revised(self) -> Bool {
+  @panels.any(panel => panel.speeches.any(speech => speech.is_revised))
+}
+
 pub fn Comic.frame_at(self, place: Place) -> Rect {
   @pages[place.page].layout().frames()[place.panel]
 }
@@ -282,6 +286,26 @@ spec fn page_loses_only(id: Int, number: Int, before: Page, after: Page) -> Bool
         and left.speeches == others(id, panel.speeches)
     }
   }
+}
+
+pub fn Comic.clear_revision_marks(edit self) {
+  claim has_same_staging(old self, self)
+  claim every at, page in old @pages {
+    every number, panel in page.panels {
+      @pages[at].panels[number].speeches == panel.speeches.map(unmarked)
+    }
+  }
+
+  @pages = @pages.map(page => Page {
+    ..page,
+    panels: page.panels.map(panel => Panel { ..panel, speeches: panel.speeches.map(unmarked) }),
+  })
+}
+
+fn unmarked(speech: Speech) -> Speech {
+  claim result == Speech { ..speech, is_revised: false }
+
+  Speech { ..speech, is_revised: false }
 }
 
 pub fn first_changed_page(before: Comic, after: Comic) -> Int? {

@@ -40,6 +40,8 @@ pub data Speech is Json {
   // The positions of the words that she wants the writer to cut, once the panel's cuts are fixed.
   // `cuts.mark` writes this, and `cuts.marked` reads it.
   struck: List<Int>? = none,
+  // Whether a revised script has changed or added it, since she last cleared the marks.
+  is_revised: Bool = false,
 }
 
 pub fn Speech.new(id: Int, speaker: Str, text: Str) -> Speech {

@@ -61,6 +61,7 @@ pub view SpeechRow(speech: Speech, place: Place, turn: Int) {
         name={speech.speaker}
         on.rename={rename(value)}
       />
+      if speech.is_revised { <span class="revised">"Revised"</span> }
       <select
         aria-label="Voice of {@name}"
         class.usual={speech.voice == :spoken}
