@@ -74,6 +74,10 @@ pub spec fn Comic.has_panel(self, place: Place) -> Bool {
 
 pub fn Comic.panel_at(self, place: Place) -> edit Panel { @pages[place.page].panels[place.panel] }
 
+pub fn Comic.speeches(self) -> List<Speech> {
+  @pages.flat_map(page => page.panels.flat_map(panel => panel.speeches))
+}
+
 pub fn Comic.ids(self) -> List<Int> {
   @pages.flat_map(page => [page.id] + page.panels.flat_map(panel => panel.ids()))
 }

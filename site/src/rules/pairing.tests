@@ -33,12 +33,15 @@ test paired_lines {
 }
 
 test paired_panels {
-  "PANEL 1. Sea.\nPANEL 2. Sky.", "PANEL 1. Sky.\nPANEL 2. Sea."  => [1, 0]
-  "PANEL 1. Sea.\nPANEL 2. Sky.", "PANEL 1. Sky.\nPANEL 2. Land." => [1, none]
-  "PANEL 1. Sea.\nPANEL 2. Sky.", "PANEL 1. Sea.\nPANEL 2. Land." => [0, 1]
+  "PANEL 1. Sea.\nPANEL 2. Sky.", "PANEL 1. Sky.\nPANEL 2. Sea."                    => [1, 0]
+  "PANEL 1. Sea.\nPANEL 2. Sky.", "PANEL 1. Sky.\nPANEL 2. Land."                   => [1, none]
+  "PANEL 1. Sea.\nPANEL 2. Sky.", "PANEL 1. Sea.\nPANEL 2. Land."                   => [0, 1]
+
+  // Her description counts, though the script has none.
+  "PANEL 1. A b c d e.\nANN: Hi.\nPANEL 2\nANN: Hi.", "ANN: Hi.\nPANEL 2\nANN: Hi." => [1, none]
 
   // Two that have no words aren't alike.
-  "PANEL 1. Sea.\nPANEL 2. ?", "PANEL 1\nPANEL 2. Sea."           => [none, 0]
+  "PANEL 1. Sea.\nPANEL 2. ?", "PANEL 1\nPANEL 2. Sea."                             => [none, 0]
 }
 
 // The rest compares with a slow model of README.md's three steps.

@@ -1,8 +1,10 @@
 // Takes in the writer's new draft. The comic gets the script's words and order, and keeps the
 // staging of whatever is paired. That also keeps its id, and all that's new gets an unused one.
 import ./comics { Comic, Page, Panel }
+import ./geometry { Rect }
 import ./manuscript { Beat, Line, Manuscript }
 import ./pairing
+import ./seating
 import ./speeches { Speech }
 import ./typing
 import ./words
@@ -19,6 +21,7 @@ pub fn fault(script: Manuscript, scope: Scope) -> Text? {
   "This script has {script.pages.size} pages. Paste just one, or choose “Whole comic”."
 }
 
+// New lines have no place until `seat_new_lines`, which is slow, and which a preview doesn't need.
 pub fn revise(comic: Comic, script: Manuscript, scope: Scope, unticked: Set<Int>) -> Comic {
   require fault(script, scope) is none
 
@@ -122,4 +125,38 @@ fn next_id(terms: Terms, edit last_id: u32) -> Int {
   last_id = last_id +% 1
   while terms.used.has(Int(last_id)) { last_id = last_id +% 1 }
   Int(last_id)
+}
+
+// Finds room for each line that had no balloon in `before`.
+pub fn seat_new_lines(revised: Comic, before: Comic) -> Comic {
+  placed =
+    Set.of(before.speeches().filter(speech => not speech.is_unplaced()).map(speech => speech.id))
+  Comic { ..revised, pages: revised.pages.map(page => seat_in_page(page, placed)) }
+}
+
+fn seat_in_page(page: Page, placed: Set<Int>) -> Page {
+  frames = page.layout().frames()
+  Page {
+    ..page,
+    panels: List.filled_by(
+      page.panels.size,
+      at => seat_in_panel(page.panels[at], frames[at], placed),
+    ),
+  }
+}
+
+fn seat_in_panel(take panel: Panel, frame: Rect, placed: Set<Int>) -> Panel {
+  for turn in 0..panel.speeches.size {
+    id = panel.speeches[turn].id
+    if placed.has(id) { continue }
+
+    // A later line is only in the way if it has its place already.
+    present =
+      panel.speeches[..turn + 1] + panel.speeches[turn + 1..].filter(it => placed.has(it.id))
+    stage = Panel { id: panel.id, faces: copy panel.faces, speeches: present }
+    spot = seating.find_room(stage, frame, id, 0) else continue
+    panel.speeches[turn].balloons[0].spot = spot
+  }
+
+  panel
 }

@@ -1,13 +1,15 @@
-import ./drafts { kitchen, sample_with, script_of }
+import ./drafts { Strokes, kitchen, redrafted, sample_with, script_of, staged_sample }
 import ./edits
+import ./flags
 import ./layouts { Spot }
+import ./lettering
 import ./sample
 import ./speeches { Voice }
 
 const aim = Spot { across: 1000, down: 9000 }
 
 fn taken_in(comic: Comic, text: Str, scope: Scope = :whole_comic, unticked: [Int] = []) -> Comic {
-  revise(comic, manuscript.parse(text), scope, Set.of(unticked))
+  seat_new_lines(revise(comic, manuscript.parse(text), scope, Set.of(unticked)), comic)
 }
 
 // A line that has everything to lose.
@@ -121,4 +123,89 @@ test "a script is refused as any is, and for one page if it has several" {
 test "new ids are found when the highest is in use" {
   comic = Comic { title: "", pages: [Page { id: 0, panels: [Panel { id: 4294967295 }] }] }
   expect taken_in(comic, script_of(sample.story())).has_sound_ids()
+}
+
+fn spots_in(comic: Comic) -> List<Spot> {
+  comic.speeches().flat_map(speech => speech.balloons.map(balloon => balloon.spot))
+}
+
+test "new lines find room around the faces and the balloons that stay" {
+  (turn, count) = (each(0..=2), each(1..=3))
+  var script = manuscript.parse(sample_with([]))
+  for _ in 0..count {
+    script.pages[0][4].lines.insert(turn, Line { speaker: "GULL", voice: :spoken, text: "Caw." })
+  }
+
+  after = seat_new_lines(revise(sample.story(), script, :whole_comic, Set()), sample.story())
+  scene = lettering.letter_page(after.pages[0])[4]
+  expect scene.balloons.size == 2 + count
+  expect flags.find(scene, 5).all(flag => flag.problem is not :overlap | :overflow | :covered_face)
+}
+
+test "a panel that's all new is staged as if it were lettered" {
+  script = script_of(sample.story())
+  expect spots_in(taken_in(comics.blank(), script)) == spots_in(manuscript.parse(script).to_comic())
+}
+
+test "a line that she never typed in finds room, and one that she emptied keeps its place" {
+  var comic = comics.blank()
+  emptied = Speech { id: 4, speaker: "Bo", balloons: [speeches.Balloon { spot: aim }] }
+  comic.pages[0].panels[0].speeches = [Speech { id: 3, speaker: "Ann" }, emptied]
+  after = taken_in(comic, "ANN: Hi.\nBO: Yo.")
+  expect after.ids() == comic.ids()
+  expect spots_in(after)[0] != layouts.middle and spots_in(after)[1] == aim
+}
+
+test "any revision letters the script, and moves nothing" (strokes: Strokes, ticks: [Bool; 4]) {
+  (before, script) = (staged_sample(), redrafted(strokes))
+  unticked = Set.of(before.ids().filter(id => not ticks[id % 4]))
+  after = seat_new_lines(revise(before, script, :whole_comic, unticked), before)
+  expect after.has_sound_ids()
+  expect after.pages.map(page => page.panels.map(panel => panel.speeches.size))
+    == script.pages.map(beats => beats.map(beat => beat.lines.size))
+
+  for at, page in after.pages {
+    for number, panel in page.panels {
+      mine = before.place_of(panel.id).map(place => before.panel_at(place)) else Panel { id: 0 }
+      expect panel.faces == mine.faces
+      for turn, speech in panel.speeches {
+        expect_taken_in(speech, script.pages[at][number].lines[turn], before, unticked)
+        if before.speech(speech.id) is some(earlier) { expect mine.speeches.has(earlier) }
+      }
+    }
+  }
+}
+
+fn expect_taken_in(speech: Speech, line: Line, before: Comic, unticked: Set<Int>) {
+  if unticked.has(speech.id) {
+    expect speech == before.speech(speech.id)
+    return
+  }
+
+  expect speech.words_by_balloon().flat_map(part => part) == words.parse(line.text)
+  expect speech.speaker.upper_ascii() == line.speaker
+  mine = before.speech(speech.id) else {
+    expect speech.is_revised and speech.voice == line.voice
+    return
+  }
+
+  expect speech.has_only_balloons_of(mine)
+  is_same =
+    (speech.words(), speech.speaker, speech.voice) == (mine.words(), mine.speaker, mine.voice)
+  expect if is_same { speech == mine } else { speech.is_revised }
+}
+
+// Where a script gives no description hers stays, and the two then aren't identical.
+test "taking in a script that describes every panel changes nothing the second time" (
+  strokes: Strokes,
+) {
+  var script = redrafted(strokes)
+  for edit beats in script.pages {
+    for edit beat in beats {
+      if beat.description.is_empty() { beat.description = "Night." }
+    }
+  }
+
+  once = revise(staged_sample(), script, :whole_comic, Set())
+  expect revise(once, script, :whole_comic, Set()) == once
 }
