@@ -54,7 +54,8 @@ pub fn marked_tabs(tab: BrowserTab) -> List<Text> {
 
 // The lines of the open page that are marked as revised, by their ids.
 pub fn marked_lines(tab: BrowserTab) -> List<Int> {
-  marked = saved_comic(tab).ids().filter(id => tab.texts(css("#speech-{id} .revised")) == ["Revised"])
+  marked =
+    saved_comic(tab).ids().filter(id => tab.texts(css("#speech-{id} .revised")) == ["Revised"])
   expect tab.count(css(".script .revised")) == marked.size
   marked
 }

@@ -1,4 +1,4 @@
-// Starts, opens, saves and prints a comic.
+// Starts, opens, revises, saves and prints a comic.
 import browser
 import icons { Icon }
 import json
@@ -7,6 +7,7 @@ import widgets/dialog { AlertDialog, Dialog }
 import widgets/menus { Menu, MenuItem }
 import widgets/toasts
 import ./editor
+import ./revising/revision_dialog { RevisionDialog }
 import ./rules/comics { Comic }
 import ./rules/manuscript
 import ./rules/sample
@@ -23,10 +24,12 @@ data Arrival { comic: Comic, is_from_draft: Bool = false }
 
 pub view FileMenu() {
   var is_importing = false
+  var is_revising = false
   var awaiting_answer: Arrival? = none
 
-  // This is kept here, so that it outlasts a stray click outside the dialog.
+  // These are kept here, so that they outlast a stray click outside their dialogs.
   var draft = ""
+  var revised_draft = ""
 
   fn offer(arrival: Arrival) {
     if would_lose_work(editor.comic, arrival.comic) {
@@ -45,6 +48,7 @@ pub view FileMenu() {
   <Menu class="ghost">
     view label() { "File"<Icon name={icons.chevron_down}/> }
     <MenuItem on.click={@is_importing = true}>"Paste a script or open a file…"</MenuItem>
+    <MenuItem on.click={@is_revising = true}>"Take in a revised script…"</MenuItem>
     <MenuItem
       disabled={not editor.comic.pages.any(page => page.is_revised())}
       on.click={editor.change(it => it.clear_revision_marks())}
@@ -60,6 +64,8 @@ pub view FileMenu() {
     <ReplaceDialog on.replace={admit(arrival)} on.close={@awaiting_answer = none}/>
   } else if @is_importing {
     <ImportDialog draft={edit @draft} on.offer={offer(value)} on.close={@is_importing = false}/>
+  } else if @is_revising {
+    <RevisionDialog draft={edit @revised_draft} on.close={@is_revising = false}/>
   }
 }
 
@@ -115,7 +121,7 @@ view ImportDialog(edit draft: Text, on.offer: Arrival, on.close) {
     @file_problem = none
     match contents {
       some(text) if comics.from_json(text) is some(comic) => await on.offer(Arrival { comic })
-      some(text) if not text.trim().starts_with("\{") => @draft = text
+      some(text) if manuscript.is_plain_text(text) => @draft = text
       else => @file_problem = "That isn't a plain text script, or a comic that was downloaded here."
     }
   }

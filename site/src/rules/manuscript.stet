@@ -23,6 +23,9 @@ type Reader {
   is_in_speech: Bool = false,
 }
 
+// A file that starts with a brace is a downloaded copy, or a damaged one.
+pub fn is_plain_text(contents: Str) -> Bool { not contents.trim().starts_with("\{") }
+
 pub fn parse(text: Str) -> Manuscript {
   lines = text.lines()
     .flat_map(line => unicode.split_where(unicode.trim(line), ends_line))
