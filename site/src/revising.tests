@@ -25,6 +25,15 @@ fn offer(tab: BrowserTab, script: Str) {
 
 fn summary(tab: BrowserTab) -> List<Text> { tab.texts(css(".summary p")) }
 
+// The preview's headings, notes and lines, in order.
+fn listed(tab: BrowserTab) -> List<Text> {
+  tab.texts(css(".preview :is(h3, h4, .description, .words, .note)"))
+}
+
+fn marked(tab: BrowserTab) -> (List<Text>, List<Text>) {
+  (tab.texts(css(".preview del")), tab.texts(css(".preview ins")))
+}
+
 fn take_in(tab: BrowserTab) -> Comic {
   tab.click("Take it in")
   expect tab.count(css("dialog")) == 0
@@ -59,7 +68,7 @@ test "a script that says what she has would change nothing" {
     "0 lines changed, 0 new, 0 removed",
     "Nothing would change, since the script says what you already have.",
   ]
-  expect tab.is_disabled("Take it in")
+  expect tab.is_disabled("Take it in") and listed(tab).is_empty()
 }
 
 const cut_script = [
@@ -73,6 +82,10 @@ test "reworded lines keep their balloons, and one Undo brings back the comic fro
   before = saved_comic(tab)
   offer(tab, sample_with(cut_script))
   expect summary(tab) == ["2 lines changed, 0 new, 0 removed"]
+  expect marked(tab)
+    == (["third", "It is quite a lot of stairs, when you add them up."], ["very", "fourth"])
+  expect tab.texts(css(".panel:last-child .note"))
+    == ["Its fixed cuts are dropped.", "Crowding goes from 39% to 31%."]
   after = take_in(tab)
   expect balloon_spots(after) == balloon_spots(before) and balloon_spots(after).size == 24
   expect faces_in(after) == faces_in(before) and faces_in(after).size == 20
@@ -92,6 +105,20 @@ test "a page comes and a panel goes, and the rest keep all that they had" {
     ("PAGE 1\n", "PAGE 1\nPANEL 1. Open sea.\nCAPTION: Tuesday.\nPAGE 2\n"),
   ]))
   expect summary(tab) == ["0 lines changed, 1 new, 2 removed", "2 faces would go."]
+  expect tab.texts(css(".preview :is(h3, h4)")) == [
+    "Page 1 is new",
+    "Panel 1 is new",
+    "Page 2, which was page 1",
+    "Panel 1",
+    "Panel 2",
+    "Panel 3 would go",
+    "Panel 3, which was panel 4",
+    "Panel 4, which was panel 5",
+  ]
+  expect listed(tab).has("Its layout goes from Establishing to Sandwich.")
+  expect listed(tab).has("2 faces would go with it.")
+    and listed(tab).has("Crowding goes from 39% to 42%.")
+  expect marked(tab).1 == ["Open sea.", "CAPTION", "Tuesday.", "Narration"]
   (before, after) = (sample.story().pages, take_in(tab).pages)
   expect after[1].panels == before[0].panels.filter(panel => panel.id != 130)
   expect after[2..] == before[1..]
@@ -108,6 +135,9 @@ test "swapped lines stay put, and a new line finds room" {
     ("I said no *ships*. Tea?", "Biscuit?\nWREN: Please."),
   ]))
   expect summary(tab) == ["1 line changed, 1 new, 0 removed"]
+  expect listed(tab)[..3] == ["Page 1", "Panel 2", "Panel 2 is reordered."]
+  expect tab.texts(css(".preview .fate")) == ["Moved", "Moved", "Changed", "New"]
+  expect tab.count(css(".preview input:checked")) == 1
   (before, after) = (sample.story().pages[0], take_in(tab).pages[0])
   expect after.panels[1].speeches == before.panels[1].speeches.reversed()
   expect not snags(tab).has("Answer before question")
@@ -128,10 +158,136 @@ test "a new voice keeps an aimed tail, and a new speaker loses it" {
   expect before.speech(153)?.tail is not none and before.speech(154)?.tail is not none
   offer(tab, sample_with(recast))
   expect summary(tab) == ["2 lines changed, 0 new, 0 removed"]
+  expect listed(tab)[..7] == [
+    "Page 1",
+    "Panel 5",
+    "WREN And what happened then?",
+    "Voice: Speech Thought",
+    "ODO GANNET She woke up.",
+    "Voice: Whisper Speech",
+    "Its tail is no longer aimed.",
+  ]
+  expect marked(tab) == (["Speech", "ODO", "Whisper"], ["Thought", "GANNET", "Speech"])
   after = take_in(tab)
   expect balloon_spots(after) == balloon_spots(before)
   expect after.pages[0].panels[4].speeches.map(it => (it.voice, it.tail))
     == [(Voice.thought, before.speech(153)?.tail), (Voice.spoken, none)]
+}
+
+const wrens_box = "Change line 1 of page 1, panel 3"
+
+test "an unticked line stays as she has it, and isn't marked" {
+  tab = open_tab("/")
+  tab.type("Words of line 1 of panel 3", "So nobody *needs* the light.")
+  (before, script) = (saved_comic(tab), sample_with([("Zzz…", "Zzz… zzz…")]))
+  offer(tab, script)
+  expect summary(tab) == ["2 lines changed, 0 new, 0 removed"]
+  expect marked(tab) == (["needs"], ["needs", "zzz…"])
+    and tab.texts(css("dialog del strong")) == ["needs"]
+  if each(true, false) { tab.click("Cancel") } else { tab.press("escape") }
+  open_dialog(tab)
+  expect tab.value(field) == script and saved_comic(tab) == before and tab.is_checked(wrens_box)
+  tab.click(wrens_box)
+  expect summary(tab) == ["1 line changed, 0 new, 0 removed"]
+  after = take_in(tab)
+  expect tab.has_text(css("#headline"), "Page 3") and after.pages[0] == before.pages[0]
+  expect marked_lines(tab) == [334] and marked_tabs(tab) == ["Page 3"]
+  tab.reload()
+  expect tab.texts(css("#sheet tspan.bold")).has("NEEDS")
+  expect marked_lines(tab).is_empty() and marked_tabs(tab) == ["Page 3"]
+  tab.click("File")
+  tab.click("Clear revision marks")
+  var cleared = copy after
+  cleared.pages[2].panels[2].speeches[1].is_revised = false
+  expect saved_comic(tab) == cleared
+  tab.click("Undo")
+  expect saved_comic(tab) == after and marked_lines(tab) == [334]
+}
+
+test "the figures follow the ticks, and with none left there's nothing to take in" {
+  tab = open_tab("/")
+  offer(tab, sample_with([cut_script[1]]))
+  for is_ticked in [false, true, false] {
+    tab.click("Change line 1 of page 1, panel 4")
+    expect listed(tab).has("Crowding goes from 39% to 31%.") == is_ticked
+    expect tab.is_enabled("Take it in") == is_ticked
+  }
+
+  expect summary(tab) == [
+    "0 lines changed, 0 new, 0 removed",
+    "Nothing would change, since you've unticked every changed line.",
+  ]
+}
+
+test "a line stays unticked until the script says something else for it" {
+  tab = open_tab("/")
+  offer(tab, sample_with([("needs", "wants")]))
+  tab.click(wrens_box)
+  for (words, is_ticked) in [("wants", false), ("likes", true)] {
+    tab.press_in(field, "ctrl+a")
+    tab.paste(field, sample_with([("needs", words), ("Tea?", "Gin?")]))
+    expect tab.is_checked(wrens_box) == is_ticked
+  }
+}
+
+test "a new title, a new description, a lost balloon and a new order are all listed" {
+  var theirs = Comic { ..sample.story(), title: "The Last Light" }
+  theirs.pages[1].panels[1].description = "*Deep* darkness."
+  theirs.pages[1].panels[1].speeches[0].text = "Nothing at all."
+  theirs.pages[2].panels.swap(0, 1)
+  theirs.pages.swap(1, 2)
+  tab = open_tab("/")
+  offer(tab, script_of(theirs))
+  expect listed(tab).filter(text => not text.starts_with("Crowding")) == [
+    "Title", "The Night Last Light", "The pages are reordered.", "Page 2, moved from page 3",
+    "Page 2 is reordered.", "Panel 1, moved from panel 2", "Panel 2, moved from panel 1",
+    "Page 3, moved from page 2", "Panel 2", "Darkness. *Deep* darkness.",
+    "WREN There. You see? Nothing at all.", "It loses 1 balloon.",
+  ]
+}
+
+test "a revision can be taken in by keyboard alone" {
+  set_time_limit(120s)
+  tab = open_tab("/")
+  tab.type("Title", "Mine")
+  before = saved_comic(tab)
+  tab.focus("File")
+  for key in ["enter", "down", "enter"] { tab.press(key) }
+  expect tab.is_focused(field)
+  page = script_of(Comic { title: "", pages: [sample.story().pages[0]] })
+  tab.paste(field, page.replace("needs", "wants").replace("Tea?", "Gin?"))
+  for key in ["tab", "tab", "right", "tab", "tab", "space"] { tab.press(key) }
+  expect tab.is_checked("This page only")
+    and tab.is_focused(wrens_box)
+    and not tab.is_checked(wrens_box)
+  for key in ["tab", "tab", "tab", "enter"] { tab.press(key) }
+  after = saved_comic(tab)
+  expect marked_lines(tab) == [134]
+    and after.title == "Mine"
+    and after.pages[1..] == before.pages[1..]
+  expect tab.is_focused("File")
+}
+
+test "on a phone the preview fits, and the counts and the buttons stay in sight" {
+  set_time_limit(120s)
+  (width, height) = each((360, 640), (800, 360))
+  tab = open_tab("/")
+  tab.resize(width, height)
+  offer(tab, sample_with([
+    (kitchen, ""),
+    ("Zzz…", "Z".repeat(90)),
+    cut_script[0],
+    ("Midnight.\nWREN", "One.\nWREN"),
+  ]))
+  tab.tap("Change line 2 of page 3, panel 3")
+  expect summary(tab)[0] == "2 lines changed, 0 new, 2 removed"
+  expect not tab.overflows_horizontally(css("dialog, .sides"))
+  for box in tab.bounding_boxes(css(".counts, dialog footer button")) {
+    expect box.y >= 0.0 and box.y + box.height <= F64(height) and box.x + box.width <= F64(width)
+  }
+
+  tab.tap("Take it in")
+  expect marked_tabs(tab) == ["Page 1", "Page 2"]
 }
 
 fn second_page_script() -> Text {
@@ -146,6 +302,9 @@ test "one page can be revised alone, but not with a script of several" {
   offer(tab, second_page_script())
   expect tab.is_checked("Whole comic")
   expect summary(tab) == ["0 lines changed, 0 new, 15 removed", "14 faces would go."]
+  expect tab.texts(css(".preview h3"))
+    == ["Page 1 would go", "Page 1, which was page 2", "Page 3 would go"]
+  expect tab.texts(css(".preview .fate")) == List.filled(15, "Removed")
   tab.click("This page only")
   expect summary(tab) == ["0 lines changed, 0 new, 1 removed"]
   var expected = sample.story()

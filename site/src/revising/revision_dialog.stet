@@ -8,20 +8,38 @@ import ../rules/comics { Comic }
 import ../rules/manuscript
 import ../rules/preview { Counts }
 import ../rules/revision { Scope }
+import ../rules/speeches { Speech }
+import ./differences { Differences }
 
 pub view RevisionDialog(edit draft: Text, on.close) {
   var is_one_page = false
 
+  // The lines that she has unticked, as the script had them then.
+  var declined = List<Speech>()
+
   live scope = if @is_one_page { Scope.page(editor.page_index) } else { Scope.whole_comic }
   live script = manuscript.parse(@draft)
   live fault = revision.fault(@script, @scope)
-  live chosen = if @fault is none {
+  live offered = if @fault is none {
     revision.revise(editor.comic, @script, @scope, Set())
   } else {
     editor.comic
   }
 
-  live shown = preview.compare(editor.comic, @chosen, @chosen)
+  live unticked = Set.of(@declined.filter(line => is_on_offer(line, @offered)).map(line => line.id))
+  live chosen = if @fault is none and not @unticked.is_empty() {
+    revision.revise(editor.comic, @script, @scope, @unticked)
+  } else {
+    @offered
+  }
+
+  live shown = preview.compare(editor.comic, @offered, @chosen)
+
+  fn toggle(line: Speech) {
+    was_ticked = not @unticked.has(line.id)
+    @declined.retain(other => other.id != line.id)
+    if was_ticked { @declined.push(line) }
+  }
 
   fn take_in() {
     if not save(@chosen) { return }
@@ -55,17 +73,20 @@ pub view RevisionDialog(edit draft: Text, on.close) {
           </label>
         </div>
       </div>
-      <section class="preview" aria-label="Preview">
+      <section class="preview" aria-label="Preview" tabindex="0">
         <div class="summary" role="status">
           if @fault is some(reason) {
             <p>{reason}</p>
           } else {
             <Summary counts={@shown.counts()}/>
-            if @chosen == editor.comic {
+            if @offered == editor.comic {
               <p>"Nothing would change, since the script says what you already have."</p>
+            } else if @chosen == editor.comic {
+              <p>"Nothing would change, since you've unticked every changed line."</p>
             }
           }
         </div>
+        <Differences shown={@shown} on.toggle={toggle(value)}/>
       </section>
     </div>
     <footer>
@@ -77,13 +98,18 @@ pub view RevisionDialog(edit draft: Text, on.close) {
   </Dialog>
 }
 
+fn is_on_offer(line: Speech, offered: Comic) -> Bool {
+  now = offered.speech(line.id) else return false
+  (now.speaker, now.voice, now.words()) == (line.speaker, line.voice, line.words())
+}
+
 // If another tab has saved since the preview was made, this changes nothing and returns false.
 fn save(chosen: Comic) -> Bool {
   before = copy editor.comic
   if not editor.change(it => it = revision.seat_new_lines(chosen, before)) { return false }
   if preview.page_to_open(before, chosen) is some(index) { editor.show_page(index) }
   editor.select(none)
-  toasts.show("The revision is taken in. Undo reverses all of it.")
+  toasts.show("Taken in. Undo reverses all of it.")
   true
 }
 

@@ -198,7 +198,7 @@ pub fn marked(panel: Panel) -> Set<Cut>? {
   Set.of(struck)
 }
 
-fn struck_in(speech: Speech) -> List<Cut> {
+pub fn struck_in(speech: Speech) -> List<Cut> {
   claim every cut in result {
     cut.speech == speech.id and speech.struck is some(positions) and positions.has(cut.word)
   }
