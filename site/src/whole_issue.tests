@@ -1,5 +1,6 @@
 import test_tabs { css, open_tab }
-import ./driving { carry, is_at, point_to }
+import ./driving { carry, is_at, point_to, saved_comic }
+import ./rules/comics { Comic }
 
 const short_panel = """
   PANEL 1. The kitchen.
@@ -49,4 +50,23 @@ test "a script that has no headings can be pasted, typed in and cut" with test_t
   tab.click("Ask the writer for cuts")
   expect tab.value("Note").contains("Page 1, panel 1 (1,789 words")
   expect tab.bounding_box("Copy note").y < 770.0
+}
+
+test "a whole issue can be revised" with test_tabs {
+  set_time_limit(240s)
+  pages = List.filled_by(22, at => "PAGE 1\n{short_panel.repeat(5)}PANEL 6\nGULL: Caw {at}.\n")
+  tab = open_tab("/")
+  tab.click("File")
+  tab.click("Paste a script or open a file…")
+  tab.paste("Script to letter", pages.join(""))
+  tab.click("Letter it")
+  before = saved_comic(tab)
+  tab.click("File")
+  tab.click("Take in a revised script…")
+  tab.paste("Revised script", pages[1..].join("").replace("some tea", "*gin*"))
+  tab.click("Change line 2 of page 21, panel 5")
+  expect tab.texts(css(".counts")) == ["104 lines changed, 0 new, 11 removed"]
+  expect tab.bounding_box("Take it in").y < 770.0
+  tab.click("Take it in")
+  expect saved_comic(tab).ids() == Comic { ..before, pages: before.pages[1..] }.ids()
 }
