@@ -194,7 +194,38 @@ and which edit each control makes, is only tested.
 **Her work is never replaced without her say.** This is only tested. Starting a blank comic, opening
 the sample, lettering a script and opening a downloaded copy all ask first, and offer to download the
 comic that would go. They don't ask if that's the untouched sample, an untouched blank comic, or the
-same as what's coming. Cancel or Escape keeps a pasted script, and Undo reverses Replace.
+same as what's coming. Cancel or Escape keeps a pasted script, and Undo reverses Replace. A revision
+has its preview in place of the question.
+
+**After a revision, every word of the script is lettered once, in order, with its emphasis,** except
+in lines that she unticked.
+
+- Proved: the comic, or the one page, has as many pages, panels and lines as the script was read to
+  have. Each line that isn't unticked has the words of the script's line in its place.
+- Proved: with "This page only", the title and the other pages are unchanged.
+- Only tested: reading the script, and the titles and descriptions.
+
+**A revision never moves a balloon or a face within its panel, and a line that it keeps unchanged
+loses nothing.**
+
+- Proved: each page, panel and line has a new id, or is one of hers, and then is still in its page or
+  panel. Such a page has its chosen layout, and such a panel its faces. Such a line's balloons have
+  their spots and their order, though a reworded one may have fewer.
+- Proved: a line that's unticked, or that has the same words, speaker and voice, is exactly as it
+  was. One with the same words keeps its text, its balloons and its fixed cuts.
+- Proved: a paired line that's ticked gets the speaker, the voice, the tail and the mark that the
+  rules above give it, and loses its fixed cuts if it's reworded.
+- Proved: finding room changes only the first balloon's spot, in lines that are new or were never
+  typed in. Clearing the marks changes nothing else.
+- Proved: nothing of hers is paired twice.
+- Only tested: which things are paired, against a slow model of the three steps. The proofs would
+  allow a revision that took everything for new. So are telling whether two names are the same
+  speaker's, that splits stay between their words, and that a new line's place is a good one.
+
+**What's taken in is exactly what the preview showed.** This is only tested. The preview compares her
+comic with the one that will be saved, whose new lines are only then given room. The tests rebuild
+that comic from hers and the preview's entries, and check the counts and the figures against it. If
+another tab has saved meanwhile, nothing is taken in until the preview has caught up.
 
 **Removing a face, a panel or a page changes nothing else.**
 
@@ -290,12 +321,13 @@ The other flags, the crowding figures and the note are only tested.
 ## The code
 
 In site/src, rules/ has no vars or views. editor.stet has the comic, its history and the selection.
-script/, proof/ and sidebar/ draw the three columns. rules/markup.stet is never built, and only says
-what a tidy line means, for the claims.
+script/, proof/ and sidebar/ draw the three columns, and revising/ the dialog for a revised script.
+rules/markup.stet is never built, and only says what a tidy line means, for the claims.
 
 It uses Stet's look, panes, zoomable, sortable, undo, uploads, icons, dialog, toasts, tabs, menus,
 tooltips, shortcuts and combobox. These parts were left:
 
 - data_table, since the crowding figures are a bar chart that has to stay in the story's order.
-- diff_view, since each word of a proposed cut has to be a button.
+- diff_view, since each word of a proposed cut has to be a button. In a revision's preview it would
+  show a change of emphasis as a note, where both the old word and the new have to be seen.
 - tree_view, since the script's rows are fields to type in, and a tree keeps the focus for itself.

@@ -87,6 +87,11 @@ fn pair<T: Equal>(
   words_of: fn(T) -> List<Text>,
   will_do: fn(Int, Int) -> Bool,
 ) -> List<Int?> {
+  // Nothing of hers is given to two of theirs.
+  claim every now, partner in result {
+    every other in 0..now { partner is none or result[other] != partner }
+  }
+
   var pairs = Pairs(mine.size, theirs.size)
   pairs.join_each((was, now) => mine[was] == theirs[now])
   before = pairs.mine_left().map(was => (was, tally(words_of(mine[was]))))
@@ -125,6 +130,12 @@ fn most_alike_first(before: [(Int, Tally)], after: [(Int, Tally)]) -> List<Candi
 
 // `partners` has an entry for each of theirs, and `is_taken` for each of hers.
 type Pairs { partners: List<Int?>, is_taken: List<Bool> }
+  claim every partner in @partners {
+    if partner is some(was) { @is_taken.get(was) == true }
+  }
+  claim every now, partner in @partners {
+    every other in 0..now { partner is none or @partners[other] != partner }
+  }
 
 fn Pairs.new(mine: Size, theirs: Size) -> Pairs {
   Pairs { partners: List.filled(theirs, none), is_taken: List.filled(mine, false) }

@@ -25,6 +25,25 @@ pub fn fault(script: Manuscript, scope: Scope) -> Text? {
 pub fn revise(comic: Comic, script: Manuscript, scope: Scope, unticked: Set<Int>) -> Comic {
   require fault(script, scope) is none
 
+  // Every word of the script is there once, in order, with its emphasis, but for unticked lines.
+  claim match scope {
+    :whole_comic => has_pages(result.pages, script.pages, unticked)
+    :page(index) => has_panels(result.pages[index].panels, script.pages[0], unticked)
+  }
+
+  // Nothing of hers is moved, and a line that's unchanged loses nothing.
+  spec agreed = Terms { used: Set.of(comic.ids()), unticked }
+  claim match scope {
+    :whole_comic => keeps_pages(comic.pages, result.pages, agreed)
+    :page(index) => keeps_page(comic.pages[index], result.pages[index], agreed)
+  }
+
+  claim if scope is :page(index) {
+    result.title == comic.title
+      and result.pages.size == comic.pages.size
+      and every at, page in comic.pages { at == index or result.pages[at] == page }
+  }
+
   used = comic.ids()
   terms = Terms { used: Set.of(used), unticked }
   var last_id = u32.wrap(used.max() else 0), revised = copy comic
@@ -44,6 +63,8 @@ pub fn revise(comic: Comic, script: Manuscript, scope: Scope, unticked: Set<Int>
 }
 
 fn revise_pages(mine: [Page], theirs: [List<Beat>], terms: Terms, edit last_id: u32) -> List<Page> {
+  claim has_pages(result, theirs, terms.unticked) and keeps_pages(mine, result, terms)
+
   partners = pairing.pages(mine, theirs)
   var pages = List<Page>()
   for at, beats in theirs {
@@ -60,6 +81,8 @@ fn revise_pages(mine: [Page], theirs: [List<Beat>], terms: Terms, edit last_id: 
 }
 
 fn revise_panels(mine: [Panel], theirs: [Beat], terms: Terms, edit last_id: u32) -> List<Panel> {
+  claim has_panels(result, theirs, terms.unticked) and keeps_panels(mine, result, terms)
+
   partners = pairing.panels(mine, theirs)
   var panels = List<Panel>()
   for at, beat in theirs {
@@ -76,6 +99,8 @@ fn revise_panels(mine: [Panel], theirs: [Beat], terms: Terms, edit last_id: u32)
 }
 
 fn revise_panel(mine: Panel, theirs: Beat, terms: Terms, edit last_id: u32) -> Panel {
+  claim has_lines(result, theirs, terms.unticked) and keeps_panel(mine, result, terms)
+
   partners = pairing.lines(mine, theirs)
   var said = List<Speech>()
   for at, line in theirs.lines {
@@ -95,6 +120,16 @@ fn new_line(id: Int, line: Line) -> Speech {
 }
 
 fn revise_line(mine: Speech, theirs: Line) -> Speech {
+  spec is_recast = pairing.speaker_key(mine.speaker) != pairing.speaker_key(theirs.speaker)
+  spec is_reworded = mine.words() != words.parse(theirs.text)
+  claim result.words() == words.parse(theirs.text) and keeps_line(mine, result)
+  claim result.speaker == if is_recast { theirs.speaker } else { mine.speaker }
+  claim if is_recast { result.tail is none } else { result.tail == mine.tail }
+  claim result.voice == if is_recast or theirs.voice != :spoken { theirs.voice } else { mine.voice }
+  claim if is_reworded { result.struck is none }
+  claim result.is_revised
+    == (mine.is_revised or is_recast or is_reworded or result.voice != mine.voice)
+
   var speech = if mine.words() == words.parse(theirs.text) {
     mine
   } else {
@@ -122,6 +157,8 @@ fn worded(mine: Str, theirs: Str) -> Text {
 }
 
 fn next_id(terms: Terms, edit last_id: u32) -> Int {
+  claim not terms.used.has(result)
+
   last_id = last_id +% 1
   while terms.used.has(Int(last_id)) { last_id = last_id +% 1 }
   Int(last_id)
@@ -129,9 +166,25 @@ fn next_id(terms: Terms, edit last_id: u32) -> Int {
 
 // Finds room for each line that had no balloon in `before`.
 pub fn seat_new_lines(revised: Comic, before: Comic) -> Comic {
-  placed =
-    Set.of(before.speeches().filter(speech => not speech.is_unplaced()).map(speech => speech.id))
+  claim comics.has_same_staging(revised, result)
+  claim every at, page in revised.pages {
+    every number, panel in page.panels {
+      only_seats(panel.speeches, result.pages[at].panels[number].speeches, placed_in(before))
+    }
+  }
+
+  placed = placed_in(before)
   Comic { ..revised, pages: revised.pages.map(page => seat_in_page(page, placed)) }
+}
+
+fn placed_in(comic: Comic) -> Set<Int> {
+  claim every page in comic.pages {
+    every panel in page.panels {
+      every speech in panel.speeches { speech.is_unplaced() or result.has(speech.id) }
+    }
+  }
+
+  Set.of(comic.speeches().filter(speech => not speech.is_unplaced()).map(speech => speech.id))
 }
 
 fn seat_in_page(page: Page, placed: Set<Int>) -> Page {
@@ -146,6 +199,9 @@ fn seat_in_page(page: Page, placed: Set<Int>) -> Page {
 }
 
 fn seat_in_panel(take panel: Panel, frame: Rect, placed: Set<Int>) -> Panel {
+  claim result == Panel { ..old panel, speeches: result.speeches }
+  claim only_seats(old panel.speeches, result.speeches, placed)
+
   for turn in 0..panel.speeches.size {
     id = panel.speeches[turn].id
     if placed.has(id) { continue }
@@ -159,4 +215,74 @@ fn seat_in_panel(take panel: Panel, frame: Rect, placed: Set<Int>) -> Panel {
   }
 
   panel
+}
+
+// Whether all that has changed is where the lines that aren't `placed` start.
+spec fn only_seats(before: [Speech], after: [Speech], placed: Set<Int>) -> Bool {
+  after.size == before.size and every turn, speech in before {
+    if placed.has(speech.id) {
+      after[turn] == speech
+    } else {
+      speeches.moves_only(speech, after[turn], 0)
+    }
+  }
+}
+
+// These three say that a comic has the script's words.
+spec fn has_pages(pages: [Page], script: [List<Beat>], unticked: Set<Int>) -> Bool {
+  pages.size == script.size
+    and every at, beats in script { has_panels(pages[at].panels, beats, unticked) }
+}
+
+spec fn has_panels(panels: [Panel], beats: [Beat], unticked: Set<Int>) -> Bool {
+  panels.size == beats.size and every at, beat in beats { has_lines(panels[at], beat, unticked) }
+}
+
+spec fn has_lines(panel: Panel, beat: Beat, unticked: Set<Int>) -> Bool {
+  panel.speeches.size == beat.lines.size and every turn, line in beat.lines {
+    unticked.has(panel.speeches[turn].id) or panel.speeches[turn].words() == words.parse(line.text)
+  }
+}
+
+// The rest say that each thing has a new id, or else is one of hers from the same page or panel,
+// with its staging.
+spec fn keeps_pages(mine: [Page], pages: [Page], terms: Terms) -> Bool {
+  every page in pages {
+    (not terms.used.has(page.id) and keeps_panels([], page.panels, terms))
+      or any before in mine { keeps_page(before, page, terms) }
+  }
+}
+
+spec fn keeps_page(mine: Page, page: Page, terms: Terms) -> Bool {
+  page == Page { ..mine, panels: page.panels } and keeps_panels(mine.panels, page.panels, terms)
+}
+
+spec fn keeps_panels(mine: [Panel], panels: [Panel], terms: Terms) -> Bool {
+  every panel in panels {
+    (not terms.used.has(panel.id) and keeps_panel(Panel { id: panel.id }, panel, terms))
+      or any before in mine { keeps_panel(before, panel, terms) }
+  }
+}
+
+spec fn keeps_panel(mine: Panel, panel: Panel, terms: Terms) -> Bool {
+  panel.id == mine.id and panel.faces == mine.faces and every speech in panel.speeches {
+    not terms.used.has(speech.id) or any before in mine.speeches {
+      if terms.unticked.has(speech.id) { speech == before } else { keeps_line(before, speech) }
+    }
+  }
+}
+
+spec fn keeps_line(mine: Speech, speech: Speech) -> Bool {
+  if speech.id != mine.id { return false }
+  if speech.words() != mine.words() {
+    return speeches.is_thinned(speeches.spots_of(speech.balloons), speeches.spots_of(mine.balloons))
+  }
+
+  is_same_cue = speech.voice == mine.voice
+    and pairing.speaker_key(speech.speaker) == pairing.speaker_key(mine.speaker)
+  if is_same_cue {
+    speech == mine
+  } else {
+    (speech.text, speech.balloons, speech.struck) == (mine.text, mine.balloons, mine.struck)
+  }
 }
