@@ -4,7 +4,7 @@ h1 { display: flex; align-items: center; gap: 7px; margin: 0; font: bold 19px va
 
 .pages { display: flex; flex: 1; align-items: center; gap: 8px; min-width: 0 }
 .pages :global([role=tablist]) { border: 0; box-shadow: none }
-.revised { flex: none; width: 7px; height: 7px; border-radius: 50%; background: var(--flag) }
+.revised { display: inline-block; width: 7px; height: 7px; margin: 0 0 1px 6px; border-radius: 50%; background: var(--flag) }
 .commands { display: flex; align-items: center; gap: 2px }
 
 @media (width < 640px) {

@@ -14,7 +14,7 @@ pub view Masthead() {
   live indexes = List.filled_by(editor.comic.pages.size, at => Int(at))
 
   task follow_page {
-    restart on editor.page_index
+    restart on editor.page_index, editor.page.is_revised()
 
     Window.scroll_into_view("page-tab-{editor.page_index}")
   }
@@ -30,10 +30,12 @@ pub view Masthead() {
         on.select={editor.show_page(value)}
       >
         view label(index) {
-          <span id="page-tab-{index}">"Page {index + 1}"</span>
-          if editor.comic.pages.get(index) is some(page) and page.is_revised() {
-            <span class="revised" role="img" aria-label="Revised" data-tip="Revised"></span>
-          }
+          <span id="page-tab-{index}">
+            "Page {index + 1}"
+            if editor.comic.pages.get(index) is some(page) and page.is_revised() {
+              <span class="revised" role="img" aria-label="Revised" data-tip="Revised"></span>
+            }
+          </span>
         }
       </tabs.Tabs>
       <button

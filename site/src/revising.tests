@@ -290,6 +290,17 @@ test "on a phone the preview fits, and the counts and the buttons stay in sight"
   expect marked_tabs(tab) == ["Page 1", "Page 2"]
 }
 
+test "on a phone the mark on the tab that's opened is in sight" {
+  set_time_limit(120s)
+  tab = open_tab("/")
+  tab.resize(360, 640)
+  offer(tab, sample_with([("Zzz…", "Hm.")]))
+  tab.tap("Take it in")
+  mark = tab.bounding_box(css("[role=tab] [aria-label=Revised]"))
+  strip = tab.bounding_box(css(".masthead [role=tablist]"))
+  expect strip.x <= mark.x and mark.x + mark.width <= strip.x + strip.width + 1.0
+}
+
 fn second_page_script() -> Text {
   var page = sample.story().pages[1]
   page.panels[0].speeches.truncate(2)
