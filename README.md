@@ -213,14 +213,16 @@ loses nothing.**
   their spots and their order, though a reworded one may have fewer.
 - Proved: a line that's unticked, or that has the same words, speaker and voice, is exactly as it
   was. One with the same words keeps its text, its balloons and its fixed cuts.
-- Proved: a paired line that's ticked gets the speaker, the voice, the tail and the mark that the
-  rules above give it, and loses its fixed cuts if it's reworded.
+- Proved of the step that revises one line: it gives the speaker, the voice, the tail and the mark
+  that the rules above do, and drops the fixed cuts of a line that's reworded. That each ticked line
+  goes through that step is only tested.
 - Proved: finding room changes only the first balloon's spot, in lines that are new or were never
   typed in. Clearing the marks changes nothing else.
 - Proved: nothing of hers is paired twice.
 - Only tested: which things are paired, against a slow model of the three steps. The proofs would
-  allow a revision that took everything for new. So are telling whether two names are the same
-  speaker's, that splits stay between their words, and that a new line's place is a good one.
+  allow a revision that took everything for new.
+- Only tested: telling whether two names are the same speaker's, that splits stay between their
+  words, and that a new line is marked and finds a good place.
 
 **What's taken in is exactly what the preview showed.** This is only tested. The preview compares her
 comic with the one that will be saved, whose new lines are only then given room. The tests rebuild
