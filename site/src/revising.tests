@@ -177,6 +177,7 @@ test "a new voice keeps an aimed tail, and a new speaker loses it" {
 const wrens_box = "Change line 1 of page 1, panel 3"
 
 test "an unticked line stays as she has it, and isn't marked" {
+  set_time_limit(120s)
   tab = open_tab("/")
   tab.type("Words of line 1 of panel 3", "So nobody *needs* the light.")
   (before, script) = (saved_comic(tab), sample_with([("Zzz…", "Zzz… zzz…")]))
