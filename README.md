@@ -31,6 +31,9 @@ The page opens with a short story that has six snags to mend.
   them with the arrow keys. Escape abandons a drag.
 - **Shape** a selected balloon in the sidebar, by choosing its line breaks or splitting it. Enter or
   Space goes there from a balloon or a face.
+- **Hold a shot** with "Duplicate panel", in a panel's options, unless its page has nine. The copy
+  comes straight after it, with its description, faces, lines, balloons and "Revised" marks. No
+  balloon looks for room, even if it now overflows. The copy's description gets the focus.
 - **Ask for cuts** where the bars show a crowded panel. Strike or spare words, copy the note, and
   make the cuts once the writer agrees. Only *fixed* cuts are made, and other panels say "Not asked
   yet". Copying the note fixes all that it shows, as one step to undo, even if the browser won't
@@ -305,6 +308,8 @@ The other flags, the crowding figures and the note are only tested.
 - A line takes its fixed cuts with it to another panel. If she spares all of a panel's cuts, none
   are suggested until she types in the line where she spared the last. A panel that had none to
   offer counts as asked until one of its lines is typed in or added.
+- A panel's copy has none of its fixed cuts, since the writer was never asked about the copy. If it's
+  crowded, it says "Not asked yet".
 - A new balloon looks for room while it's first being typed, and then stays put. A linked balloon
   goes when its last word is deleted.
 - Typed words go in the balloon of the words that they replace or are typed against, even if that
