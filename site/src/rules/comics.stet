@@ -46,7 +46,7 @@ pub fn Panel.face_of(self, speaker: Str) -> Face? {
   @faces.first_where(face => is_same_name(face.name, speaker))
 }
 
-fn Panel.ids(self) -> List<Int> {
+pub fn Panel.ids(self) -> List<Int> {
   [@id] + @faces.map(face => face.id) + @speeches.map(speech => speech.id)
 }
 
@@ -91,10 +91,19 @@ pub fn Comic.has_sound_ids(self) -> Bool {
 pub fn Comic.unused_id(self) -> Int {
   claim not @ids().has(result) and u32.of(result) is not none
 
-  used = @ids()
-  var id = u32.wrap(used.max() else 0)
-  while used.has(Int(id)) { id = id +% 1 }
-  Int(id)
+  @unused_ids(1)[0]
+}
+
+pub fn Comic.unused_ids(self, count: Size) -> List<Int> {
+  ids = @ids()
+  var used = Set.of(ids), id = u32.wrap(ids.max() else 0), found = List<Int>()
+  for _ in 0..count {
+    while used.has(Int(id)) { id = id +% 1 }
+    used.add(Int(id))
+    found.push(Int(id))
+  }
+
+  found
 }
 
 // Finds the panel that has this id, or that holds the face or the speech that has.

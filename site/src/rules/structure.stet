@@ -1,6 +1,7 @@
 // The changes that the page makes to a comic's pages, panels and faces.
 import ./comics { Comic, Face, Page, Panel, Place }
 import ./layouts { Spot }
+import ./speeches { Speech }
 
 // Figures stand low in a panel, which leaves its top for the balloons.
 const standing_spots = [2500, 7500, 5000, 1000, 9000].map(across => Spot { across, down: 7400 })
@@ -17,6 +18,27 @@ pub fn add_panel(edit comic: Comic, at: Place) {
   if comic.pages[at.page].panels.size == layouts.most_panels { return }
   id = comic.unused_id()
   comic.pages[at.page].panels.insert(at.panel, Panel { id })
+}
+
+// Puts a copy straight after a panel, unless its page is full.
+pub fn duplicate_panel(edit comic: Comic, place: Place) {
+  if comic.pages[place.page].panels.size == layouts.most_panels { return }
+  original = comic.panel_at(place)
+  duplicate = copy_of(original, comic.unused_ids(original.ids().size))
+  comic.pages[place.page].panels.insert(place.panel + 1, duplicate)
+}
+
+// `ids` has one for the panel, and then one for each face and each line. Fixed cuts stay behind,
+// since the writer was never asked about the copy.
+fn copy_of(panel: Panel, ids: [Int]) -> Panel {
+  faces = List.filled_by(panel.faces.size, at => Face { ..panel.faces[at], id: ids[1 + at] })
+  said = List.filled_by(panel.speeches.size, turn => Speech {
+    ..panel.speeches[turn],
+    id: ids[1 + faces.size + turn],
+    struck: none,
+  })
+
+  Panel { ..panel, id: ids[0], faces, speeches: said }
 }
 
 // The face is named for the first speaker in the panel who hasn't got one.
