@@ -77,6 +77,7 @@ table Control   | first: Str?             | target: Str {
   delete_page   | "Options for this page" | "Delete page"
   change_layout | none                    | "Belt layout"
   add_panel     | none                    | "Add a panel"
+  copy_panel    | "Options for panel 1"   | "Duplicate panel"
   move_panel    | "Options for panel 1"   | "Move panel later"
   delete_panel  | "Options for panel 1"   | "Delete panel"
   describe      | none                    | "What panel 1 shows"

@@ -1,4 +1,4 @@
-// Chooses a page's layout, and adds, moves and deletes pages and panels.
+// Chooses a page's layout, and adds, moves and deletes pages and panels, and duplicates panels.
 import icons { Icon }
 import widgets/menus { Menu, MenuItem }
 import ../editor
@@ -52,11 +52,21 @@ pub view PanelMenu(id: Int, place: Place) {
     editor.change(it => it.pages[place.page].panels.swap(place.panel, other))
   }
 
+  fn duplicate() {
+    if not editor.change(it => structure.duplicate_panel(edit it, place)) { return }
+
+    // The focus alone would only bring the caret into sight.
+    field = "description-{editor.page.panels[place.panel + 1].id}"
+    Window.scroll_into_view(field)
+    Window.focus(field)
+  }
+
   <Menu class="ghost icon small" aria-label="Options for panel {place.panel + 1}">
     view label() { <Icon name={icons.ellipsis}/> }
     <MenuItem disabled={@is_page_full} on.click={add_panel(place.panel + 1)}>
       "Add a panel after this"
     </MenuItem>
+    <MenuItem disabled={@is_page_full} on.click={duplicate()}>"Duplicate panel"</MenuItem>
     <MenuItem disabled={place.panel == 0} on.click={move_to(place.panel - 1)}>
       "Move panel earlier"
     </MenuItem>

@@ -1,4 +1,4 @@
-.description { width: 100%; min-height: 0; padding: 2px 4px; border-color: transparent; background: none; box-shadow: none; color: var(--muted-foreground); font: italic 14px/1.3 var(--font-heading); resize: none }
+.description { width: 100%; min-height: 0; padding: 2px 4px; border-color: transparent; background: none; box-shadow: none; color: var(--muted-foreground); font: italic 14px/1.3 var(--font-heading); resize: none; scroll-margin-block: 32px }
 .description:hover { border-color: var(--border) }
 
 article { padding: 6px 0; border-top: 1px solid var(--border) }

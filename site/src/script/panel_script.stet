@@ -48,6 +48,7 @@ view Heading(panel: Panel, place: Place, word_count: Int) {
     <PanelMenu id={panel.id} place={place}/>
   </header>
   <textarea
+    id="description-{panel.id}"
     class="description"
     rows="1"
     aria-label="What panel {place.panel + 1} shows"
