@@ -238,6 +238,16 @@ another tab has saved meanwhile, nothing is taken in until the preview has caugh
   every other panel's contents, are as they were. Spots are shares of a panel, so they follow it if
   the layout changes.
 
+**Duplicating a panel changes nothing else, and afterwards the two are separate.**
+
+- Proved: unless the page has nine panels, it gains one straight after the original. That has the same
+  description, faces and lines, with all their staging and marks, but no fixed cuts. Every other
+  panel's contents, the chosen layout, the other pages and the title are as they were.
+- Proved: the copy, its faces and its lines each get an id that wasn't in use, and edits find a face
+  or a line by its id.
+- Only tested: that typing, dragging and deleting in one then leave the other alone, and that the two
+  are drawn alike.
+
 **Undo restores words and positions together.** Each step is a copy of the whole comic.
 
 - Proved, whatever came before: Undo brings back exactly the comic from before a change, or before

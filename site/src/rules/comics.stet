@@ -95,15 +95,41 @@ pub fn Comic.unused_id(self) -> Int {
 }
 
 pub fn Comic.unused_ids(self, count: Size) -> List<Int> {
+  claim result.size == count
+  claim every id in result { not @ids().has(id) and u32.of(id) is not none }
+  claim every id in result { @place_of(id) is none }
+  claim every later in 0..count {
+    every earlier in 0..later { result[earlier] != result[later] }
+  }
+
   ids = @ids()
   var used = Set.of(ids), id = u32.wrap(ids.max() else 0), found = List<Int>()
   for _ in 0..count {
+    invariant every taken in ids { used.has(taken) }
+    invariant every taken in found {
+      used.has(taken) and not ids.has(taken) and u32.of(taken) is not none
+    }
+
+    invariant every later in 0..found.size {
+      every earlier in 0..later { found[earlier] != found[later] }
+    }
+
     while used.has(Int(id)) { id = id +% 1 }
     used.add(Int(id))
     found.push(Int(id))
   }
 
+  prove every unused in found { @place_of(unused) is none } by { finds_only_listed(self, unused) }
   found
+}
+
+proof fn finds_only_listed(comic: Comic, id: Int) {
+  claim comic.place_of(id) is none or comic.ids().has(id)
+
+  place = comic.place_of(id) else return
+  page = comic.pages[place.page]
+  prove page.panels[place.panel].ids().has(id)
+  prove page.panels.flat_map(panel => panel.ids()).has(id)
 }
 
 // Finds the panel that has this id, or that holds the face or the speech that has.

@@ -22,6 +22,25 @@ pub fn add_panel(edit comic: Comic, at: Place) {
 
 // Puts a copy straight after a panel, unless its page is full.
 pub fn duplicate_panel(edit comic: Comic, place: Place) {
+  claim if old comic.pages[place.page].panels.size == layouts.most_panels {
+    comic == old comic
+  } else {
+    twin = comic.pages[place.page].panels[place.panel + 1]
+    gains_only(twin, place.panel + 1, old comic.pages[place.page], comic.pages[place.page])
+      and is_copy(old comic.panel_at(place), twin)
+      and is_separate(twin, old comic)
+  }
+
+  // No face or line of the copy can be taken for anything that was there.
+  claim if old comic.pages[place.page].panels.size < layouts.most_panels {
+    twin = comic.pages[place.page].panels[place.panel + 1]
+    (every face in twin.faces { old comic.place_of(face.id) is none })
+      and every speech in twin.speeches { old comic.place_of(speech.id) is none }
+  }
+
+  claim comic.title == old comic.title and comic.pages.size == old comic.pages.size
+  claim every at, page in old comic.pages { at == place.page or comic.pages[at] == page }
+
   if comic.pages[place.page].panels.size == layouts.most_panels { return }
   original = comic.panel_at(place)
   duplicate = copy_of(original, comic.unused_ids(original.ids().size))
@@ -39,6 +58,29 @@ fn copy_of(panel: Panel, ids: [Int]) -> Panel {
   })
 
   Panel { ..panel, id: ids[0], faces, speeches: said }
+}
+
+// Whether a page has this panel as number `at`, and is otherwise as it was.
+spec fn gains_only(panel: Panel, at: Int, before: Page, after: Page) -> Bool {
+  after == Page { ..before, panels: after.panels }
+    and after.panels == before.panels[..at] + [panel] + before.panels[at..]
+}
+
+// Whether two panels differ only in their ids, and in that the second has no fixed cuts.
+spec fn is_copy(panel: Panel, twin: Panel) -> Bool {
+  twin == Panel { ..panel, id: twin.id, faces: twin.faces, speeches: twin.speeches }
+    and twin.faces.size == panel.faces.size
+    and twin.speeches.size == panel.speeches.size
+    and every at, face in panel.faces { twin.faces[at] == Face { ..face, id: twin.faces[at].id } }
+    and every turn, speech in panel.speeches {
+      twin.speeches[turn] == Speech { ..speech, id: twin.speeches[turn].id, struck: none }
+    }
+}
+
+// Whether everything in a panel has an id of its own, which the comic doesn't use.
+spec fn is_separate(panel: Panel, comic: Comic) -> Bool {
+  ids = panel.ids()
+  every at, id in ids { not comic.ids().has(id) and not ids[..at].has(id) }
 }
 
 // The face is named for the first speaker in the panel who hasn't got one.
