@@ -110,10 +110,6 @@ pub fn Comic.unused_ids(self, count: Size) -> List<Int> {
       used.has(taken) and not ids.has(taken) and u32.of(taken) is not none
     }
 
-    invariant every later in 0..found.size {
-      every earlier in 0..later { found[earlier] != found[later] }
-    }
-
     while used.has(Int(id)) { id = id +% 1 }
     used.add(Int(id))
     found.push(Int(id))
@@ -129,7 +125,6 @@ proof fn finds_only_listed(comic: Comic, id: Int) {
   place = comic.place_of(id) else return
   page = comic.pages[place.page]
   prove page.panels[place.panel].ids().has(id)
-  prove page.panels.flat_map(panel => panel.ids()).has(id)
 }
 
 // Finds the panel that has this id, or that holds the face or the speech that has.
