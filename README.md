@@ -134,22 +134,29 @@ The rest are new or removed. The guess has these limits:
 
 ## The rules that it keeps
 
-The proofs are about the code in site/src/rules, and cover calls that return. What the page draws,
-and which edit each control makes, is only tested.
+The proofs are about the code in site/src/rules, and cover calls that return. The two that say "of
+the page" rest on Stet's experimental model of pages. These gaps are shared by several rules:
+
+- What the page draws, and which edit each control makes, is only tested.
+- "Doesn't move" is about what's saved. A balloon's or a face's *spot* is a share of its panel, so it
+  follows the panel into another layout. A tail that she hasn't aimed follows its speaker's face.
+- It's only tested that a split stays between the same words through typing, cuts and revisions. That
+  also decides whether a linked balloon is left empty, and goes.
+- It's only tested that a balloon finds a good place, and that it stops looking once it has been typed.
+- Edits find things by their ids. A new id is proved to be unused, and it's checked on every change
+  that no two things share one.
 
 **Every scripted word appears exactly once, in order, with its emphasis.**
 
-- Proved: in each panel of a page, the balloons' lines hold exactly the words of its speeches,
-  whatever splits and line breaks were saved. Taking out the markup loses only stars and
-  backslashes, and parting the words loses only spaces.
-- Proved: a *tidy* line is parted at its spaces, and its bold letters are just those between a pair
-  of stars. In a tidy line, one or two stars open a phrase and as many close it, both touching its
-  words. If either end is inside a word, the phrase is within that word. Any other star or backslash
-  has a backslash before it.
-- Proved: words that are written back as markup read the same, with the same emphasis, if that text
-  has its accents joined to their letters (Unicode's NFC).
-- Only tested: that its accents are joined, and turning letters into capitals. So is which stars pair
-  up in an untidy line, and any line with a bleep such as `d*mn` is one.
+- Proved: each panel's balloons hold exactly the words of its speeches, however they're split and
+  broken into lines. Reading a speech as words loses nothing but stars, backslashes and spaces.
+- Proved: in a *tidy* line, the words are what's between the spaces, and the bold letters are just
+  those between a pair of stars. A line is tidy if all of these hold:
+  - Each phrase opens with one or two stars and closes with as many, and they touch its words.
+  - A phrase that starts or ends inside a word is all within that word.
+  - Any other star or backslash has a backslash before it.
+- Only tested: which stars pair up in any other line, such as one with the bleep `d*mn`. So are turning
+  letters into capitals, and joining accents to their letters.
 
 **A balloon is widest in the middle.**
 
@@ -164,7 +171,7 @@ and which edit each control makes, is only tested.
   that crosses its panel's border gets a flag.
 - Only tested: that what's drawn keeps to the measure, that an oval isn't needlessly large, and that
   the view widens to show one that runs off the paper. A word in the device's font is measured by
-  an estimate, which a very wide font or sign, such as ‱, overruns.
+  an estimate, which a very wide font or sign, such as ‱, overruns without a flag.
 
 **Editing one speech leaves the other balloons where they were.**
 
@@ -173,26 +180,18 @@ and which edit each control makes, is only tested.
 
   | The edit | Its own speech |
   |-|-|
-  | Rewriting | has the new text, and its balloons have the spots and the order that they had when that run of typing began, though some may be gone. If the text got shorter, none that had gone is back |
-  | A new speaker or voice, or aiming the tail | changes in that alone |
+  | Typing | has the new text. Its balloons keep their spots and their order, though some may go. One that went in the same run of typing may come back, but not when the text gets shorter |
+  | A new speaker or voice, or "Aim tail at speaker" | changes in that alone |
   | Choosing line breaks | saves those breaks, and no balloon moves |
   | Splitting or joining | gains or loses the next balloon, and no other moves |
   | Finding room | changes in nothing but that balloon's spot |
   | Adding or deleting a line | is at the turn that was asked for, or is gone from its panel |
   | Moving a line | is at the new turn with the same text, and is unchanged if that's in the same panel |
 
-- Proved: making the cuts leaves each speech just the words that weren't struck, with the same
-  condition on accents as above, and moves no balloon or face. A speech with none struck keeps its
-  text and all its balloons.
-- Proved: each balloon is centered on its own saved spot. Within a panel, dragging a balloon or a
-  tail moves that, and no drag moves any other balloon, tail or face. Nor does it change another
-  speech on the page.
-- Proved: a new id isn't in use. Edits find a speech by its id, and it's checked on every change
-  that no two things share one.
-- Only tested: that a split stays between the same words through a rewrite or a cut, which decides
-  whether a linked balloon is left empty and goes. So is that a word which has only lost letters
-  stays in its balloon, with those that are then typed against it. So are finding a good place for a
-  balloon, and doing that only while it's new.
+- Proved: each balloon is centered on its own spot. A drag changes no other speech on the page. In
+  its panel, a balloon or a tail goes where it's dragged, and nothing but what's dragged moves.
+- Only tested: that a word which has only lost letters stays in its balloon, along with any letters
+  that are then typed against it. So are the results of dragging, renaming and resizing a face.
 
 **Her work is never replaced without her say.** This is only tested. Starting a blank comic, opening
 the sample, lettering a script and opening a downloaded copy all ask first, and offer to download the
@@ -203,48 +202,43 @@ has its preview in place of the question.
 **After a revision, every word of the script is lettered once, in order, with its emphasis,** except
 in lines that she unticked.
 
-- Proved: the comic, or the one page, has as many pages, panels and lines as the script was read to
-  have. Each line that isn't unticked has the words of the script's line in its place.
+- Proved: the comic, or the one page, has as many pages, panels and lines as were found in the
+  script. Each line that isn't unticked has the words of the script's line in its place.
 - Proved: with "This page only", the title and the other pages are unchanged.
-- Only tested: reading the script, and the titles and descriptions.
+- Proved of revising a single line: it gets the speaker, the voice, the tail and the mark that the
+  rules above give it, and loses its fixed cuts if it's reworded.
+- Only tested: that every ticked line is revised in that way. So are reading the script, telling
+  whether two names are the same speaker's, a new line's speaker, voice and mark, and the titles and
+  descriptions.
 
 **A revision never moves a balloon or a face within its panel, and a line that it keeps unchanged
-loses nothing.**
+loses nothing.** This is proved only of what's paired. Pairing is a guess, and is only tested, against
+a slow model of its three steps. So a line that the writer didn't touch can still lose its staging,
+or get that of a line which says the same.
 
-- Proved: each page, panel and line has a new id, or is one of hers, and then is still in its page or
-  panel. Such a page has its chosen layout, and such a panel its faces. Such a line's balloons have
-  their spots and their order, though a reworded one may have fewer.
-- Proved: a line that's unticked, or that has the same words, speaker and voice, is exactly as it
-  was. One with the same words keeps its text, its balloons and its fixed cuts.
-- Proved of the step that revises one line: it gives the speaker, the voice, the tail and the mark
-  that the rules above do, and drops the fixed cuts of a line that's reworded. That each ticked line
-  goes through that step is only tested.
-- Proved: finding room changes only the first balloon's spot, in lines that are new or were never
-  typed in. Clearing the marks changes nothing else.
-- Proved: nothing of hers is paired twice.
-- Only tested: which things are paired, against a slow model of the three steps. The proofs would
-  allow a revision that took everything for new.
-- Only tested: telling whether two names are the same speaker's, that splits stay between their
-  words, and that a new line is marked and finds a good place.
+- Proved: nothing of hers is paired twice, or ends up in another page or panel. A paired page keeps
+  its chosen layout, and a paired panel its faces. A paired line's balloons keep their spots and their
+  order, though a reworded line may have fewer.
+- Proved: a paired line is exactly as it was if it's unticked, or has the same words, speaker and
+  voice. If just its words are the same, it keeps its text, its balloons and its fixed cuts.
+- Proved: finding room moves only the first balloon of a line that's new or was never typed in.
+  Clearing the marks changes nothing else.
 
 **What's taken in is exactly what the preview showed.** This is only tested. The preview compares her
-comic with the one that will be saved, whose new lines are only then given room. The tests rebuild
-that comic from hers and the preview's entries, and check the counts and the figures against it. If
-another tab has saved meanwhile, nothing is taken in until the preview has caught up.
+comic with the one that will be saved, whose new lines are only then given room. If another tab has
+saved meanwhile, nothing is taken in until the preview has caught up.
 
 **Removing a face, a panel or a page changes nothing else.**
 
 - Proved: it goes, unless it's the comic's only page or a page's only panel. Every other face, and
-  every other panel's contents, are as they were. Spots are shares of a panel, so they follow it if
-  the layout changes.
+  every other panel's contents, are as they were.
 
 **Duplicating a panel changes nothing else, and afterwards the two are separate.**
 
 - Proved: unless the page has nine panels, it gains one straight after the original. That has the same
   description, faces and lines, with all their staging and marks, but no fixed cuts. Every other
   panel's contents, the chosen layout, the other pages and the title are as they were.
-- Proved: the copy, its faces and its lines each get an id that wasn't in use, and edits find a face
-  or a line by its id.
+- Proved: the copy, its faces and its lines each get a new id of their own.
 - Only tested: that typing, dragging and deleting in one then leave the other alone, and that the two
   are drawn alike.
 
@@ -253,11 +247,9 @@ another tab has saved meanwhile, nothing is taken in until the preview has caugh
 - Proved, whatever came before: Undo brings back exactly the comic from before a change, or before
   a whole burst of them, and Redo the one from after it. Two changes are undone in turn. Redo
   reverses any Undo.
-- Proved of the page, on Stet's experimental model of pages: only a change, an Undo or a Redo saves
-  the comic, and each has gone through the history first.
-- Only tested: that the page hands the history the right comic, and going back further than two
-  steps. The tests keep a plain list of every comic that the page saves, and expect Undo and Redo to
-  walk it.
+- Proved of the page: the comic is only saved by an Undo, a Redo, or a change that Undo has been told
+  about.
+- Only tested: that Undo is given the right comic to keep, and going back further than two steps.
 
 **The thread follows one rule.** Panels are read in tiers, from the left. Within a panel, one balloon
 is *above* another if the other starts below its middle, and the reader takes the leftmost balloon
@@ -268,22 +260,25 @@ that has nothing unread above it. A tie goes to the one that's earlier in the sc
   the left one is read first, even if it starts lower.
 - Only tested: the order of the panels.
 
-**The three callouts.**
+**Early answers, crossed tails and covered faces are flagged.** Each panel is judged alone, so a
+balloon that hides a face in the next panel is flagged only as overflow.
 
-- Proved: a balloon is flagged as an answer before its question just if the thread comes to it
-  first. The next section says what counts as a question and an answer.
+- Proved: a balloon is flagged as an answer before its question if the thread comes to it first, and
+  only then. The next section says what counts as a question and an answer.
 - Proved: a panel has as many flags for crossed tails as it has pairs of tails that cross. A tail
   counts as the straight line from its root to its tip.
-- Proved: it has as many flags for covered faces as it has faces that a balloon is found to meet.
-- Only tested: finding that they meet. That samples an outline, so it may miss a sliver a few units
-  deep. So are each callout's words and place, and where a tail runs.
+- Proved: it has as many flags for covered faces as it has faces that a balloon is found to touch.
+- Only tested: that these checks are given every face and tail, in the right place, and each balloon's
+  speaker and voice. So are each flag's label, and finding that a balloon touches a face, which may
+  miss a sliver a few units deep.
 
 **Making the cuts never takes a word that she hasn't copied in a note, or marked in its panel.**
 
-- Proved: in the panels that it's given, it takes just the words that were saved as struck in their
-  lines. Any other panel is unchanged.
-- Proved of the page, on Stet's experimental model of pages: the note is only copied after the edit
-  that fixes its cuts has been accepted.
+- Proved: a panel that's cut loses just the words that were saved as struck, and no balloon or face
+  moves. A speech with none struck keeps its text and all its balloons, and other panels are unchanged.
+- Proved: the words that are left keep their letters and their emphasis, provided that any accents
+  are joined to their letters (Unicode's NFC).
+- Proved of the page: "Copy note" copies nothing unless the edit that fixes its cuts was accepted.
 - Only tested: that the words which are saved as struck are those that the dialog showed, and that
   a panel which is no longer crowded leaves the note and isn't cut.
 - Only tested: that fixed cuts outlast a reload, staging, layouts and edits to other lines. Typing in
