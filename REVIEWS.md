@@ -77,3 +77,88 @@ These follow from README.md's rules or limits. I tried each, and each could hurt
 - **Some bleeps lose their stars.** `f*ck*ng` is lettered FCKNG, and `*uck this shi*` UCK THIS SHI.
 - **Some lettering is wrong, and the page "reads cleanly".** Hebrew words run from left to right, and
   `‱‱‱‱‱‱` runs out of its oval and over the panel's border.
+
+## 2027-01-08, a second look, of 8c7fc1b
+
+I read the code, and drove the built page in Chromium where the review above hadn't: a second round
+of cuts, the note's wording, files in other encodings, downloads, very large panels and speeches,
+and the look of a printout. I found nothing wrong with touch drags, Undo in the middle of a drag or
+after a deletion, very long names, a damaged save or blocked storage, nor in 120 random runs of odd
+typing in a split speech. No proved rule broke. The code is as it was, so the three bugs above stand.
+
+### Bugs, worst first
+
+**4. Making the cuts in one panel forgets the words that she spared in another.**
+
+- Input: in the sample, ask for cuts, and spare all twelve struck words in page 1, panel 4. Copy the
+  note, click "Writer agreed: make the cuts", and ask for cuts again.
+- Right: panel 4 still has none. README.md says that if she spares all of a panel's cuts, "none are
+  suggested until she types in the line where she spared the last". She hasn't typed at all.
+- Seen: "It is quite a lot of stairs, when you add them up." is struck again, and the panel says "Not
+  asked yet". The next note asks the writer to cut it, and making those cuts removes it.
+- A panel that had no cuts to offer also goes back to "Not asked yet", which README.md likewise rules
+  out. To see that, make panel 4's line `Why?` sixty times, copy the note, and make the cuts.
+
+**5. "Download a copy" saves nothing if the title is long, and the page doesn't say so.**
+
+- Input: letter a script that opens with a paragraph of 257 characters to the letterer, before
+  `PAGE 1`. That becomes the title. Choose "Start a blank comic", "Download a copy" and "Replace",
+  and reload.
+- Right: she has a file of the comic. The dialog says "To keep this one, download a copy first."
+- Seen: Chromium cancels the download, so there's no file, and the comic is gone. File's own
+  "Download a copy" fails too. A title of 230 letters works, and one of 245 doesn't, nor does one of
+  100 Chinese characters. This was headless, on Linux. A window may show its own notice of the failure.
+
+**6. Suggested cuts take words that only resemble fillers, which can reverse what's said.**
+
+- Input: letter a page of nine panels. Give three of them one of these lines, and then `BO: Why would
+  you tell me that now, after all these years?` Ask for cuts.
+
+      ANN: That thing in the harbor isn't just a rock, and you knew it.
+      ANN: Our king is just and merciful to all who kneel before him.
+      ANN: I thank you very much for the tea and the use of your boat.
+
+- Right: no word is suggested, as happens with `is not just a rock`. README.md says that fillers and
+  whole sentences are taken, and these are neither.
+- Seen: the note offers "That thing in the harbor isn't a rock", "Our king is and merciful" and "I
+  thank you much". `isn't completely safe` becomes "isn't safe".
+
+**7. A long script whose headings aren't recognized freezes the page for minutes.**
+
+- Input: letter 100 pages of five panels, each with two lines of 13 words, headed `[PAGE 1]` and
+  `[PANEL 1]`. The dialog finds 1 page, 1 panel and 1,000 lines, and offers "Letter it".
+- Right: it's lettered in seconds, or refused. With plain headings, the same script takes 2 s.
+- Seen: the page is frozen for 211 s. With 22 pages it's 11 s, and with 48 it's 48 s. After that one,
+  a key takes 3 s and a reload 7 s.
+- One huge speech is slow too. With 1,000 words pasted into a line, "Ask the writer for cuts" takes
+  18 s, and with 3,000 it takes 165 s.
+
+**8. A caption's direction is missed unless it comes first.** This is the reverse of bug 2.
+
+- Input: letter `ODO (in caption): Hi.`, `ODO (V.O., caption): Hi.` and `ODO (off) (caption): Hi.`
+- Right: all are narration, just as `ODO (off, whisper): Hi.` is a whisper. README.md says that a
+  direction for a caption sets the voice.
+- Seen: all are plain speech, with no warning, and the direction is gone. So are `ODO (narration):`,
+  though that's the page's own name for the voice, and `CAPTION 2:`.
+
+### For the owner to decide
+
+I tried each of these. An owner could have wanted them, but each could hurt a user.
+
+- **A revision counts changes that can't be seen.** Fix the sample's cuts, and take in page 2 with a
+  no-break space before the space in "move. I am". The preview changes "move." to "move.", and the
+  line is marked "Revised" and loses its fixed cuts, though README.md says that spacing makes no
+  difference. `It’s` for `It's` is also a change, though the two are lettered alike.
+- **"This page only" drops an opening description.** Paste `A storm is coming in.` and then a cue, with
+  no heading. That first line is taken for the title, so it's neither previewed nor saved.
+- **Of two scripts that are opened together, only the last is kept.** "Open a text file or a downloaded
+  copy" lets her choose several, and says nothing of the one that it drops.
+- **A text file that isn't UTF-8 is said not to be a plain text script.** That happens to UTF-16, and
+  to Windows-1252 with a curly quote. The message doesn't say how to mend it.
+- **The note misquotes bleeps.** The writer reads `f\*\*k` and `sh\*t` where the script has `f**k` and
+  `sh*t`. Making the cuts puts those backslashes in the script, though it's still lettered rightly.
+- **A suggested cut can leave half of a pair of quotation marks.** `“We left the harbor at dawn. Nobody
+  on the island saw us go.”` keeps only the closing one, and `<…>` likewise. Bug 3 also happens with
+  `No. 10 Downing Street`.
+- **A script in capitals is offered no fillers,** so it's asked for whole sentences instead.
+- **A printout's key has no dots** unless backgrounds are printed, so "Not as scripted" explains nothing.
