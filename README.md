@@ -47,7 +47,8 @@ The page opens with a short story that has six snags to mend.
 One comic is saved in the browser as you work. Undo (Ctrl+Z) goes back 200 steps, and starts over
 after a reload or a change in another tab. A burst of typing in one field, or of nudging one thing,
 is a single step, which ends at a pause of two seconds. A tab that has missed another's change shows
-it at the next edit, and asks for that edit again.
+it at the next edit, and asks for that edit again. While a dialog is open, Undo and Redo, by key or
+from the browser's menu, change only that dialog's own text box.
 
 ## How a pasted script is read
 
@@ -250,6 +251,9 @@ saved meanwhile, nothing is taken in until the preview has caught up.
 - Proved of the page: the comic is only saved by an Undo, a Redo, or a change that Undo has been told
   about.
 - Only tested: that Undo is given the right comic to keep, and going back further than two steps.
+
+**Undo and Redo never change the comic behind an open dialog.** This is only tested, in Chromium,
+for each kind of field and each dialog.
 
 **The thread follows one rule.** Panels are read in tiers, from the left. Within a panel, one balloon
 is *above* another if the other starts below its middle, and the reader takes the leftmost balloon

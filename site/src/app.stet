@@ -46,17 +46,15 @@ view Page() {
     }
   }
 
-  // The browser's own Undo, from its menus, would do the same. It also comes here from a dialog
-  // that has nothing left to undo, and mustn't change the comic behind that.
+  // The browser's own Undo, from its menus, would do the same, so it never runs within <main>.
+  // A dialog that has a box to type in therefore has to be drawn outside that.
   fn hear_menu(input: TextEvent) {
-    if page.rect("dialog[open]") is not none { return }
-    match input.input_type {
-      "historyUndo" => editor.undo_step()
-      "historyRedo" => editor.redo_step()
-      else => return
-    }
-
+    if input.input_type is not "historyUndo" | "historyRedo" { return }
     input.prevent_default()
+
+    // It also comes here from a dialog that has nothing of its own left to undo.
+    if page.rect("dialog[open]") is not none { return }
+    if input.input_type == "historyUndo" { editor.undo_step() } else { editor.redo_step() }
   }
 
   <div class="app light" on.keydown={hear(event)}>
