@@ -114,3 +114,28 @@ test "the question leaves the focus on the File menu, and a lettered script is c
   tab.click("Paste a script or open a file…")
   expect tab.value("Script to letter") == ""
 }
+
+// A page test is given a file whatever its name is, so test/browser_downloads.py saves real ones.
+test "a copy is named by the title's first 50 characters, and has the whole title inside" {
+  set_time_limit(120s)
+  (letter, count) = each(("A", 245), ("灯", 100))
+  title = letter.repeat(count)
+  tab = open_tab("/")
+  tab.click("File")
+  tab.click("Download a copy")
+  tab.click("File")
+  tab.click("Paste a script or open a file…")
+  tab.paste("Script to letter", "{title}\nPAGE 1\nPANEL 1\nANN: Hi.")
+  tab.click("Letter it")
+  hers = saved_comic(tab)
+  tab.click("File")
+  tab.click("Download a copy")
+  bring(tab, :blank)
+  tab.click("Download a copy")
+  name = "{letter.repeat(50)}.json"
+  expect tab.downloads().map(file => file.name) == ["The Night Light.json", name, name]
+  tab.click("Replace")
+  tab.reload()
+  open_copy(tab, tab.downloads()[2].body)
+  expect saved_comic(tab) == hers and tab.value("Title") == title
+}
