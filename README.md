@@ -6,7 +6,7 @@ written in Stet, whose pages are experimental. It has only been tried in Chromiu
 
     stet run --watch    # serves the page, and needs Node 22.15 or later
     stet test           # some of the tests need Chromium
-    stet test --scripts # and the one in test/ needs Python too
+    stet test --scripts # and those in test/ need Python too
     stet prove
 
 ## Limits
@@ -39,7 +39,8 @@ The page opens with a short story that has six snags to mend.
   yet". Copying the note fixes all that it shows, as one step to undo, even if the browser won't
   copy. Striking or sparing a word fixes its panel's.
 - **File** brings in a script that's typed as `PAGE 1`, `PANEL 1` and `NAME: words`. It also
-  downloads a copy of the comic, and prints a proof.
+  prints a proof, and downloads a copy of the comic. That's named by the title's first 50 characters
+  (code points), or "Untitled" if those are blank or only dots.
 - **Take in a revised script**, also from File, to get the writer's new draft and keep the staging.
   A preview lists every difference, and a changed line that's unticked stays as it is. Changed and
   new lines are then marked "Revised", as are their pages' tabs, until File clears the marks.
@@ -199,6 +200,9 @@ the sample, lettering a script and opening a downloaded copy all ask first, and 
 comic that would go. They don't ask if that's the untouched sample, an untouched blank comic, or the
 same as what's coming. Cancel or Escape keeps a pasted script, and Undo reverses Replace. A revision
 has its preview in place of the question.
+
+**Whatever the title is, "Download a copy" gives a file that opens as the same comic.** This is only
+tested, with real files in Chromium.
 
 **After a revision, every word of the script is lettered once, in order, with its emphasis,** except
 in lines that she unticked.

@@ -19,6 +19,9 @@ const example = """
   ODO (whispering): Keep your voice down.
   """
 
+// A browser saves nothing if the name is over some 240 bytes, and a character takes up to four.
+const longest_file_name = 50
+
 // A comic that's to take the place of the one that's open.
 data Arrival { comic: Comic, is_from_draft: Bool = false }
 
@@ -89,8 +92,15 @@ fn name_of(comic: Comic) -> Text {
   if comic.title.is_blank() { "Untitled" } else { comic.title.trim() }
 }
 
+fn file_name_of(comic: Comic) -> Text {
+  name = name_of(comic).first_chars(longest_file_name)
+
+  // The browser drops leading dots, so one of these would be named "json", with no ending.
+  if name.bytes.all(byte => byte == '.') { "Untitled.json" } else { "{name}.json" }
+}
+
 fn download() {
-  Files.download(File([json.encode(editor.comic)], "{name_of(editor.comic)}.json"))
+  Files.download(File([json.encode(editor.comic)], file_name_of(editor.comic)))
 }
 
 view ReplaceDialog(on.replace, on.close) {
