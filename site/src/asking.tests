@@ -1,6 +1,6 @@
 import json
 import test_tabs { BrowserTab, css, open_tab }
-import ./driving { lettered, saved_comic }
+import ./driving { lettered, saved_comic, tab_with }
 import ./rules/comics { Comic }
 import ./rules/edits
 import ./rules/sample
@@ -143,4 +143,42 @@ test "a tab that has missed a change copies no note, since it can't fix its cuts
   expect tab.copied() is none and saved_comic(tab) == theirs
   tab.click("Copy note")
   expect tab.copied() == tab.value("Note") and not_asked_yet(tab).is_empty()
+}
+
+fn make_cuts_and_ask_again(tab: BrowserTab) {
+  tab.click("Copy note")
+  tab.click("Writer agreed: make the cuts")
+  tab.reload()
+  tab.click("Ask the writer for cuts")
+}
+
+test "the words that she spared in one panel stay spared when another's cuts are made" {
+  set_time_limit(120s)
+  tab = open_note()
+  struck = css(".markup:first-child [aria-pressed=true]")
+  expect tab.count(struck) == 12
+  for _ in 0..12 {
+    tab.click(css(".markup:first-child :nth-child(1 of [aria-pressed=true])"))
+  }
+
+  make_cuts_and_ask_again(tab)
+  expect tab.texts(css(".markup h3")).map(text => text.lower_ascii()) == ["page 1, panel 4"]
+  expect saved_comic(tab).speech(233)?.text
+    == "I felt the floor move. I am sure that I did. Why is the island *breathing*?"
+  expect tab.count(struck) == 0 and not_asked_yet(tab).is_empty()
+  expect tab.value("Note").ends_with("Could you lose about 5 words?")
+  tab.click("Close")
+  tab.paste("Words of line 1 of panel 4", " Ever.")
+  tab.click("Ask the writer for cuts")
+  expect tab.count(struck) == 12 and not_asked_yet(tab) == ["page 1, panel 4"]
+}
+
+test "a panel that had no cuts to offer still counts as asked when another's are made" {
+  set_time_limit(120s)
+  var comic = sample.story()
+  edits.rewrite(edit comic, 142, "Why? ".repeat(60).trim())
+  tab = tab_with(comic)
+  tab.click("Ask the writer for cuts")
+  make_cuts_and_ask_again(tab)
+  expect tab.count(css(".markup")) == 1 and not_asked_yet(tab).is_empty()
 }
