@@ -59,6 +59,13 @@ pub fn make_cuts(edit comic: Comic, agreed: [Request]) {
     every number, panel in page.panels { is_granted(panel, comic.pages[at].panels[number], agreed) }
   }
 
+  // A panel with no word struck keeps everything, even the marks that say that she has asked.
+  claim every at, page in old comic.pages {
+    every number, panel in page.panels {
+      has_struck_word(panel) or comic.pages[at].panels[number] == panel
+    }
+  }
+
   comic.pages = comic.pages.map(page => Page {
     ..page,
     panels: page.panels.map(panel => after_cuts(panel, agreed)),
@@ -78,6 +85,12 @@ spec fn is_granted(before: Panel, after: Panel, agreed: [Request]) -> Bool {
     cuts.is_cut(before, after, fixed)
   } else {
     after == before
+  }
+}
+
+spec fn has_struck_word(panel: Panel) -> Bool {
+  any speech in panel.speeches {
+    any word in 0..speech.words().size { speech.struck is some(positions) and positions.has(word) }
   }
 }
 
