@@ -284,6 +284,8 @@ balloon that hides a face in the next panel is flagged only as overflow.
 
 - Proved: a panel that's cut loses just the words that were saved as struck, and no balloon or face
   moves. A speech with none struck keeps its text and all its balloons, and other panels are unchanged.
+- Proved: making the cuts changes nothing in a panel that has no word struck, not even the marks by
+  which it counts as asked.
 - Proved: the words that are left keep their letters and their emphasis, provided that any accents
   are joined to their letters (Unicode's NFC).
 - Proved of the page: "Copy note" copies nothing unless the edit that fixes its cuts was accepted.

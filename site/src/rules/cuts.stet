@@ -171,9 +171,7 @@ pub fn marked(panel: Panel) -> Set<Cut>? {
   // Nothing is suggested here. Each of these was saved with the line that it's in.
   claim if result is some(fixed) {
     every cut in fixed {
-      any speech in panel.speeches {
-        speech.id == cut.speech and speech.struck is some(positions) and positions.has(cut.word)
-      }
+      any speech in panel.speeches { is_saved_in(speech, cut) }
     }
   }
 
@@ -199,10 +197,7 @@ pub fn marked(panel: Panel) -> Set<Cut>? {
 }
 
 pub fn struck_in(speech: Speech) -> List<Cut> {
-  claim every cut in result {
-    cut.speech == speech.id and speech.struck is some(positions) and positions.has(cut.word)
-  }
-
+  claim every cut in result { is_saved_in(speech, cut) }
   claim every word in 0..speech.words().size {
     if speech.struck is some(positions) and positions.has(word) {
       any cut in result { cut.speech == speech.id and cut.word == word }
@@ -210,6 +205,14 @@ pub fn struck_in(speech: Speech) -> List<Cut> {
   }
 
   every_cut(speech).filter(cut => speech.struck?.has(cut.word) else false)
+}
+
+// Whether a cut is a word of this speech, and one that's saved as struck.
+spec fn is_saved_in(speech: Speech, cut: Cut) -> Bool {
+  cut.speech == speech.id
+    and 0 <= cut.word < speech.words().size
+    and speech.struck is some(positions)
+    and positions.has(cut.word)
 }
 
 fn every_cut(speech: Speech) -> List<Cut> {

@@ -76,12 +76,13 @@ fn after_cuts(panel: Panel, agreed: [Request]) -> Panel {
   claim is_granted(panel, result, agreed)
 
   if not agreed.any(request => request.panel == panel) { return panel }
-  cuts.apply(panel, cuts.marked(panel) else return panel)
+  fixed = cuts.marked(panel) else return panel
+  if fixed.is_empty() { panel } else { cuts.apply(panel, fixed) }
 }
 
 spec fn is_granted(before: Panel, after: Panel, agreed: [Request]) -> Bool {
   fixed = cuts.marked(before) else return after == before
-  if agreed.any(it => it.panel == before) {
+  if agreed.any(it => it.panel == before) and not fixed.is_empty() {
     cuts.is_cut(before, after, fixed)
   } else {
     after == before
