@@ -376,3 +376,12 @@ test "nothing is taken in over another tab's change until the preview has shown 
   expect saved_comic(tab) == theirs and summary(tab) == ["2 lines changed, 0 new, 0 removed"]
   expect take_in(tab).speeches().count(speech => speech.is_revised) == 2
 }
+
+test "a direction that names no voice changes nothing" {
+  tab = open_tab("/")
+  offer(tab, sample_with([("ODO: Nineteen", "ODO (thoughtfully): Nineteen")]))
+  expect summary(tab) == [
+    "0 lines changed, 0 new, 0 removed",
+    "Nothing would change, since the script says what you already have.",
+  ]
+}

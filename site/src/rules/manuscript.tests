@@ -178,3 +178,33 @@ test "a panel stays in its spread under either page's number" {
     == [["A.", "B."], [""], ["C."], [""]]
   expect pasted("PAGE 2 / PAGES 2-3, PANEL 1 A. / PAGE 4, PANEL 1 B.") == [["A."], [""], ["B."]]
 }
+
+fn expect_voice(voice: Voice, directions: [Str]) {
+  for direction in directions {
+    expect (direction, parse("ODO {direction}: Hi.").pages[0][0].lines)
+      == (direction, [Line { speaker: "ODO", voice, text: "Hi." }])
+  }
+}
+
+test "a direction that only resembles a voice, or denies it, is plain speech" {
+  expect_voice(:spoken, [
+    "(thoughtfully)",
+    "(without thinking)",
+    "(captivated)",
+    "(cap in hand)",
+    "(no longer whispering)",
+  ])
+}
+
+test "any part of the directions may name the voice" {
+  expect_voice(:narration, [
+    "(in caption)",
+    "(V.O., caption)",
+    "(off) (caption)",
+    "(narration)",
+    "(CAP.)",
+    "(thinking, caption)",
+  ])
+  expect_voice(:whisper, ["(whispering to Wren)", "(in a whisper)", "(no tail, whisper)"])
+  expect_voice(:thought, ["(thinks)", "(thought balloon)", "(not whispering, thinking)"])
+}
