@@ -62,6 +62,57 @@ test "a speaker has the whole of the name, whatever number it starts with" (digi
   expect parse("{digits} (off): Hi.").line_count() == 0
 }
 
+// What a word of a direction means.
+type Sense = other | denial | cap | thought | whisper | narration
+
+fn spellings(sense: Sense) -> List<Text> {
+  match sense {
+    :other => ["off", "thoughtful", "rethink", "whisperer", "captain", "recap", "nothing", "know"]
+    :denial => ["no", "not", "without"]
+    :cap => ["cap"]
+    :thought => ["thought", "thoughts", "think", "thinks", "thinking"]
+    :whisper => ["whisper", "whispers", "whispered", "whispering"]
+    :narration => ["caption", "captions", "narration"]
+  }
+}
+
+fn written_part(senses: [Sense]) -> Text {
+  typed = senses.map(sense => {
+    word = sim.one_of(spellings(sense))
+    cased = sim.one_of([word, word.upper_ascii(), word[..1].upper_ascii() + word[1..]])
+    sim.one_of(["%", "%", "%.", "“%”", "*%*"]).replace("%", cased)
+  })
+
+  typed.join(sim.one_of([" ", "  ", "-", "/"]))
+}
+
+fn names(part: [Sense], sense: Sense) -> Bool {
+  part.find(sense) is some(at) and not part[..at].has(:denial)
+}
+
+// The words between two directions are part of the name, and set no voice.
+const part_breaks: List<Text> = [",", ", ", ") (", ")(", " (", ") AND THOUGHT CAPTION ("]
+
+type Part = List<Sense> where it.size <= 3
+
+test "a cue gets the highest voice that a part of its directions names" (parts: [Part; 3]) {
+  meant = if parts.any(part => names(part, :narration) or part == [:cap]) {
+    Voice.narration
+  } else if parts.any(part => names(part, :whisper)) {
+    :whisper
+  } else if parts.any(part => names(part, :thought)) {
+    :thought
+  } else {
+    :spoken
+  }
+
+  for parting in part_breaks {
+    directions = "({parts.map(part => written_part(part)).join(parting)}{sim.one_of([")", ""])}"
+    expect parse("ODO {directions}: Hi.").pages[0][0].lines[0].voice == meant
+    expect parse("CAPTION {directions}: Hi.").pages[0][0].lines[0].voice == :narration
+  }
+}
+
 // A scrap of a script. Each % becomes a word that appears nowhere else.
 table Scrap   | text: Str {
   word        | "%"
