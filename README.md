@@ -82,11 +82,23 @@ starts a speech, which runs to the next cue or heading, or to a blank line after
 - A number at the start is a line number only if a space, a full stop or a closing parenthesis
   follows it. So `1ST COP` and `007` are names, but `2 COPS` is line 2, by COPS. A name that starts
   with a digit can't have only small letters, which leaves `5pm: the kitchen` as prose.
-- A direction for a whisper, a thought or a caption sets the voice. Others, such as "(off)", are
-  dropped, and one that's left open runs to the colon. Words after it stay in the name, as in
-  `ANN (off) AND BO`, though the rule of three words only looks at those before it.
+- A direction, such as "(off)", may set the voice, and is then dropped. One that's left open runs to
+  the colon. Words after it stay in the name, as in `ANN (off) AND BO`, though the rule of three
+  words only looks at those before it.
 - A colon between two digits is a time, and makes no cue.
 - So `Man in the hat: Go.` is taken for prose, and `THE FIRST RULE IS: RUN.` for a cue.
+
+**The voice is a guess** from the cue's directions, which are parted at commas and parentheses. A
+part names a voice if it has one of these whole words, in any case, with no "no", "not" or "without"
+earlier in that part. A word is a run of letters and digits.
+
+1. Narration: caption, captions or narration, or cap if that's the part's only word.
+2. Whisper: whisper, whispers, whispered or whispering.
+3. Thought: thought, thoughts, think, thinks or thinking.
+
+If several are named, the highest in this list wins. The names CAP, CAPTION, NARRATOR and NARRATION
+are always narration. The rule only knows those words, so "(lost in thought)" makes a thought, and
+"(never whispering)" a whisper, while "(hushed)" and "(not loud but whispered)" are plain speech.
 
 ## How a revision is taken in
 

@@ -6,6 +6,7 @@ import ./edits
 import ./headings { Folio, Heading }
 import ./layouts
 import ./speeches { Speech, Voice }
+import ./words
 
 const longest_name = 3
 const longest_name_in_capitals = 8
@@ -135,17 +136,14 @@ fn append(edit text: Text, more: Str) {
 // Reads a line such as "2. ODO (whispering): She woke up."
 fn dialogue(line: Str) -> Line? {
   (cue, some(said)) = line.cut(':') else return none
-  (numbered_name, direction) = cue.cut('(')
+  (numbered_name, rest) = cue.cut('(')
   name = without_line_number(numbered_name)
   if name.is_empty() or is_time(cue, said) { return none }
+  (directions, rest_of_name) = take_directions(rest else "")
   var speaker: Text = name
-  append(edit speaker, after_direction(direction else ""))
+  append(edit speaker, rest_of_name)
   if not (is_short_name(name) or is_name_in_capitals(speaker)) { return none }
-  Line {
-    speaker,
-    voice: voice_for(unicode.lower(name), unicode.lower(direction else "")),
-    text: said.trim(),
-  }
+  Line { speaker, voice: voice_for(name, directions), text: said.trim() }
 }
 
 // Digits that run straight on, as in "1ST COP", belong to the name.
@@ -156,16 +154,24 @@ fn without_line_number(cue: Str) -> Str {
   unicode.trim(if gap.is_empty() { cue[closed.size..] } else { rest })
 }
 
-// The rest of a name such as "ANN (off) AND BO (off)", given what follows its first parenthesis.
-fn after_direction(direction: Str) -> Text {
-  var outside = "", depth = 1
-  for char in direction.chars {
+// Given what follows the first parenthesis of a cue such as "ANN (off) AND BO (off, sadly)", this
+// returns the parts of its directions, and the rest of its name.
+fn take_directions(rest: Str) -> (List<Text>, Text) {
+  var parts: List<Text> = [""], outside = "", depth = 1
+  for char in rest.chars {
     if char == '(' { depth += 1 }
     outside.push_char(if depth == 0 { char } else { ' ' })
+    if char is ',' | '(' | ')' {
+      parts.push("")
+    } else if depth > 0 {
+      parts[parts.size - 1].push_char(char)
+    }
+
     if char == ')' and depth > 0 { depth -= 1 }
   }
 
-  if outside.chars.list().any(unicode.is_word_char) { unicode.words(outside).join(" ") } else { "" }
+  has_name = outside.chars.list().any(unicode.is_word_char)
+  (parts, if has_name { unicode.words(outside).join(" ") } else { "" })
 }
 
 // A few words, none of them in lower case, so that a colon in a sentence doesn't start a speech.
@@ -196,13 +202,24 @@ fn is_time(before: Str, after: Str) -> Bool {
   before.bytes.last() is some('0'..='9') and after.bytes.first() is some('0'..='9')
 }
 
-fn voice_for(name: Str, direction: Str) -> Voice {
-  if name is "cap" | "caption" | "narrator" | "narration" or direction.starts_with("cap") {
-    return :narration
-  }
+fn voice_for(name: Str, directions: [Text]) -> Voice {
+  if unicode.lower(name) is "cap" | "caption" | "narrator" | "narration" { return :narration }
+  named = directions.flat_map(part => voices_in(part))
+  [Voice.narration, :whisper, :thought].first_where(voice => named.has(voice)) else :spoken
+}
 
-  if direction.contains("whisper") { return :whisper }
-  if direction.contains("thought") or direction.contains("think") { :thought } else { :spoken }
+fn voices_in(part: Str) -> List<Voice> {
+  said = words.bare_words(part)
+  if said is ["cap"] { return [:narration] }
+  denial = said.find_where(word => word is "no" | "not" | "without") else said.size
+  said[..denial].filter_map(word => voice_named(word))
+}
+
+table voice_named(word: Str) -> Voice? {
+  "caption" or "captions" or "narration" => :narration
+  "whisper" or "whispers" or "whispered" or "whispering" => :whisper
+  "thought" or "thoughts" or "think" or "thinks" or "thinking" => :thought
+  else                                   => none
 }
 
 pub fn Manuscript.line_count(self) -> Int {

@@ -420,3 +420,11 @@ pub fn spellings(text: Str) -> List<Text> { parse(text).map(word => word.text())
 
 // The words with no marks of emphasis.
 pub fn plain_text(words: [Word]) -> Text { words.map(word => word.text()).join(" ") }
+
+// A text's runs of letters and digits, in lower case, so "(V.O.) Caption!" has v, o and caption.
+pub fn bare_words(text: Str) -> List<Text> {
+  unicode
+    .split_where(text, char => not unicode.is_word_char(char))
+    .filter(run => not run.is_empty())
+    .map(run => unicode.lower(run))
+}
