@@ -3,6 +3,7 @@ import test_tabs { BrowserTab, css, open_tab }
 import ./driving { lettered, saved_comic, tab_with }
 import ./rules/comics { Comic }
 import ./rules/edits
+import ./rules/manuscript
 import ./rules/sample
 
 with test_tabs
@@ -181,4 +182,29 @@ test "a panel that had no cuts to offer still counts as asked when another's are
   tab.click("Ask the writer for cuts")
   make_cuts_and_ask_again(tab)
   expect tab.count(css(".markup")) == 1 and not_asked_yet(tab).is_empty()
+}
+
+// The note for a page of nine panels, whose first few are crowded by these lines and a question.
+fn open_note_for(lines: [Str]) -> BrowserTab {
+  question = "BO: Why would you tell me that now, after all these years?"
+  panels = lines.map(line => "PANEL 1\nANN: {line}\n{question}\n").join("")
+  tab = tab_with(manuscript.parse(panels + "PANEL 1\n".repeat(9 - lines.size)).to_comic())
+  tab.click("Ask the writer for cuts")
+  expect tab.count(css(".markup")) == lines.size
+  tab
+}
+
+test "no cut is suggested that would reverse or break what's said, though she can strike it" {
+  set_time_limit(120s)
+  tab = open_note_for([
+    "That thing in the harbor isn't just a rock, and you knew it.",
+    "That thing in the harbor isn’t completely safe, and you knew it.",
+    "Our king is just and merciful to all who kneel before him.",
+    "I thank you very much for the tea and the use of your boat.",
+    "I just want the f**k out of this sh*t harbor before the tide turns.",
+  ])
+  expect tab.texts(css(".markup [aria-pressed=true]")) == ["just"]
+  expect tab.texts(css(".markup:last-child [aria-pressed=true]")) == ["just"]
+  tab.click(css(".markup button", text: "very"))
+  expect tab.value("Note").contains("- ANN: cut “very”")
 }
