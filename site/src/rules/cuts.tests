@@ -19,6 +19,61 @@ test "a filler that does some work is spared, and a title ends no sentence" {
   expect trimmed(text, keyhole) == text
 }
 
+// A word beside a filler, and whether the filler has to stay when it follows or precedes that word.
+table Neighbor | text: Str  | keeps_next: Bool | keeps_previous: Bool {
+  a            | "a"        | true             | false
+  an           | "an"       | true             | false
+  the          | "the"      | true             | false
+  plain_not    | "not"      | true             | false
+  plain_never  | "never"    | true             | false
+  cannot       | "cannot"   | true             | false
+  isnt         | "isn't"    | true             | false
+  wont         | "won’t"    | true             | false
+  plain_and    | "and"      | false            | true
+  plain_or     | "or"       | false            | true
+  much         | "much"     | false            | true
+  knot         | "knot"     | false            | false
+  whenever     | "whenever" | false            | false
+  want         | "want"     | false            | false
+  anns         | "Ann's"    | false            | false
+  order        | "order"    | false            | false
+  sand         | "sand"     | false            | false
+}
+
+// Ways to type the word before a filler, and the word after it.
+const leads: List<Text> = ["%", "*%*", "“%", "'%", "(%", "…%", "well—%"]
+const follows: List<Text> = ["%", "*%*", "%.", "%,", "%?!", "%.”", "%'", "%…", "%—well"]
+
+fn typings(word: Str, forms: [Text]) -> List<Text> {
+  cases: List<Text> = [word, word.upper_ascii(), word[..1].upper_ascii() + word[1..]]
+  cases.flat_map(cased => forms.map(form => form.replace("%", cased)))
+}
+
+fn expect_suggested(text: Str, is_suggested: Bool) {
+  expect (text, not suggest(panel_of(text), keyhole).is_empty()) == (text, is_suggested)
+}
+
+test "a filler is suggested unless a word beside it needs it, however that word is typed" {
+  set_time_limit(60s)
+  filler = fillers[each(0..fillers.size)]
+  for neighbor in Neighbor.all {
+    for lead in typings(neighbor.text, leads) {
+      expect_suggested("{lead} {filler} so", not neighbor.keeps_next)
+    }
+
+    for follow in typings(neighbor.text, follows) {
+      expect_suggested("So {filler} {follow}", not neighbor.keeps_previous)
+    }
+  }
+
+  expect_suggested("So {filler}", true)
+}
+
+test "“isn't” keeps a filler across a pause, and “not” doesn't" {
+  expect trimmed("It isn't… just a rock.", keyhole) == "It isn't… just a rock."
+  expect trimmed("Ready or not, just come.", keyhole) == "Ready or not, come."
+}
+
 test "cutting stops as soon as the panel fits" {
   text =
     "I rowed for really very many hours. The sea was rough. My arms are tired and sore. Let me in."
