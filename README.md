@@ -146,6 +146,22 @@ The rest are new or removed. The guess has these limits:
 - A mark stays with its line, even if that's typed in or moved. A tab is marked while its page has a
   marked line, so a page that has only lost lines isn't.
 
+## Which fillers are suggested
+
+**That a word is only a filler is a guess,** so look over the note. The fillers are absolutely,
+actually, basically, certainly, completely, definitely, honestly, just, literally, quite, really,
+simply, totally and very, in lower case and with no marks. None is suggested in these places, though
+she can still strike it:
+
+- At the start of a sentence.
+- Straight after "a", "an", "the" or "not", with no mark between.
+- Straight after "never", "cannot" or a word that ends in "n't", with either apostrophe.
+- Straight before "and", "or" or "much".
+
+Otherwise the case of those neighbors and the marks round them make no difference. Only the word on
+each side is looked at. So "isn't it just a rock" and "our just king" still lose their "just", while
+"it's very much alive" keeps a "very" that could go.
+
 ## The rules that it keeps
 
 The proofs are about the code in site/src/rules, and cover calls that return. The two that say "of
@@ -309,8 +325,8 @@ balloon that hides a face in the next panel is flagged only as overflow.
 **Suggested cuts never take an emphasized word.**
 
 - Proved: no word that's suggested has a bold letter.
-- Only tested: that any are suggested, that they're enough, and that they spare questions and last
-  sentences.
+- Only tested: that any are suggested, that they're enough, and that they spare questions, last
+  sentences and the fillers that a neighbor needs.
 
 **Every word of a pasted script lands exactly once,** in the title, a description, a speaker's name
 or a speech. Only the headings' keywords and numbers, line numbers and directions may go, and a cue

@@ -12,9 +12,6 @@ const fillers: List<Text> = [
   "just", "literally", "quite", "really", "simply", "totally", "very",
 ]
 
-// After one of these a filler does some work, as in "the very end" or "not just yet".
-const filler_keepers: List<Text> = ["a", "an", "the", "not"]
-
 // Marks the line in which she spared a panel's last cut, so that it isn't suggested again.
 const no_word = -1
 
@@ -108,7 +105,7 @@ fn proposals(speech: Speech) -> List<Proposal> {
       every cut in proposal.cuts { is_plain_word_of(speech, cut) }
     }
 
-    if at > start and is_filler(word, said[at - 1]) {
+    if at > start and is_filler(word, said[at - 1], said.get(at + 1)) {
       found.push(Proposal { loss: :filler, cuts: [Cut { speech: speech.id, word: at }] })
     }
 
@@ -141,10 +138,28 @@ fn parts_sentences(said: [Word], at: Int) -> Bool {
   word.ends_sentence() and not trails_off and not (uses_capitals and unicode.is_lower(next))
 }
 
-fn is_filler(word: Word, previous: Word) -> Bool {
+fn is_filler(word: Word, previous: Word, next: read Word?) -> Bool {
   fillers.has(word.text())
     and not word.has_emphasis()
-    and not filler_keepers.has(unicode.lower(previous.text()))
+    and not keeps_filler_after(previous)
+    and not (next is some(following) and keeps_filler_before(following))
+}
+
+// After such a word a filler does some work, as in "the very end" or "isn't just a rock".
+fn keeps_filler_after(word: Word) -> Bool {
+  match words.bare_words(word.text()) {
+    [.., "never" | "cannot"] => true
+    [.., stem, "t"] => stem.ends_with("n")
+    // These have to run straight on, unlike the "not" of "ready or not, just come".
+    [.., "a" | "an" | "the" | "not"] =>
+      word.letters.last() is some(last) and unicode.is_letter(last.char)
+    else => false
+  }
+}
+
+// So it does before such a word, as in "just and merciful" or "thank you very much".
+fn keeps_filler_before(word: Word) -> Bool {
+  words.bare_words(word.text()) is ["and" | "or" | "much", ..]
 }
 
 // Fixes a panel's cuts, while the letterer waits for the writer's answer. If there are none,
