@@ -208,3 +208,13 @@ test "no cut is suggested that would reverse or break what's said, though she ca
   tab.click(css(".markup button", text: "very"))
   expect tab.value("Note").contains("- ANN: cut “very”")
 }
+
+test "the note quotes a bleep as it's lettered" {
+  tab = open_note_for(["I just want the f**k out of this sh*t harbor before the tide turns."])
+  tab.click("Copy note")
+  shown = tab.value("Note")
+  expect shown.contains(
+    "It would read: “I want the f**k out of this sh*t harbor before the tide turns.”"
+  )
+  expect not shown.contains(`\`) and tab.copied() == shown
+}
