@@ -130,3 +130,35 @@ test "whatever is done meanwhile, the cuts take just the words that were asked f
     }
   }
 }
+
+// A word as it may be typed in the script, and as the writer should read it.
+table Quoted | typed: Str   | meant: Str {
+  plain      | "sea"        | "sea"
+  bleep      | "f**k"       | "f**k"
+  escaped    | `sh\*t`      | "sh*t"
+  curse      | "#@*%!"      | "#@*%!"
+  all_stars  | "****"       | "****"
+  lone_star  | `\*`         | "*"
+  backslash  | `up\down`    | `up\down`
+  both       | `\\\*\\`     | `\*\`
+  bold       | "*no* sir"   | "*no* sir"
+  half_bold  | "un*real*"   | "un*real*"
+  bold_bleep | `*d\*mn* it` | "*d*mn* it"
+}
+
+test "the note quotes what's cut and what's left as it's lettered, with stars for emphasis" (
+  lost: [Quoted; 3],
+  kept: [Quoted; 3],
+) {
+  (opening, ending) =
+    (lost.map(word => word.typed).join(" "), kept.map(word => word.typed).join(" "))
+  request = Request {
+    ..request_at(sample.story(), tilt),
+    panel: Panel { id: 1, speeches: [Speech(2, "Odo", "{opening} {ending}")] },
+    struck: Set.of(List.filled_by(words.parse(opening).size, word => Cut { speech: 2, word })),
+  }
+
+  lines = paragraph(request).lines()
+  expect lines[1] == "- ODO: cut “{lost.map(word => word.meant).join(" ")}”"
+  expect lines[2] == "  It would read: “{kept.map(word => word.meant).join(" ")}”"
+}
