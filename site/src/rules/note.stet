@@ -109,7 +109,7 @@ fn paragraph(request: Request) -> Text {
     "{request.heading()} ({count_of(scene.word_count())}, {crowding.percent(scene)}% of the panel)",
   ]
   for speech in request.panel.speeches {
-    phrases = struck_phrases(speech, request.struck).map(phrase => "“{words.write(phrase)}”")
+    phrases = struck_phrases(speech, request.struck).map(phrase => "“{words.quote(phrase)}”")
     if phrases.is_empty() { continue }
     kept = cuts.remaining(speech, request.struck)
     lines.push("- {comics.display_name(speech.speaker)}: cut {phrases.join(" and ")}")
@@ -117,7 +117,7 @@ fn paragraph(request: Request) -> Text {
       if kept.is_empty() {
         "  That’s the whole line."
       } else {
-        "  It would read: “{words.write(kept)}”"
+        "  It would read: “{words.quote(kept)}”"
       }
     )
   }

@@ -294,6 +294,17 @@ pub fn write(words: [Word]) -> Text {
   text_of(with_markup(words))
 }
 
+// The words for a person to read, with stars for emphasis, and with no escapes.
+pub fn quote(words: [Word]) -> Text {
+  var text = "", is_escape = false
+  for char in with_markup(words) {
+    is_escape = char == '\\' and not is_escape
+    if not is_escape { text.push_char(char) }
+  }
+
+  text
+}
+
 fn text_of(chars: [Char]) -> Text {
   claim utf8_chars(result) == chars.map(char => Int(char))
 
