@@ -37,3 +37,33 @@ test "a bar leads to its panel" {
   tab.click(css("#bars-1 .panel-bar:nth-child(4)"))
   expect tab.name_of(css(".grip.selected")) == "GANNET: Odo? It's gone all dark, Odo."
 }
+
+test "a panel that isn't asked yet has as long a bar in the note as one that is" {
+  set_time_limit(120s)
+  tab = open_tab("/")
+  for button in [
+    "Ask the writer for cuts",
+    "Copy note",
+    "Close",
+    "Options for panel 4",
+    "Duplicate panel",
+  ] {
+    tab.click(button)
+  }
+
+  is_phone = each(false, true)
+  if is_phone {
+    tab.resize(390, 800)
+    tab.click("Crowding")
+  }
+
+  tab.click("Ask the writer for cuts")
+  wait(1s)
+  expect tab.texts(css(".markup .percent"))[..2] == ["34%", "34%"]
+  expect tab.texts(css(".markup:has(.badge) h3")).map(text => text.lower_ascii())
+    == ["page 1, panel 5"]
+  (bars, marks) =
+    (tab.bounding_boxes(css(".markup .bar")), tab.bounding_boxes(css(".markup .limit")))
+  expect bars[0].width == bars[1].width
+  expect marks.map(mark => mark.x) == [marks[0].x; 3]
+}
