@@ -1,5 +1,7 @@
 import test_tabs { BrowserTab, css, open_tab, wait }
-import ./driving { answer, number_of, question }
+import ./driving { answer, number_of, question, tab_with }
+import ./rules/comics { Comic, Page, Panel }
+import ./rules/speeches { Speech }
 
 with test_tabs
 
@@ -66,4 +68,47 @@ test "a panel that isn't asked yet has as long a bar in the note as one that is"
     (tab.bounding_boxes(css(".markup .bar")), tab.bounding_boxes(css(".markup .limit")))
   expect bars[0].width == bars[1].width
   expect marks.map(mark => mark.x) == [marks[0].x; 3]
+}
+
+// Pages of nine panels, the first of which has this many lines. Every other page has been asked
+// about.
+fn comic_with(line_counts: [Int]) -> Comic {
+  said = "Why would you tell me that now, after all these years?"
+  var pages = List<Page>()
+  for at, count in line_counts {
+    id = 1000 * at
+    var panels = List.filled_by(9, turn => Panel { id: id + 1 + turn })
+    panels[0].speeches = List.filled_by(count, turn => Speech {
+      ..Speech(id + 10 + turn, "Bo", said),
+      struck: if at % 2 == 0 { [] } else { none },
+    })
+
+    pages.push(Page { id, panels })
+  }
+
+  Comic { title: "", pages }
+}
+
+test "all of the note's bars share one scale, whatever stands beside them" {
+  set_time_limit(180s)
+  width = each(1280, 700, 390, 320)
+  tab = tab_with(comic_with([2, 2, 6, 60, 0, 0, 0, 0, 0, 2, 2]))
+  tab.resize(width, 800)
+  if width < 940 { tab.click("Crowding") }
+  tab.click("Ask the writer for cuts")
+  wait(1s)
+  labels = tab.texts(css(".markup .percent"))
+  expect labels.map(label => label.size) == [3, 3, 4, 5, 3, 3]
+    and tab.count(css(".markup .badge")) == 3
+  (bars, marks) =
+    (tab.bounding_boxes(css(".markup .bar")), tab.bounding_boxes(css(".markup .limit")))
+  pixels_a_percent = (marks[0].x - bars[0].x) / 35.0
+  expect pixels_a_percent > 2.0 and not tab.overflows_horizontally(css(".sides > div"))
+  for at, label in labels {
+    expect (bars[at].x, marks[at].x) == (bars[0].x, marks[0].x)
+
+    // A bar of over 50% is drawn broken there.
+    percent = label.replace("%", "").to_int() else panic("it's a number")
+    expect (bars[at].width / pixels_a_percent).round() == F64(min(percent, 50))
+  }
 }
