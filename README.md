@@ -38,7 +38,7 @@ The page opens with a short story that has six snags to mend.
   make the cuts once the writer agrees. Only *fixed* cuts are made, and other panels say "Not asked
   yet". Copying the note fixes all that it shows, as one step to undo, even if the browser won't
   copy. Striking or sparing a word fixes its panel's. The note quotes a lettered star or backslash
-  as it is, and puts stars round emphasis.
+  as it is, and puts stars round emphasis. The dialog's bars all share one scale.
 - **File** brings in a script that's typed as `PAGE 1`, `PANEL 1` and `NAME: words`. It also
   prints a proof, and downloads a copy of the comic. That's named by the title's first 50 characters
   (code points), or "Untitled" if those are blank or only dots.

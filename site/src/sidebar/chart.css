@@ -16,4 +16,6 @@ h3 { margin: 0; color: inherit; font: 12px/16px var(--font-sans) }
 .bar { height: 10px; background: var(--bar, #bdbab3); transition: width 150ms }
 .bar.broken { mask: linear-gradient(110deg, black 90%, transparent 90% 93%, black 93%) }
 .limit { position: absolute; top: 0; bottom: 0; border-left: 1px solid var(--ink) }
-.percent { min-width: 36px; text-align: end }
+
+/* A long figure mustn't shorten its track, so it spills to the left. */
+.percent { display: flex; flex: none; justify-content: end; width: 3.5em }

@@ -4,8 +4,8 @@
 .sides { display: grid; grid-template-columns: repeat(auto-fit, minmax(280px, 1fr)); gap: 0 28px; margin-top: 14px }
 .sides > * { max-height: calc(100dvh - 220px); overflow-y: auto }
 
-.markup { padding: 8px 0 14px; border-top: 1px solid var(--ink) }
-.markup header { display: flex; align-items: center; gap: 20px; font-size: 12px; --bar: var(--pencil) }
+.markup { padding: 8px 0 14px; border-top: 1px solid var(--ink); font-size: 12px; --bar: var(--pencil) }
+.markup header { display: flex; align-items: center; justify-content: space-between; gap: 20px; margin-bottom: 6px }
 .markup .kicker { margin: 0 }
 .markup .badge { flex: none; margin-block: -4px; font-size: 11px }
 .markup p { display: flex; flex-wrap: wrap; align-items: baseline; margin: 8px 0 0; font: 17px/1.5 var(--font-heading) }

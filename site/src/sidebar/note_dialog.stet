@@ -91,9 +91,10 @@ view Markup(request: Request) {
   <section class="markup">
     <header>
       <h3 class="kicker">{request.heading()}</h3>
-      <Bar percent={request.percent_after()}/>
       if not request.is_fixed() { <span class="badge">"Not asked yet"</span> }
     </header>
+    // This has a row to itself, so that every panel's is the same width.
+    <Bar percent={request.percent_after()}/>
     for speech in request.panel.speeches {
       <p>
         <span class="speaker">{comics.display_name(speech.speaker)}</span>
