@@ -1,6 +1,7 @@
-import json
 import test_tabs { BrowserTab, css, open_tab }
-import ./driving { lettered, saved_comic, tab_with }
+import ./driving {
+  copy_note, lettered, not_asked_yet, save_in_another_tab, saved_comic, tab_with, toggle_cuts,
+}
 import ./rules/comics { Comic }
 import ./rules/edits
 import ./rules/manuscript
@@ -15,11 +16,6 @@ fn open_note() -> BrowserTab {
 }
 
 fn texts_in(comic: Comic) -> List<Text> { comic.ids().filter_map(id => comic.speech(id)?.text) }
-
-fn not_asked_yet(tab: BrowserTab) -> List<Text> {
-  expect tab.texts(css(".markup .badge")).all(text => text == "Not asked yet")
-  tab.texts(css(".markup header:has(.badge) h3")).map(text => text.lower_ascii())
-}
 
 test "the note names each cut, and copying it leaves the script alone" {
   tab = open_note()
@@ -50,7 +46,7 @@ test "the note names each cut, and copying it leaves the script alone" {
 
 test "striking and sparing words changes the note" {
   tab = open_note()
-  for word in ["just", "really", "very", "single"] { tab.click(css(".markup button", text: word)) }
+  toggle_cuts(tab, ["just", "really", "very", "single"])
   expect tab.value("Note").contains("- ODO: cut “single” and “It is quite")
   expect tab.value("Note").ends_with("(33 words, 39% of the panel)\nCould you lose about 4 words?")
   expect tab.texts(css(".markup .over .percent")) == ["39%"]
@@ -86,14 +82,14 @@ test "nor are they made or marked over a change that this tab hasn't yet heard o
   var theirs = sample.story()
   edits.rewrite(edit theirs, 142, "Once.")
   theirs.pages.truncate(each(3, 1))
-  tab.store(:local, "comic", json.encode(theirs), is_heard: false)
+  save_in_another_tab(tab, theirs, is_heard: false)
   tab.click(button)
   expect lettered(tab, 142) == "ONCE."
 }
 
 test "her own cuts wait for the writer's answer, unless the line is rewritten" {
   tab = open_note()
-  tab.click(css(".markup button", text: "single"))
+  toggle_cuts(tab, ["single"])
   asked = tab.value("Note")
   tab.reload()
   tab.click("Ask the writer for cuts")
@@ -105,9 +101,8 @@ test "her own cuts wait for the writer's answer, unless the line is rewritten" {
 }
 
 test "the cuts that are made are those in the note that was copied" {
-  tab = open_note()
-  tab.click("Copy note")
-  tab.click("Close")
+  tab = open_tab("/")
+  copy_note(tab)
   tab.click("Page 2")
   tab.paste("Words of line 2 of panel 3", " Hold on tight.")
   tab.reload()
@@ -139,7 +134,7 @@ test "only the panels that have been asked about are cut" {
 test "a tab that has missed a change copies no note, since it can't fix its cuts" {
   tab = open_note()
   theirs = Comic { ..sample.story(), title: "Theirs" }
-  tab.store(:local, "comic", json.encode(theirs), is_heard: false)
+  save_in_another_tab(tab, theirs, is_heard: false)
   tab.click("Copy note")
   expect tab.copied() is none and saved_comic(tab) == theirs
   tab.click("Copy note")
@@ -205,7 +200,7 @@ test "no cut is suggested that would reverse or break what's said, though she ca
   ])
   expect tab.texts(css(".markup [aria-pressed=true]")) == ["just"]
   expect tab.texts(css(".markup:last-child [aria-pressed=true]")) == ["just"]
-  tab.click(css(".markup button", text: "very"))
+  toggle_cuts(tab, ["very"])
   expect tab.value("Note").contains("- ANN: cut “very”")
 }
 

@@ -1,5 +1,5 @@
 import test_tabs { BrowserTab, css, open_tab, wait }
-import ./driving { answer, number_of, question, tab_with }
+import ./driving { answer, copy_note, duplicate, not_asked_yet, number_of, question, tab_with }
 import ./rules/comics { Comic, Page, Panel }
 import ./rules/speeches { Speech }
 
@@ -43,16 +43,8 @@ test "a bar leads to its panel" {
 test "a panel that isn't asked yet has as long a bar in the note as one that is" {
   set_time_limit(120s)
   tab = open_tab("/")
-  for button in [
-    "Ask the writer for cuts",
-    "Copy note",
-    "Close",
-    "Options for panel 4",
-    "Duplicate panel",
-  ] {
-    tab.click(button)
-  }
-
+  copy_note(tab)
+  duplicate(tab, 4)
   is_phone = each(false, true)
   if is_phone {
     tab.resize(390, 800)
@@ -62,8 +54,7 @@ test "a panel that isn't asked yet has as long a bar in the note as one that is"
   tab.click("Ask the writer for cuts")
   wait(1s)
   expect tab.texts(css(".markup .percent"))[..2] == ["34%", "34%"]
-  expect tab.texts(css(".markup:has(.badge) h3")).map(text => text.lower_ascii())
-    == ["page 1, panel 5"]
+  expect not_asked_yet(tab) == ["page 1, panel 5"]
   (bars, marks) =
     (tab.bounding_boxes(css(".markup .bar")), tab.bounding_boxes(css(".markup .limit")))
   expect bars[0].width == bars[1].width

@@ -9,11 +9,77 @@ import ./rules/sample
 pub const question = "WREN: When did a ship last come by?"
 pub const answer = "ODO: Nineteen eighty-six. It was lost."
 
+// The fields of the dialogs that File opens.
+pub const script_field = "Script to letter"
+pub const file_field = "Open a text file or a downloaded copy"
+pub const revision_field = "Revised script"
+
 pub fn tab_with(comic: Comic) -> BrowserTab {
   tab = open_blank_tab()
   tab.store(:local, "comic", json.encode(comic))
   tab.visit("/")
   tab
+}
+
+// A change that isn't heard is one that the browser hasn't yet told this tab about.
+pub fn save_in_another_tab(tab: BrowserTab, comic: Comic, is_heard: Bool) {
+  tab.store(:local, "comic", json.encode(comic), is_heard: is_heard)
+}
+
+// Chooses a command from the File menu.
+pub fn choose(tab: BrowserTab, command: Str) {
+  tab.click("File")
+  tab.click(command)
+}
+
+pub fn open_import(tab: BrowserTab) { choose(tab, "Paste a script or open a file…") }
+
+pub fn paste_script(tab: BrowserTab, script: Str) {
+  open_import(tab)
+  tab.paste(script_field, script)
+}
+
+pub fn letter(tab: BrowserTab, script: Str) {
+  paste_script(tab, script)
+  tab.click("Letter it")
+}
+
+pub fn open_copy(tab: BrowserTab, contents: [u8]) {
+  tab.add_file("copy.json", "application/json", contents)
+  open_import(tab)
+  tab.type(file_field, "copy.json")
+}
+
+pub fn open_revision(tab: BrowserTab) { choose(tab, "Take in a revised script…") }
+
+// This stops at the preview.
+pub fn offer_revision(tab: BrowserTab, script: Str) {
+  open_revision(tab)
+  tab.paste(revision_field, script)
+}
+
+// Opens the note, fixes its cuts by copying it, and closes it.
+pub fn copy_note(tab: BrowserTab) {
+  tab.click("Ask the writer for cuts")
+  tab.click("Copy note")
+  tab.click("Close")
+}
+
+// Strikes each of these words in the open note, or spares it if it's struck.
+pub fn toggle_cuts(tab: BrowserTab, words: [Str]) {
+  for word in words { tab.click(css(".markup button", text: word)) }
+}
+
+// The panels of the open note that say "Not asked yet".
+pub fn not_asked_yet(tab: BrowserTab) -> List<Text> {
+  expect tab.texts(css(".markup .badge")).all(text => text == "Not asked yet")
+  tab.texts(css(".markup header:has(.badge) h3")).map(text => text.lower_ascii())
+}
+
+pub fn duplicate(tab: BrowserTab, number: Int) {
+  tab.click("Options for panel {number}")
+  tab.click("Duplicate panel")
+  expect tab.is_focused("What panel {number + 1} shows")
 }
 
 pub fn number_of(tab: BrowserTab, target: Str, attribute: Str) -> Int {

@@ -1,18 +1,13 @@
 import test_tabs { BrowserTab, css, open_blank_tab, open_tab, role, wait }
 import ./driving {
-  drag, expect_shown, is_at, lettered, marked_lines, marked_tabs, number_of, saved_comic,
+  choose, copy_note, drag, duplicate, expect_shown, is_at, lettered, marked_lines, marked_tabs,
+  not_asked_yet, number_of, offer_revision, saved_comic,
 }
 import ./rules/comics { Panel }
 import ./rules/drafts { sample_with }
 import ./rules/sample
 
 with test_tabs
-
-fn duplicate(tab: BrowserTab, number: Int) {
-  tab.click("Options for panel {number}")
-  tab.click("Duplicate panel")
-  expect tab.is_focused("What panel {number + 1} shows")
-}
 
 // A panel of the first page, as it's saved.
 fn saved_panel(tab: BrowserTab, number: Int) -> Panel {
@@ -135,8 +130,7 @@ test "no panel can be duplicated on a page that has nine" {
 
 test "a blank panel is duplicated by keyboard, and what's typed next describes only the copy" {
   tab = open_tab("/")
-  tab.click("File")
-  tab.click("Start a blank comic")
+  choose(tab, "Start a blank comic")
   tab.focus("Title")
   for _ in 0..3 { tab.press("tab") }
   expect tab.is_focused("Options for panel 1")
@@ -149,28 +143,22 @@ test "a blank panel is duplicated by keyboard, and what's typed next describes o
 
 test "a copy has its panel's revision marks, and they're cleared together" {
   tab = open_tab("/")
-  tab.click("File")
-  tab.click("Take in a revised script…")
-  tab.paste("Revised script", sample_with([("GANNET: Zzz…", "GANNET: Zzz… zzz…")]))
+  offer_revision(tab, sample_with([("GANNET: Zzz…", "GANNET: Zzz… zzz…")]))
   tab.click("Take it in")
   duplicate(tab, 3)
   [_, gannet] = saved_comic(tab).pages[2].panels[3].speeches else panic("it has two lines")
   expect marked_lines(tab) == [334, gannet.id] and gannet.text == "Zzz… zzz…"
-  tab.click("File")
-  tab.click("Clear revision marks")
+  choose(tab, "Clear revision marks")
   expect marked_lines(tab).is_empty() and marked_tabs(tab).is_empty()
 }
 
 test "the writer hasn't been asked about a copy" {
   set_time_limit(120s)
   tab = open_tab("/")
-  tab.click("Ask the writer for cuts")
-  tab.click("Copy note")
-  tab.click("Close")
+  copy_note(tab)
   duplicate(tab, 4)
   tab.click("Ask the writer for cuts")
-  expect tab.texts(css(".markup header:has(.badge) h3")).map(text => text.lower_ascii())
-    == ["page 1, panel 5"]
+  expect not_asked_yet(tab) == ["page 1, panel 5"]
 }
 
 fn is_in_sight(tab: BrowserTab, target: Str) -> Bool {

@@ -1,5 +1,6 @@
 // The proofs are about the words as they're measured. These look at what Chromium draws.
 import test_tabs { BoundingBox, css, open_tab, wait }
+import ./driving { letter }
 
 with test_tabs
 
@@ -57,13 +58,7 @@ test "a word in the device's font is drawn inside the oval, and apart from the n
 test "a callout with two long names is drawn on the paper, and off the words" {
   set_time_limit(120s)
   tab = open_tab("/")
-  tab.click("File")
-  tab.click("Paste a script or open a file…")
-  tab.paste(
-    "Script to letter",
-    "PANEL 1\n".repeat(9) + "MAN IN THE HAT: Go.\nVOICE ON THE RADIO: Run away now.",
-  )
-  tab.click("Letter it")
+  letter(tab, "PANEL 1\n".repeat(9) + "MAN IN THE HAT: Go.\nVOICE ON THE RADIO: Run away now.")
   for _ in 0..8 { tab.press_in("MAN IN THE HAT: Go.", "shift+down") }
   (label, paper) = (tab.bounding_box(css(".callout .detail")), tab.bounding_box(css("#paper")))
   expect label.x + label.width <= paper.x + paper.width

@@ -1,23 +1,18 @@
-import test_tabs { BrowserTab, css, open_tab, role }
-import ./driving { answer, center_of }
+import test_tabs { css, open_tab, role }
+import ./driving {
+  answer, center_of, choose, file_field, letter, open_import, paste_script, script_field,
+}
 
 with test_tabs
-
-const file_field = "Open a text file or a downloaded copy"
-
-fn choose(tab: BrowserTab, command: Str) {
-  tab.click("File")
-  tab.click(command)
-}
 
 test "a pasted script is lettered, and Undo brings back the comic before it" {
   tab = open_tab("/")
   tab.click("Page 3")
-  choose(tab, "Paste a script or open a file…")
+  open_import(tab)
   expect tab.is_disabled("Letter it")
-  tab.paste("Script to letter", "PAGE 1\nPANEL 1\nA: One?\nB: *Two*.\nPANEL 2\nA: Three.")
+  tab.paste(script_field, "PAGE 1\nPANEL 1\nA: One?\nB: *Two*.\nPANEL 2\nA: Three.")
   tab.press("escape")
-  choose(tab, "Paste a script or open a file…")
+  open_import(tab)
   expect tab.is_visible("Found 1 page, 2 panels and 3 lines of dialogue.")
   tab.click("Letter it")
   expect tab.texts(css("#sheet .word")) == ["ONE?", "TWO.", "THREE."]
@@ -36,7 +31,7 @@ test "a downloaded copy opens with everything in place" {
   expect tab.count(css("#sheet .word")) == 0
   saved = tab.downloads()[0]
   tab.add_file(saved.name, "application/json", saved.body)
-  choose(tab, "Paste a script or open a file…")
+  open_import(tab)
   tab.type(file_field, "The Night Light.json")
   expect center_of(tab, answer) == placed
 }
@@ -57,11 +52,11 @@ test "a damaged file is refused, and a text file is shown before it's lettered" 
     `{"title":"","pages":[{"id":1,"panels":[{"id":1}]}]}`,
   )
   tab.add_file("script.txt", "text/plain", "A: Hi.")
-  choose(tab, "Paste a script or open a file…")
+  open_import(tab)
   tab.type(file_field, "twins.json")
   expect tab.has_text(role(:alert), "That isn't")
   tab.type(file_field, "script.txt")
-  expect tab.value("Script to letter") == "A: Hi."
+  expect tab.value(script_field) == "A: Hi."
   tab.click("Cancel")
   expect tab.is_disabled("Undo")
 }
@@ -71,9 +66,7 @@ test "whichever panel is crowded, its flag names it on the proof and in the scri
   speech = "BO: {"It is a very long way up those stairs. ".repeat(12)}\n"
   panels = List.filled_by(4, at => "PANEL 9\n{if at + 1 == crowded { speech } else { "" }}")
   tab = open_tab("/")
-  choose(tab, "Paste a script or open a file…")
-  tab.paste("Script to letter", panels.join(""))
-  tab.click("Letter it")
+  letter(tab, panels.join(""))
   detail = "Balloons fill {tab.texts(css(".chart .over .percent"))[0]} of panel {crowded}"
   expect tab.texts(css(".callout .detail")).last() == detail
   expect tab.texts(css(".snag")).last() == "Crowded panel. {detail}."
@@ -81,21 +74,17 @@ test "whichever panel is crowded, its flag names it on the proof and in the scri
 
 test "a pasted spread, long name and joint heading reach the right balloons and pages" {
   tab = open_tab("/")
-  choose(tab, "Paste a script or open a file…")
-  tab.paste(
-    "Script to letter",
-    """
-      PAGE 1, PANEL 1—Wide shot.
-      1ST COP: Freeze!
-      MAN IN THE HAT: Go *away*.
-      PAGE 1, PANEL 2
-      ANN: Look.
-      PAGES 2–3
-      BO: The city.
-      PAGE 4
-      ANN: Home.
-      """,
-  )
+  paste_script(tab, """
+    PAGE 1, PANEL 1—Wide shot.
+    1ST COP: Freeze!
+    MAN IN THE HAT: Go *away*.
+    PAGE 1, PANEL 2
+    ANN: Look.
+    PAGES 2–3
+    BO: The city.
+    PAGE 4
+    ANN: Home.
+    """)
   expect tab.is_visible("Found 4 pages, 5 panels and 5 lines of dialogue.")
   tab.click("Letter it")
   expect tab.value("What panel 1 shows") == "Wide shot."
@@ -110,10 +99,10 @@ test "a pasted spread, long name and joint heading reach the right balloons and 
 test "Ctrl+Z in the dialog undoes the typing there, and nothing behind it" {
   tab = open_tab("/")
   tab.type("Title", "Mine")
-  choose(tab, "Paste a script or open a file…")
-  tab.type("Script to letter", "A")
+  open_import(tab)
+  tab.type(script_field, "A")
   for _ in 0..3 { tab.press("ctrl+z") }
-  expect tab.value("Script to letter") == ""
+  expect tab.value(script_field) == ""
   tab.click("Cancel")
   expect tab.value("Title") == "Mine"
 }
@@ -121,7 +110,7 @@ test "Ctrl+Z in the dialog undoes the typing there, and nothing behind it" {
 test "a file whose lines end as on an old Mac is read as it's shown" {
   tab = open_tab("/")
   tab.add_file("script.txt", "text/plain", "PAGE 1\rANN: Hi.\rPAGE 2\rBO: Yo.")
-  choose(tab, "Paste a script or open a file…")
+  open_import(tab)
   tab.type(file_field, "script.txt")
   expect tab.texts(css("dialog p[role=status]"))
     == ["Found 2 pages, 2 panels and 2 lines of dialogue."]

@@ -1,5 +1,5 @@
 import test_tabs { css, open_blank_tab }
-import ./driving { marked_lines, marked_tabs, saved_comic, tab_with }
+import ./driving { choose, marked_lines, marked_tabs, saved_comic, tab_with }
 import ./rules/comics { Comic }
 import ./rules/sample
 
@@ -15,8 +15,7 @@ fn marked_sample() -> Comic {
 test "revised lines and their pages' tabs are marked until the marks are cleared" {
   tab = tab_with(marked_sample())
   expect marked_lines(tab) == [124] and marked_tabs(tab) == ["Page 1", "Page 3"]
-  tab.click("File")
-  tab.click("Clear revision marks")
+  choose(tab, "Clear revision marks")
   expect marked_lines(tab).is_empty() and marked_tabs(tab).is_empty()
   expect saved_comic(tab) == sample.story()
   tab.click("File")

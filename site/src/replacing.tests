@@ -1,6 +1,9 @@
 import json
 import test_tabs { BrowserTab, css, open_tab }
-import ./driving { answer, saved_comic, tab_with }
+import ./driving {
+  answer, choose, letter, open_copy, open_import, save_in_another_tab, saved_comic, script_field,
+  tab_with,
+}
 import ./rules/comics { Comic }
 import ./rules/manuscript
 import ./rules/sample
@@ -21,22 +24,15 @@ fn brought_by(way: Way) -> Comic {
   }
 }
 
-fn open_copy(tab: BrowserTab, contents: [u8]) {
-  tab.add_file("copy.json", "application/json", contents)
-  tab.click("File")
-  tab.click("Paste a script or open a file…")
-  tab.type("Open a text file or a downloaded copy", "copy.json")
-}
-
 fn bring(tab: BrowserTab, way: Way) {
-  if way == :file { return open_copy(tab, json.encode(brought_by(way))) }
-  tab.click("File")
   match way {
-    :blank => tab.click("Start a blank comic")
-    :sample => tab.click("Open the sample story")
-    else => {
-      tab.click("Paste a script or open a file…")
-      tab.type("Script to letter", script)
+    :blank => choose(tab, "Start a blank comic")
+    :sample => choose(tab, "Open the sample story")
+    :file => open_copy(tab, json.encode(brought_by(way)))
+    :script => {
+      // This goes a key at a time, where `letter` would paste.
+      open_import(tab)
+      tab.type(script_field, script)
       tab.click("Letter it")
     }
   }
@@ -70,7 +66,7 @@ test "she can cancel, or download a copy and open it again later" {
   bring(tab, :script)
   expect question(tab) == ["Replace “The Night Light”?"]
   if each(true, false) { tab.click("Cancel") } else { tab.press("escape") }
-  expect saved_comic(tab) == nudged and tab.value("Script to letter") == script
+  expect saved_comic(tab) == nudged and tab.value(script_field) == script
   tab.click("Letter it")
   tab.click("Download a copy")
   expect saved_comic(tab) == nudged
@@ -96,7 +92,7 @@ test "the question follows what another tab saves while it's open" {
   bring(tab, :blank)
   newer = Comic { ..sample.story(), title: "Newer" }
   is_heard = each(true, false)
-  tab.store(:local, "comic", json.encode(newer), is_heard: is_heard)
+  save_in_another_tab(tab, newer, is_heard: is_heard)
   if not is_heard { tab.click("Replace") }
   expect saved_comic(tab) == newer and question(tab) == ["Replace “Newer”?"]
   tab.click("Replace")
@@ -110,29 +106,23 @@ test "the question leaves the focus on the File menu, and a lettered script is c
   expect tab.is_focused("Cancel") and not tab.overflows_horizontally(css("dialog"))
   tab.click("Replace")
   expect tab.is_focused("File")
-  tab.click("File")
-  tab.click("Paste a script or open a file…")
-  expect tab.value("Script to letter") == ""
+  open_import(tab)
+  expect tab.value(script_field) == ""
 }
 
 // A page test is given a file whatever its name is, so test/browser_downloads.py saves real ones.
 test "a copy is named by the title's first 50 characters, and has the whole title inside" {
   set_time_limit(120s)
-  (letter, count) = each(("A", 245), ("灯", 100))
-  title = letter.repeat(count)
+  (sign, count) = each(("A", 245), ("灯", 100))
+  title = sign.repeat(count)
   tab = open_tab("/")
-  tab.click("File")
-  tab.click("Download a copy")
-  tab.click("File")
-  tab.click("Paste a script or open a file…")
-  tab.paste("Script to letter", "{title}\nPAGE 1\nPANEL 1\nANN: Hi.")
-  tab.click("Letter it")
+  choose(tab, "Download a copy")
+  letter(tab, "{title}\nPAGE 1\nPANEL 1\nANN: Hi.")
   hers = saved_comic(tab)
-  tab.click("File")
-  tab.click("Download a copy")
+  choose(tab, "Download a copy")
   bring(tab, :blank)
   tab.click("Download a copy")
-  name = "{letter.repeat(50)}.json"
+  name = "{sign.repeat(50)}.json"
   expect tab.downloads().map(file => file.name) == ["The Night Light.json", name, name]
   tab.click("Replace")
   tab.reload()

@@ -1,6 +1,9 @@
 import json
 import test_tabs { BrowserTab, css, open_tab, role }
-import ./driving { answer, expect_shown, marked_lines, marked_tabs, saved_comic, snags, tab_with }
+import ./driving {
+  answer, choose, copy_note, expect_shown, letter, marked_lines, marked_tabs, offer_revision,
+  open_revision, revision_field, save_in_another_tab, saved_comic, snags, tab_with,
+}
 import ./rules/comics { Comic }
 import ./rules/drafts { kitchen, sample_with, script_of }
 import ./rules/flags
@@ -10,18 +13,6 @@ import ./rules/sample
 import ./rules/speeches { Voice }
 
 with test_tabs
-
-const field = "Revised script"
-
-fn open_dialog(tab: BrowserTab) {
-  tab.click("File")
-  tab.click("Take in a revised script…")
-}
-
-fn offer(tab: BrowserTab, script: Str) {
-  open_dialog(tab)
-  tab.paste(field, script)
-}
 
 fn summary(tab: BrowserTab) -> List<Text> { tab.texts(css(".summary p")) }
 
@@ -41,12 +32,6 @@ fn take_in(tab: BrowserTab) -> Comic {
   saved_comic(tab)
 }
 
-fn copy_note(tab: BrowserTab) {
-  tab.click("Ask the writer for cuts")
-  tab.click("Copy note")
-  tab.click("Close")
-}
-
 fn balloon_spots(comic: Comic) -> List<Spot> {
   comic.speeches().flat_map(speech => speech.balloons.map(balloon => balloon.spot))
 }
@@ -63,7 +48,7 @@ test "a script that says what she has would change nothing" {
   copy_note(tab)
   staged = saved_comic(tab).speech(124) else panic("it's in the sample")
   expect staged.tail is not none and staged.balloons[0].is_hand_stacked
-  offer(tab, sample_with([("*lighthouse*", "**lighthouse**")]))
+  offer_revision(tab, sample_with([("*lighthouse*", "**lighthouse**")]))
   expect summary(tab) == [
     "0 lines changed, 0 new, 0 removed",
     "Nothing would change, since the script says what you already have.",
@@ -80,7 +65,7 @@ test "reworded lines keep their balloons, and one Undo brings back the comic fro
   tab = open_tab("/")
   copy_note(tab)
   before = saved_comic(tab)
-  offer(tab, sample_with(cut_script))
+  offer_revision(tab, sample_with(cut_script))
   expect summary(tab) == ["2 lines changed, 0 new, 0 removed"]
   expect marked(tab)
     == (["third", "It is quite a lot of stairs, when you add them up."], ["very", "fourth"])
@@ -100,7 +85,7 @@ test "reworded lines keep their balloons, and one Undo brings back the comic fro
 test "a page comes and a panel goes, and the rest keep all that they had" {
   tab = open_tab("/")
   tab.click("Page 3")
-  offer(tab, sample_with([
+  offer_revision(tab, sample_with([
     (kitchen, ""),
     ("PAGE 1\n", "PAGE 1\nPANEL 1. Open sea.\nCAPTION: Tuesday.\nPAGE 2\n"),
   ]))
@@ -130,7 +115,7 @@ const answered = "ODO: Nineteen eighty-six. It was *lost*.\n"
 
 test "swapped lines stay put, and a new line finds room" {
   tab = open_tab("/")
-  offer(tab, sample_with([
+  offer_revision(tab, sample_with([
     (asked + answered, answered + asked),
     ("I said no *ships*. Tea?", "Biscuit?\nWREN: Please."),
   ]))
@@ -156,7 +141,7 @@ test "a new voice keeps an aimed tail, and a new speaker loses it" {
   for name in ["WREN", "ODO"] { tab.press_in("Tail of {name} in panel 5", "left") }
   before = saved_comic(tab)
   expect before.speech(153)?.tail is not none and before.speech(154)?.tail is not none
-  offer(tab, sample_with(recast))
+  offer_revision(tab, sample_with(recast))
   expect summary(tab) == ["2 lines changed, 0 new, 0 removed"]
   expect listed(tab)[..7] == [
     "Page 1",
@@ -181,13 +166,15 @@ test "an unticked line stays as she has it, and isn't marked" {
   tab = open_tab("/")
   tab.type("Words of line 1 of panel 3", "So nobody *needs* the light.")
   (before, script) = (saved_comic(tab), sample_with([("Zzz…", "Zzz… zzz…")]))
-  offer(tab, script)
+  offer_revision(tab, script)
   expect summary(tab) == ["2 lines changed, 0 new, 0 removed"]
   expect marked(tab) == (["needs"], ["needs", "zzz…"])
     and tab.texts(css("dialog del strong")) == ["needs"]
   if each(true, false) { tab.click("Cancel") } else { tab.press("escape") }
-  open_dialog(tab)
-  expect tab.value(field) == script and saved_comic(tab) == before and tab.is_checked(wrens_box)
+  open_revision(tab)
+  expect tab.value(revision_field) == script
+    and saved_comic(tab) == before
+    and tab.is_checked(wrens_box)
   tab.click(wrens_box)
   expect summary(tab) == ["1 line changed, 0 new, 0 removed"]
   after = take_in(tab)
@@ -196,8 +183,7 @@ test "an unticked line stays as she has it, and isn't marked" {
   tab.reload()
   expect tab.texts(css("#sheet tspan.bold")).has("NEEDS")
   expect marked_lines(tab).is_empty() and marked_tabs(tab) == ["Page 3"]
-  tab.click("File")
-  tab.click("Clear revision marks")
+  choose(tab, "Clear revision marks")
   var cleared = copy after
   cleared.pages[2].panels[2].speeches[1].is_revised = false
   expect saved_comic(tab) == cleared
@@ -207,7 +193,7 @@ test "an unticked line stays as she has it, and isn't marked" {
 
 test "the figures follow the ticks, and with none left there's nothing to take in" {
   tab = open_tab("/")
-  offer(tab, sample_with([cut_script[1]]))
+  offer_revision(tab, sample_with([cut_script[1]]))
   for is_ticked in [false, true, false] {
     tab.click("Change line 1 of page 1, panel 4")
     expect listed(tab).has("Crowding goes from 39% to 31%.") == is_ticked
@@ -222,11 +208,11 @@ test "the figures follow the ticks, and with none left there's nothing to take i
 
 test "a line stays unticked until the script says something else for it" {
   tab = open_tab("/")
-  offer(tab, sample_with([("needs", "wants")]))
+  offer_revision(tab, sample_with([("needs", "wants")]))
   tab.click(wrens_box)
   for (words, is_ticked) in [("wants", false), ("likes", true)] {
-    tab.press_in(field, "ctrl+a")
-    tab.paste(field, sample_with([("needs", words), ("Tea?", "Gin?")]))
+    tab.press_in(revision_field, "ctrl+a")
+    tab.paste(revision_field, sample_with([("needs", words), ("Tea?", "Gin?")]))
     expect tab.is_checked(wrens_box) == is_ticked
   }
 }
@@ -238,7 +224,7 @@ test "a new title, a new description, a lost balloon and a new order are all lis
   theirs.pages[2].panels.swap(0, 1)
   theirs.pages.swap(1, 2)
   tab = open_tab("/")
-  offer(tab, script_of(theirs))
+  offer_revision(tab, script_of(theirs))
   expect listed(tab).filter(text => not text.starts_with("Crowding")) == [
     "Title", "The Night Last Light", "The pages are reordered.", "Page 2, moved from page 3",
     "Page 2 is reordered.", "Panel 1, moved from panel 2", "Panel 2, moved from panel 1",
@@ -254,9 +240,9 @@ test "a revision can be taken in by keyboard alone" {
   before = saved_comic(tab)
   tab.focus("File")
   for key in ["enter", "down", "enter"] { tab.press(key) }
-  expect tab.is_focused(field)
+  expect tab.is_focused(revision_field)
   page = script_of(Comic { title: "", pages: [sample.story().pages[0]] })
-  tab.paste(field, page.replace("needs", "wants").replace("Tea?", "Gin?"))
+  tab.paste(revision_field, page.replace("needs", "wants").replace("Tea?", "Gin?"))
   for key in ["tab", "tab", "right", "tab", "tab", "space"] { tab.press(key) }
   expect tab.is_checked("This page only")
     and tab.is_focused(wrens_box)
@@ -274,7 +260,7 @@ test "on a phone the preview fits, and the counts and the buttons stay in sight"
   (width, height) = each((360, 640), (800, 360))
   tab = open_tab("/")
   tab.resize(width, height)
-  offer(tab, sample_with([
+  offer_revision(tab, sample_with([
     (kitchen, ""),
     ("Zzz…", "Z".repeat(90)),
     cut_script[0],
@@ -295,7 +281,7 @@ test "on a phone the mark on the tab that's opened is in sight" {
   set_time_limit(120s)
   tab = open_tab("/")
   tab.resize(360, 640)
-  offer(tab, sample_with([("Zzz…", "Hm.")]))
+  offer_revision(tab, sample_with([("Zzz…", "Hm.")]))
   tab.tap("Take it in")
   mark = tab.bounding_box(css("[role=tab] [aria-label=Revised]"))
   strip = tab.bounding_box(css(".masthead [role=tablist]"))
@@ -311,7 +297,7 @@ fn second_page_script() -> Text {
 test "one page can be revised alone, but not with a script of several" {
   tab = open_tab("/")
   tab.click("Page 2")
-  offer(tab, second_page_script())
+  offer_revision(tab, second_page_script())
   expect tab.is_checked("Whole comic")
   expect summary(tab) == ["0 lines changed, 0 new, 15 removed", "14 faces would go."]
   expect tab.texts(css(".preview h3"))
@@ -323,8 +309,8 @@ test "one page can be revised alone, but not with a script of several" {
   expected.remove_speech(215)
   expect take_in(tab) == expected and tab.has_text(css("#headline"), "Page 2")
 
-  offer(tab, sample_with([]))
-  expect tab.value(field) == sample_with([]) and tab.is_enabled("Take it in")
+  offer_revision(tab, sample_with([]))
+  expect tab.value(revision_field) == sample_with([]) and tab.is_enabled("Take it in")
   tab.click("This page only")
   expect summary(tab) == ["This script has 3 pages. Paste just one, or choose “Whole comic”."]
   expect tab.is_disabled("Take it in")
@@ -332,16 +318,10 @@ test "one page can be revised alone, but not with a script of several" {
 
 test "identical lines are paired first, and a rewritten panel by its position" {
   tab = open_tab("/")
-  tab.click("File")
-  tab.click("Paste a script or open a file…")
-  tab.paste(
-    "Script to letter",
-    "PAGE 1\nPANEL 1\nANN: No.\nBO: No.\nANN: No!\nPANEL 2. The road.\nBO: Keep walking.",
-  )
-  tab.click("Letter it")
+  letter(tab, "PAGE 1\nPANEL 1\nANN: No.\nBO: No.\nANN: No!\nPANEL 2. The road.\nBO: Keep walking.")
   tab.click("Add a face to panel 2")
   before = saved_comic(tab).pages[0].panels
-  offer(tab, "PAGE 1\nPANEL 1\nBO: No.\nANN: No!\nPANEL 2. A cliff.\nCY: Jump.")
+  offer_revision(tab, "PAGE 1\nPANEL 1\nBO: No.\nANN: No!\nPANEL 2. A cliff.\nCY: Jump.")
   expect summary(tab) == ["0 lines changed, 1 new, 2 removed"]
   after = take_in(tab).pages[0].panels
   expect after[0].speeches == before[0].speeches[1..]
@@ -355,7 +335,7 @@ test "a text file is previewed, and what isn't a script is refused" {
   tab.add_file("copy.txt", "text/plain", json.encode(sample.story()))
   tab.add_file("photo.txt", "text/plain", [0xff, 0xd8, 0xff])
   tab.add_file("draft.txt", "text/plain", sample_with([("Tea?", "Gin?")]).replace("\n", "\r\n"))
-  open_dialog(tab)
+  open_revision(tab)
   tab.type("Open a text file", each("copy.txt", "photo.txt"))
   expect tab.has_text(role(:alert), "That isn't a plain text script.")
   expect summary(tab) == ["There's no dialogue yet. Start each line with a name and a colon."]
@@ -367,11 +347,11 @@ test "a text file is previewed, and what isn't a script is refused" {
 
 test "nothing is taken in over another tab's change until the preview has shown it" {
   tab = tab_with(sample.story())
-  offer(tab, sample_with([("Tea?", "Gin?")]))
+  offer_revision(tab, sample_with([("Tea?", "Gin?")]))
   var theirs = sample.story()
   theirs.pages[2].panels[0].speeches[0].text = "It's lit!"
   is_heard = each(true, false)
-  tab.store(:local, "comic", json.encode(theirs), is_heard: is_heard)
+  save_in_another_tab(tab, theirs, is_heard: is_heard)
   if not is_heard { tab.click("Take it in") }
   expect saved_comic(tab) == theirs and summary(tab) == ["2 lines changed, 0 new, 0 removed"]
   expect take_in(tab).speeches().count(speech => speech.is_revised) == 2
@@ -379,7 +359,7 @@ test "nothing is taken in over another tab's change until the preview has shown 
 
 test "a direction that names no voice changes nothing" {
   tab = open_tab("/")
-  offer(tab, sample_with([("ODO: Nineteen", "ODO (thoughtfully): Nineteen")]))
+  offer_revision(tab, sample_with([("ODO: Nineteen", "ODO (thoughtfully): Nineteen")]))
   expect summary(tab) == [
     "0 lines changed, 0 new, 0 removed",
     "Nothing would change, since the script says what you already have.",

@@ -1,6 +1,5 @@
-import json
 import test_tabs { BrowserTab, open_blank_tab, open_tab, role }
-import ./driving { answer, center_of, question, saved_comic }
+import ./driving { answer, center_of, question, save_in_another_tab, saved_comic }
 import ./rules/sample
 import ./rules/structure
 
@@ -54,7 +53,7 @@ test "the comic outlasts a line that's added in a tab that has missed a change" 
   tab = open_tab("/")
   var theirs = sample.story()
   structure.add_page(edit theirs)
-  tab.store(:local, "comic", json.encode(theirs), is_heard: false)
+  save_in_another_tab(tab, theirs, is_heard: false)
   tab.click("Add a line to panel 1")
   tab.reload()
   expect tab.count(role(:tab)) == 4
@@ -64,7 +63,7 @@ test "a tab that has missed a change doesn't delete a page that it isn't showing
   tab = open_tab("/")
   var theirs = sample.story()
   theirs.pages.swap(0, 1)
-  tab.store(:local, "comic", json.encode(theirs), is_heard: false)
+  save_in_another_tab(tab, theirs, is_heard: false)
   tab.click("Options for this page")
   tab.click("Delete page")
   expect saved_comic(tab).pages.map(page => page.id).has(200)
@@ -108,7 +107,7 @@ test "a control only changes a comic that its tab has shown" {
   tab = open_tab("/")
   var theirs = sample.story()
   theirs.title = "Theirs"
-  tab.store(:local, "comic", json.encode(theirs), is_heard: false)
+  save_in_another_tab(tab, theirs, is_heard: false)
   operate(tab, control)
   expect saved_comic(tab) == theirs
   expect tab.value("Title") == "Theirs" and tab.screen().contains("Another tab had changed")

@@ -1,7 +1,6 @@
-import json
 import random
 import test_tabs { BrowserTab, css, open_tab, wait }
-import ./driving { expect_shown, saved_comic }
+import ./driving { expect_shown, save_in_another_tab, saved_comic }
 import ./rules/comics { Comic }
 import ./rules/edits
 import ./rules/sample
@@ -140,7 +139,7 @@ test "neither Undo nor Redo erases a change that this tab hasn't yet heard of" {
   for action in [Action.nudge, :nudge_face, :undo] { perform(tab, action) }
   var theirs = saved_comic(tab)
   edits.rewrite(edit theirs, 142, "Once.")
-  tab.store(:local, "comic", json.encode(theirs), is_heard: false)
+  save_in_another_tab(tab, theirs, is_heard: false)
   tab.click(button)
   expect saved_comic(tab).speech(142)?.text == "Once."
   expect_shown(tab, theirs)

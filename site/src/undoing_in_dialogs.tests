@@ -1,17 +1,8 @@
 // test/browser_undo.py tries every field behind every dialog, and the browser's menu too.
-import test_tabs { BrowserTab, css, open_tab }
-import ./driving { saved_comic }
+import test_tabs { css, open_tab }
+import ./driving { offer_revision, revision_field, saved_comic, toggle_cuts }
 
 with test_tabs
-
-fn toggle(tab: BrowserTab, words: [Str]) {
-  for word in words { tab.click(css(".markup button", text: word)) }
-}
-
-fn open_revision(tab: BrowserTab) {
-  tab.click("File")
-  tab.click("Take in a revised script…")
-}
 
 test "Ctrl+Z in the dialog for a revision leaves her fixed cuts" {
   set_time_limit(120s)
@@ -19,14 +10,13 @@ test "Ctrl+Z in the dialog for a revision leaves her fixed cuts" {
   tab.click("Page 2")
   tab.paste("Words of line 2 of panel 3", " Sorry.")
   tab.click("Ask the writer for cuts")
-  toggle(tab, ["strictly", "speaking,"])
+  toggle_cuts(tab, ["strictly", "speaking,"])
   tab.click("Copy note")
   tab.click("Close")
   asked = saved_comic(tab)
-  open_revision(tab)
-  tab.paste("Revised script", "x")
+  offer_revision(tab, "x")
   for _ in 0..2 { tab.press("ctrl+z") }
-  expect tab.value("Revised script") == "" and saved_comic(tab) == asked
+  expect tab.value(revision_field) == "" and saved_comic(tab) == asked
   tab.click("Cancel")
   tab.reload()
   tab.click("Ask the writer for cuts")
@@ -42,7 +32,7 @@ test "Ctrl+Z in the note spares no word, and undoes the last strike once the not
   tab = open_tab("/")
   tab.paste("Words of line 1 of panel 4", " Ever.")
   tab.click("Ask the writer for cuts")
-  toggle(tab, ["every", "single", "night"])
+  toggle_cuts(tab, ["every", "single", "night"])
 
   // Measuring moves the test to Chromium, since the simulated browser has no Undo of its own.
   expect tab.bounding_box(css("dialog")).width > 0.0

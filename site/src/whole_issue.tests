@@ -1,5 +1,5 @@
 import test_tabs { css, open_tab }
-import ./driving { carry, is_at, point_to, saved_comic }
+import ./driving { carry, is_at, letter, offer_revision, point_to, saved_comic }
 import ./rules/comics { Comic }
 
 const short_panel = """
@@ -16,10 +16,7 @@ test "a whole issue can be pasted, worked on and cut" with test_tabs {
   set_time_limit(120s)
   page = "PAGE 1\n{short_panel.repeat(5)}{long_line}PANEL 6\nGULL: Caw.\n"
   tab = open_tab("/")
-  tab.click("File")
-  tab.click("Paste a script or open a file…")
-  tab.paste("Script to letter", page.repeat(22))
-  tab.click("Letter it")
+  letter(tab, page.repeat(22))
   expect tab.count(css(".chart .bar")) == 132 and tab.count(css(".chart .over")) == 22
   tab.click(css("#bars-21 .panel-bar:last-child"))
   expect tab.bounding_box("Page 22").x < tab.bounding_box("Add a page").x
@@ -39,13 +36,7 @@ test "a whole issue can be pasted, worked on and cut" with test_tabs {
 test "a script that has no headings can be pasted, typed in and cut" with test_tabs {
   set_time_limit(240s)
   tab = open_tab("/")
-  tab.click("File")
-  tab.click("Paste a script or open a file…")
-  tab.paste(
-    "Script to letter",
-    "WREN: So nobody needs it. It is really a very long way up.\n".repeat(150),
-  )
-  tab.click("Letter it")
+  letter(tab, "WREN: So nobody needs it. It is really a very long way up.\n".repeat(150))
   tab.type("Words of line 1 of panel 1", "No.")
   tab.click("Ask the writer for cuts")
   expect tab.value("Note").contains("Page 1, panel 1 (1,789 words")
@@ -56,14 +47,9 @@ test "a whole issue can be revised" with test_tabs {
   set_time_limit(240s)
   pages = List.filled_by(22, at => "PAGE 1\n{short_panel.repeat(5)}PANEL 6\nGULL: Caw {at}.\n")
   tab = open_tab("/")
-  tab.click("File")
-  tab.click("Paste a script or open a file…")
-  tab.paste("Script to letter", pages.join(""))
-  tab.click("Letter it")
+  letter(tab, pages.join(""))
   before = saved_comic(tab)
-  tab.click("File")
-  tab.click("Take in a revised script…")
-  tab.paste("Revised script", pages[1..].join("").replace("some tea", "*gin*"))
+  offer_revision(tab, pages[1..].join("").replace("some tea", "*gin*"))
   tab.click("Change line 2 of page 21, panel 5")
   expect tab.texts(css(".counts")) == ["104 lines changed, 0 new, 11 removed"]
   expect tab.bounding_box("Take it in").y < 770.0
