@@ -7,10 +7,10 @@ import ./driving {
 import ./rules/comics { Comic }
 import ./rules/drafts { kitchen, sample_with, script_of }
 import ./rules/flags
-import ./rules/layouts { Spot }
 import ./rules/lettering
 import ./rules/sample
 import ./rules/speeches { Voice }
+import ./rules/staging { balloon_spots }
 
 with test_tabs
 
@@ -30,10 +30,6 @@ fn take_in(tab: BrowserTab) -> Comic {
   expect tab.count(css("dialog")) == 0
   expect_shown(tab, saved_comic(tab))
   saved_comic(tab)
-}
-
-fn balloon_spots(comic: Comic) -> List<Spot> {
-  comic.speeches().flat_map(speech => speech.balloons.map(balloon => balloon.spot))
 }
 
 fn faces_in(comic: Comic) -> List<comics.Face> {

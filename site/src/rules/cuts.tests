@@ -1,4 +1,4 @@
-import ./layouts { Spot }
+import ./staging { numbered_speech }
 
 // Nothing fits in this, so every cut is made.
 const keyhole = Rect { left: 0, top: 0, width: 20, height: 20 }
@@ -127,15 +127,8 @@ test "the deepest cuts spare all emphasis, each question mark and the last sente
   }
 }
 
-// A speech that's split after each of these words, whose balloons are numbered by their spots.
 fn split_panel(text: Str, splits: [Bool]) -> Panel {
-  var speech = Speech(2, "Odo", text)
-  for at in reverse 0..splits.size {
-    if splits[at] { speech.split(0, at + 1) }
-  }
-
-  for at in 0..speech.balloons.size { speech.balloons[at].spot = Spot { across: at, down: 0 } }
-  Panel { id: 1, speeches: [speech] }
+  Panel { id: 1, speeches: [numbered_speech(2, text, splits)] }
 }
 
 // Each word, with the number of its balloon.

@@ -5,6 +5,7 @@ import ./layouts { Spot }
 import ./lettering
 import ./sample
 import ./speeches { Voice }
+import ./staging { balloon_spots }
 
 const aim = Spot { across: 1000, down: 9000 }
 
@@ -125,10 +126,6 @@ test "new ids are found when the highest is in use" {
   expect taken_in(comic, script_of(sample.story())).has_sound_ids()
 }
 
-fn spots_in(comic: Comic) -> List<Spot> {
-  comic.speeches().flat_map(speech => speech.balloons.map(balloon => balloon.spot))
-}
-
 test "new lines find room around the faces and the balloons that stay" {
   (turn, count) = (each(0..=2), each(1..=3))
   var script = manuscript.parse(sample_with([]))
@@ -144,7 +141,8 @@ test "new lines find room around the faces and the balloons that stay" {
 
 test "a panel that's all new is staged as if it were lettered" {
   script = script_of(sample.story())
-  expect spots_in(taken_in(comics.blank(), script)) == spots_in(manuscript.parse(script).to_comic())
+  expect balloon_spots(taken_in(comics.blank(), script))
+    == balloon_spots(manuscript.parse(script).to_comic())
 }
 
 test "a line that she never typed in finds room, and one that she emptied keeps its place" {
@@ -153,7 +151,7 @@ test "a line that she never typed in finds room, and one that she emptied keeps 
   comic.pages[0].panels[0].speeches = [Speech { id: 3, speaker: "Ann" }, emptied]
   after = taken_in(comic, "ANN: Hi.\nBO: Yo.")
   expect after.ids() == comic.ids()
-  expect spots_in(after)[0] != layouts.middle and spots_in(after)[1] == aim
+  expect balloon_spots(after)[0] != layouts.middle and balloon_spots(after)[1] == aim
 }
 
 test "any revision letters the script, and moves nothing" (strokes: Strokes, ticks: [Bool; 4]) {

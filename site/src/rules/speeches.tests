@@ -1,3 +1,5 @@
+import ./staging { numbered_speech }
+
 const left = Spot { across: 2000, down: 2000 }
 const right = Spot { across: 8000, down: 3000 }
 
@@ -83,12 +85,7 @@ test "no edit leaves an empty balloon or stale breaks" (steps: List<Step>) {
 type Fate = kept | stressed | deleted | replaced | followed
 
 test "a word that outlasts an edit stays in its balloon" (fates: [Fate; 8], splits: [Bool; 7]) {
-  var speech = Speech(1, "Odo", "0 1 2 3 4 5 6 7")
-  for at in reverse 0..7 {
-    if splits[at] { speech.split(0, at + 1) }
-  }
-
-  for at in 0..speech.balloons.size { speech.balloons[at].spot = Spot { across: at, down: 0 } }
+  var speech = numbered_speech(1, "0 1 2 3 4 5 6 7", splits)
   before = spot_of_each_word(speech)
   speech.rewrite(
     List

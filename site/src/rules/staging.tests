@@ -1,5 +1,5 @@
-// Helpers that set a scene in a frame of 1000 by 1000.
-import ./comics { Face, Panel }
+// Helpers that set a scene, and read back where things are in it.
+import ./comics { Comic, Face, Panel }
 import ./geometry { Point, Rect }
 import ./layouts { Spot }
 import ./lettering { Scene }
@@ -15,8 +15,24 @@ pub fn speech_at(id: Int, speaker: Str, text: Str, x: Int, y: Int) -> Speech {
   speech
 }
 
+// A speech that's split after each word whose entry in `splits` is true. Each balloon has its own
+// number as its spot's `across`, so a test can tell which ones outlast an edit.
+pub fn numbered_speech(id: Int, text: Str, splits: [Bool]) -> Speech {
+  var speech = Speech(id, "Odo", text)
+  for at in reverse 0..splits.size {
+    if splits[at] { speech.split(0, at + 1) }
+  }
+
+  for at in 0..speech.balloons.size { speech.balloons[at].spot = Spot { across: at, down: 0 } }
+  speech
+}
+
 pub fn face_at(id: Int, name: Str, x: Int, y: Int) -> Face { Face { id, name, spot: spot(x, y) } }
 
 pub fn scene_of(said: [Speech], faces: [Face] = []) -> Scene {
   lettering.letter_panel(Panel { id: 100, faces, speeches: said }, stage)
+}
+
+pub fn balloon_spots(comic: Comic) -> List<Spot> {
+  comic.speeches().flat_map(speech => speech.balloons.map(balloon => balloon.spot))
 }

@@ -1,4 +1,4 @@
-import ./layouts { Spot }
+import ./staging { numbered_speech }
 
 // A speech's field, in which each key is an edit of its own.
 type Field { speech: Speech, caret: Int = 0, run: Run? = none }
@@ -36,15 +36,8 @@ fn text_of(said: [Said]) -> Text { said.map(word => word.text).join(" ") }
 fn start_of(word: Int, said: [Said]) -> Int { said[..word].sum(it => it.text.size + 1) }
 fn end_of(word: Int, said: [Said]) -> Int { start_of(word + 1, said) - 1 }
 
-// Its speech is split after each of these words, and its balloons are numbered by their spots.
 fn field_of(said: [Said], splits: [Bool]) -> Field {
-  var speech = Speech(1, "Odo", text_of(said))
-  for at in reverse 0..splits.size {
-    if splits[at] { speech.split(0, at + 1) }
-  }
-
-  for at in 0..speech.balloons.size { speech.balloons[at].spot = Spot { across: at, down: 0 } }
-  Field { speech }
+  Field { speech: numbered_speech(1, text_of(said), splits) }
 }
 
 // The number of each word's balloon.
