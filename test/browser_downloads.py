@@ -19,7 +19,7 @@ def wait_for(find, failure):
 
 def set_title(browser, title):
     browser.evaluate("{ const field = document.querySelector('[aria-label=Title]'); field.focus(); field.select() }")
-    browser.choose("deleteBackward")
+    browser.run_edit_command("deleteBackward")
     browser.type(title)
     assert browser.evaluate("document.querySelector('[aria-label=Title]').value") == title
 
@@ -36,7 +36,7 @@ def open_file(browser, path):
 def try_title(browser, title, folder):
     case = f"a title of {len(title)} characters that starts {ascii(title[:8])}"
     set_title(browser, title)
-    comic = browser.saved_comic()
+    saved = browser.all_storage()
     browser.call("Browser.setDownloadBehavior", behavior="allow", downloadPath=str(folder))
     browser.click("File")
     browser.click("Download a copy")
@@ -47,7 +47,7 @@ def try_title(browser, title, folder):
 
     set_title(browser, "Another")
     open_file(browser, path)
-    assert browser.saved_comic() == comic, f"another comic came back for {case}"
+    assert browser.all_storage() == saved, f"another comic came back for {case}"
 
 
 with open_page() as chromium:

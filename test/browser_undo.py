@@ -27,9 +27,9 @@ def try_each_field(browser):
     for label in FIELDS:
         field = f"document.querySelector('[aria-label=\"{label}\"]')"
         browser.evaluate(f"{field}.focus(); {field}.select()")
-        browser.choose("deleteBackward")
+        browser.run_edit_command("deleteBackward")
         assert words_and_positions(browser) != before, f"{label} wasn't emptied"
-        browser.choose("undo")
+        browser.run_edit_command("undo")
         assert words_and_positions(browser) == before, f"Undo in {label} didn't restore everything"
         is_undone = browser.evaluate("document.querySelector('[aria-label=Undo]').matches(':disabled, [aria-disabled=true]')")
         assert is_undone, f"Undo in {label} was taken for an edit"
@@ -41,9 +41,9 @@ def type_and_fix_cuts(browser, label):
     browser.evaluate("document.querySelector('[aria-label=\"Face of ODO in panel 1\"]').focus()")
     browser.settle()
     browser.evaluate(f"document.querySelector('[aria-label=\"{label}\"]').focus()")
-    before = browser.saved_comic()
+    before = browser.all_storage()
     browser.type("o")
-    assert browser.saved_comic() != before, f"{label} wasn't typed in"
+    assert browser.all_storage() != before, f"{label} wasn't typed in"
 
     # This outlasts the field's removal from the page, as the field's own handlers might.
     browser.evaluate("window.edits = 0; document.activeElement.addEventListener('input', () => edits++)")
@@ -55,13 +55,13 @@ def try_dialog(browser, buttons, has_box, case):
     for button in buttons:
         browser.click(button)
     assert browser.evaluate("!!document.querySelector('dialog[open]')"), f"{case}: it didn't open"
-    comic, box = browser.saved_comic(), "document.querySelector('dialog textarea')"
+    saved, box = browser.all_storage(), "document.querySelector('dialog textarea')"
     if has_box:
         browser.evaluate(f"{box}.select()")
         browser.type("x")
 
     ways = [
-        (lambda: browser.choose("undo"), lambda: browser.choose("redo")),
+        (lambda: browser.run_edit_command("undo"), lambda: browser.run_edit_command("redo")),
         (lambda: browser.press("z", CTRL), lambda: browser.press("z", CTRL | SHIFT)),
         (lambda: browser.press("z", CTRL), lambda: browser.press("y", CTRL)),
     ]
@@ -72,12 +72,12 @@ def try_dialog(browser, buttons, has_box, case):
                     if not has_focus:
                         browser.evaluate("document.activeElement.blur()")
                     step()
-                    assert browser.saved_comic() == comic, f"{case}: the comic changed"
+                    assert browser.all_storage() == saved, f"{case}: the comic changed"
                     assert browser.evaluate("edits") == 0, f"{case}: the field was edited"
                 if has_box:
                     assert browser.evaluate(f"{box}.value") == ("x" if is_typed else ""), f"{case}: its box is wrong"
     if has_box:
-        browser.choose("undo")
+        browser.run_edit_command("undo")
     browser.click("Close" if buttons == ["Ask the writer for cuts"] else "Cancel")
 
 

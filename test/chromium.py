@@ -39,7 +39,10 @@ class Chromium:
     def settle(self):
         self.call("Runtime.evaluate", expression="new Promise(requestAnimationFrame)", awaitPromise=True)
 
-    def choose(self, command):
+    def run_edit_command(self, command):
+        """Runs one of the browser's own editing commands, such as "undo", as its menus would."""
+        # DevTools only takes a command along with a key. Nothing listens for F13, so the page's
+        # shortcuts can't step in, as they would for Ctrl+Z.
         self.call("Input.dispatchKeyEvent", type="keyDown", key="F13", commands=[command])
         self.settle()
 
@@ -61,7 +64,8 @@ class Chromium:
         assert found, f"there's no {label} to click"
         self.settle()
 
-    def saved_comic(self):
+    def all_storage(self):
+        """Everything that the page has saved, the comic included, as one text to compare."""
         return self.evaluate("JSON.stringify(Object.entries(localStorage).sort())")
 
 
