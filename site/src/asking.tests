@@ -1,6 +1,8 @@
+import json
 import test_tabs { BrowserTab, css, open_tab }
 import ./driving {
-  copy_note, lettered, not_asked_yet, save_in_another_tab, saved_comic, tab_with, toggle_cuts,
+  copy_note, lettered, not_asked_yet, open_copy, save_in_another_tab, saved_comic, tab_with,
+  toggle_cuts,
 }
 import ./rules/comics { Comic }
 import ./rules/edits
@@ -212,4 +214,51 @@ test "the note quotes a bleep as it's lettered" {
     "It would read: “I want the f**k out of this sh*t harbor before the tide turns.”"
   )
   expect not shown.contains(`\`) and tab.copied() == shown
+}
+
+// What WREN's and ODO's lines in page 2, panel 3 were saved with, and what the note then shows.
+table Saved      | wrens: List<Int>? | odos: List<Int>? | struck: Str        | is_asked: Bool {
+  all_spared     | [-1]              | []               | ""                 | true
+  none_to_offer  | []                | []               | ""                 | true
+  one_cut        | [1]               | []               | "just"             | true
+  typed_in_since | []                | none             | "just really very" | false
+}
+
+test "a downloaded copy's fixed cuts are read as they were saved" {
+  saved = Saved.all[each(0..Saved.all.size)]
+  var comic = sample.story()
+  edit said = comic.pages[1].panels[2].speeches
+  (said[0].struck, said[1].struck) = (saved.wrens, saved.odos)
+  tab = open_tab("/")
+  open_copy(tab, json.encode(comic))
+  tab.click("Ask the writer for cuts")
+  expect tab.texts(css(".markup:last-child [aria-pressed=true]")).join(" ") == saved.struck
+  expect not_asked_yet(tab).has("page 2, panel 3") == not saved.is_asked
+}
+
+test "sparing all of a panel's cuts is saved in the form that older comics have" {
+  tab = open_note()
+  toggle_cuts(tab, ["just", "really", "very"])
+  expect saved_comic(tab).pages[1].panels[2].speeches.map(speech => speech.struck) == [[-1], []]
+}
+
+test "a whole line can be cut, and stays in the script with no words" {
+  set_time_limit(120s)
+  tab = open_tab("/")
+  tab.type("Title", " ")
+  tab.click("Ask the writer for cuts")
+  for number in 1..=14 {
+    tab.click(css(".markup:last-child p:last-of-type button:nth-of-type({number})"))
+  }
+
+  lines = tab.value("Note").lines()
+  expect lines[0] == "Lettering note" and lines[lines.size - 3].starts_with("- ODO: cut “I did try")
+  expect lines[lines.size - 2..]
+    == ["  That’s the whole line.", "That saves 17 words and brings it to 18%."]
+  tab.click("Writer agreed: make the cuts")
+  after = saved_comic(tab)
+  expect after.speech(234)?.text == ""
+  expect after.speech(233)?.text
+    == "I felt the floor move. I am sure that I did. Why is the island *breathing*?"
+  expect after.pages[0] == sample.story().pages[0]
 }

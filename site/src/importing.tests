@@ -115,3 +115,18 @@ test "a file whose lines end as on an old Mac is read as it's shown" {
   expect tab.texts(css("dialog p[role=status]"))
     == ["Found 2 pages, 2 panels and 2 lines of dialogue."]
 }
+
+test "a file in UTF-16 is refused and leaves what was pasted, and one in UTF-8 replaces it" {
+  var wide: List<u8> = [0xff, 0xfe]
+  for byte in "ANN: Hi.".bytes { wide.put_le16(u16(byte)) }
+  tab = open_tab("/")
+  tab.add_file("utf-16.txt", "text/plain", wide)
+  tab.add_file("utf-8.txt", "text/plain", "ANN: Hi.")
+  paste_script(tab, "BO: Yo.")
+  tab.type(file_field, "utf-16.txt")
+  expect tab.texts(css("dialog .alert"))
+    == ["That isn't a plain text script, or a comic that was downloaded here."]
+  expect tab.value(script_field) == "BO: Yo."
+  tab.type(file_field, "utf-8.txt")
+  expect tab.count(css("dialog .alert")) == 0 and tab.value(script_field) == "ANN: Hi."
+}

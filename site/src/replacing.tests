@@ -129,3 +129,11 @@ test "a copy is named by the title's first 50 characters, and has the whole titl
   open_copy(tab, tab.downloads()[2].body)
   expect saved_comic(tab) == hers and tab.value("Title") == title
 }
+
+test "a copy whose title is only dots is named Untitled, and keeps its title inside" {
+  tab = open_tab("/")
+  tab.type("Title", "...")
+  choose(tab, "Download a copy")
+  [file] = tab.downloads() else panic("there's one download")
+  expect file.name == "Untitled.json" and json.decode<Comic>(file.body).title == "..."
+}

@@ -361,3 +361,30 @@ test "a direction that names no voice changes nothing" {
     "Nothing would change, since the script says what you already have.",
   ]
 }
+
+test "a new page, and all that a revision adds to it, take the next ids in turn" {
+  tab = open_tab("/")
+  tab.click("Add a page")
+  added = saved_comic(tab).pages[3]
+  expect added.id == 335 and added.panels.map(panel => panel.id) == [336]
+  offer_revision(tab, "PANEL 1\nANN: Hi.\nPANEL 2\nBO (thinks): Yo.")
+  tab.click("This page only")
+  after = take_in(tab)
+  expect after.pages[3].panels.map(panel => panel.ids()) == [[336, 337], [338, 339]]
+  expect after.speech(339)?.voice == :thought and marked_lines(tab) == [337, 339]
+}
+
+test "a hyphen parts the words of a direction, but not those that a revision compares" {
+  opening = "PAGE 1\nPANEL 1\nODO (half-whispered): Hi.\nBo (off) whispering: Yo.\n"
+  tab = open_tab("/")
+  letter(tab, "{opening}ANN: Good-bye, mother-in-law.")
+  expect saved_comic(tab).speeches().map(it => "{it.id} {it.speaker}: {it.voice.name}")
+    == ["2 ODO: whisper", "3 Bo whispering: spoken", "4 ANN: spoken"]
+  (last_line, counts) = each(
+    ("CY: Goodbye, motherinlaw.", "1 line changed, 0 new, 0 removed"),
+    ("CY: Good bye, mother in law.", "0 lines changed, 1 new, 1 removed"),
+  )
+
+  offer_revision(tab, "{opening}{last_line}")
+  expect summary(tab) == [counts]
+}

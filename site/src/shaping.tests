@@ -104,3 +104,11 @@ test "the keyboard reaches the controls of everything on the proof, in any windo
     expect tab.name_of(css(".grip.selected")) == tab.name_of(grip)
   }
 }
+
+test "the words to split after show where a sentence ends, which isn't at a title" {
+  tab = open_tab("/")
+  tab.click("Page 2")
+  tab.focus("Words of line 2 of panel 1")
+  expect tab.texts(css(".splitter button")).has("Mr.")
+  expect tab.texts(css(".splitter .pause")) == ["Odo."]
+}
