@@ -5,6 +5,7 @@ import ./cuts { Cut }
 import ./geometry { Rect }
 import ./lettering
 import ./speeches { Speech }
+import ./suggested_cuts
 import ./words { Word }
 
 // A crowded panel, and the words that the letterer would like to lose from it.
@@ -20,7 +21,7 @@ pub fn requests(comic: Comic) -> List<Request> {
         place: Place { page: index, panel: at },
         panel,
         frame,
-        struck: cuts.marked(panel) else cuts.suggest(panel, frame),
+        struck: cuts.marked(panel) else suggested_cuts.suggest(panel, frame),
       })
     }
   }
