@@ -77,7 +77,7 @@ test "cuts aren't made over what another tab has written meanwhile" {
   expect lettered(tab, 142) == "ONCE."
 }
 
-test "nor are they made or marked over a change that this tab hasn't yet heard of" {
+test "nor are they made or fixed over a change that this tab hasn't yet heard of" {
   button = each("Writer agreed: make the cuts", css(".markup button", text: "single"))
   tab = open_note()
   tab.click("Copy note")

@@ -1,6 +1,6 @@
 // Every difference that a revision makes, under its page and panel.
 import ../rules/comics
-import ../rules/cuts
+import ../rules/fixed_cuts
 import ../rules/preview { Change, Fate, LineEntry, PageEntry, PanelEntry, Preview }
 import ../rules/speeches { Speech }
 import ../rules/words { Word }
@@ -164,6 +164,9 @@ fn remarks(line: LineEntry) -> List<Text> {
   }
 
   if before.tail != after.tail { found.push("Its tail is no longer aimed.") }
-  if cuts.struck_in(before) != cuts.struck_in(after) { found.push("Its fixed cuts are dropped.") }
+  if fixed_cuts.struck_in(before) != fixed_cuts.struck_in(after) {
+    found.push("Its fixed cuts are dropped.")
+  }
+
   found
 }

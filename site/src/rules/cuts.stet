@@ -1,84 +1,14 @@
-// Fixes a panel's cuts, and makes them. suggested_cuts.stet proposes them.
+// Makes cuts, which takes struck words out of their speeches. suggested_cuts.stet proposes them,
+// and fixed_cuts.stet keeps them until the writer agrees.
 import unicode
 import ./comics { Panel }
 import ./speeches { Speech }
 import ./words { Word }
 
-// Marks the line in which she spared a panel's last cut, so that it isn't suggested again.
-const no_word = -1
-
 // One word to strike, by its position in its speech.
 pub data Cut { speech: Int, word: Int }
 
-// Fixes a panel's cuts, while the letterer waits for the writer's answer. If there are none,
-// `spared_in` is the speech in which she spared the last.
-pub fn mark(panel: Panel, struck: Set<Cut>, spared_in: Int? = none) -> Panel {
-  marked_speeches =
-    panel.speeches.map(speech => Speech { ..speech, struck: marks_of(speech, struck, spared_in) })
-
-  Panel { ..panel, speeches: marked_speeches }
-}
-
-fn marks_of(speech: Speech, struck: Set<Cut>, spared_in: Int?) -> List<Int>? {
-  if struck.is_empty() {
-    return if spared_in == speech.id { [no_word] } else { [] }
-  }
-
-  positions = every_cut(speech).filter(cut => struck.has(cut)).map(cut => cut.word)
-  if positions.is_empty() { none } else { positions }
-}
-
-// A panel's fixed cuts, which last while any of its lines has a mark. A panel that was asked about
-// with none to offer has an empty list in each line, and that lasts until one of them is typed in.
-pub fn marked(panel: Panel) -> Set<Cut>? {
-  // Nothing is suggested here. Each of these was saved with the line that it's in.
-  claim if result is some(fixed) {
-    every cut in fixed {
-      any speech in panel.speeches { is_saved_in(speech, cut) }
-    }
-  }
-
-  // Nor is any left out.
-  claim every speech in panel.speeches {
-    every word in 0..speech.words().size {
-      if speech.struck is some(positions) and positions.has(word) {
-        result is some(fixed) and any cut in fixed { cut.speech == speech.id and cut.word == word }
-      }
-    }
-  }
-
-  has_marks = panel.speeches.any(speech => speech.struck?.first() is not none)
-  if not has_marks and panel.speeches.any(speech => speech.struck is none) { return none }
-  struck = panel.speeches.flat_map(struck_in)
-
-  // Without this, the second claim takes a long search.
-  prove every speech in panel.speeches {
-    every cut in struck_in(speech) { struck.has(cut) }
-  }
-
-  Set.of(struck)
-}
-
-pub fn struck_in(speech: Speech) -> List<Cut> {
-  claim every cut in result { is_saved_in(speech, cut) }
-  claim every word in 0..speech.words().size {
-    if speech.struck is some(positions) and positions.has(word) {
-      any cut in result { cut.speech == speech.id and cut.word == word }
-    }
-  }
-
-  every_cut(speech).filter(cut => speech.struck?.has(cut.word) else false)
-}
-
-// Whether a cut is a word of this speech, and one that's saved as struck.
-spec fn is_saved_in(speech: Speech, cut: Cut) -> Bool {
-  cut.speech == speech.id
-    and 0 <= cut.word < speech.words().size
-    and speech.struck is some(positions)
-    and positions.has(cut.word)
-}
-
-fn every_cut(speech: Speech) -> List<Cut> {
+pub fn every_cut(speech: Speech) -> List<Cut> {
   List.filled_by(speech.words().size, word => Cut { speech: speech.id, word })
 }
 

@@ -1,7 +1,8 @@
-// Writes the note that asks the writer for cuts.
+// Writes the note that asks the writer for cuts, and fixes and makes those that it asks for.
 import ./comics { Comic, Page, Panel, Place }
 import ./crowding
 import ./cuts { Cut }
+import ./fixed_cuts { Status }
 import ./geometry { Rect }
 import ./lettering
 import ./speeches { Speech }
@@ -21,7 +22,7 @@ pub fn requests(comic: Comic) -> List<Request> {
         place: Place { page: index, panel: at },
         panel,
         frame,
-        struck: cuts.marked(panel) else suggested_cuts.suggest(panel, frame),
+        struck: cuts_to_show(panel, frame),
       })
     }
   }
@@ -29,10 +30,18 @@ pub fn requests(comic: Comic) -> List<Request> {
   found
 }
 
+fn cuts_to_show(panel: Panel, frame: Rect) -> Set<Cut> {
+  match fixed_cuts.status_of(panel) {
+    :unasked => suggested_cuts.suggest(panel, frame)
+    :nothing_struck => Set()
+    :has_cuts(fixed) => fixed
+  }
+}
+
 pub fn Request.heading(self) -> Text { "Page {@place.page + 1}, panel {@place.panel + 1}" }
 
-// Its cuts are only suggestions until she has copied them, or struck or spared a word.
-pub fn Request.is_fixed(self) -> Bool { cuts.marked(@panel) is not none }
+// It's unasked until she has copied the note, or struck or spared one of its words.
+pub fn Request.status(self) -> Status { fixed_cuts.status_of(@panel) }
 
 pub fn Request.percent_after(self) -> Int {
   crowding.percent(lettering.letter_panel(cuts.apply(@panel, @struck), @frame))
@@ -42,14 +51,14 @@ pub fn Request.percent_after(self) -> Int {
 pub fn Request.toggled(self, cut: Cut) -> Panel {
   var struck = copy @struck
   if struck.has(cut) { _ = struck.swap_remove(cut) } else { struck.add(cut) }
-  cuts.mark(@panel, struck, spared_in: cut.speech)
+  fixed_cuts.fix(@panel, struck, spared_in: cut.speech)
 }
 
 // Fixes the cuts that a note asks for.
 pub fn fix_cuts(edit comic: Comic, asked: [Request]) {
   for request in asked {
-    if request.is_fixed() { continue }
-    comic.panel_at(request.place) = cuts.mark(request.panel, request.struck)
+    if request.status() is not :unasked { continue }
+    comic.panel_at(request.place) = fixed_cuts.fix(request.panel, request.struck)
   }
 }
 
@@ -60,7 +69,7 @@ pub fn make_cuts(edit comic: Comic, agreed: [Request]) {
     every number, panel in page.panels { is_granted(panel, comic.pages[at].panels[number], agreed) }
   }
 
-  // A panel with no word struck keeps everything, even the marks that say that she has asked.
+  // A panel with no word struck keeps everything, so it still counts as asked if it did.
   claim every at, page in old comic.pages {
     every number, panel in page.panels {
       has_struck_word(panel) or comic.pages[at].panels[number] == panel
@@ -77,13 +86,13 @@ fn after_cuts(panel: Panel, agreed: [Request]) -> Panel {
   claim is_granted(panel, result, agreed)
 
   if not agreed.any(request => request.panel == panel) { return panel }
-  fixed = cuts.marked(panel) else return panel
-  if fixed.is_empty() { panel } else { cuts.apply(panel, fixed) }
+  :has_cuts(fixed) = fixed_cuts.status_of(panel) else return panel
+  cuts.apply(panel, fixed)
 }
 
 spec fn is_granted(before: Panel, after: Panel, agreed: [Request]) -> Bool {
-  fixed = cuts.marked(before) else return after == before
-  if agreed.any(it => it.panel == before) and not fixed.is_empty() {
+  :has_cuts(fixed) = fixed_cuts.status_of(before) else return after == before
+  if agreed.any(it => it.panel == before) {
     cuts.is_cut(before, after, fixed)
   } else {
     after == before

@@ -28,7 +28,8 @@ test "a panel that loses its last fixed cut gets fresh suggestions" {
   // Older saves have an empty list in a line that has no cuts.
   if each(false, true) { comic.panel_at(tilt).speeches[1].struck = [] }
   add_words(edit comic, wren, "Why?")
-  expect not request_at(comic, tilt).is_fixed() and not request_at(comic, tilt).struck.is_empty()
+  expect request_at(comic, tilt).status() is :unasked
+    and not request_at(comic, tilt).struck.is_empty()
 }
 
 test "words that she has spared aren't suggested again until she types in their line" {
@@ -38,9 +39,11 @@ test "words that she has spared aren't suggested again until she types in their 
   }
 
   add_words(edit comic, odo, "No.")
-  expect request_at(comic, tilt).is_fixed() and request_at(comic, tilt).struck.is_empty()
+  expect request_at(comic, tilt).status() is :nothing_struck
+    and request_at(comic, tilt).struck.is_empty()
   add_words(edit comic, wren, "Why?")
-  expect not request_at(comic, tilt).is_fixed() and not request_at(comic, tilt).struck.is_empty()
+  expect request_at(comic, tilt).status() is :unasked
+    and not request_at(comic, tilt).struck.is_empty()
 }
 
 test "a panel with no cuts to offer has been asked about, until it's typed in" {
@@ -48,9 +51,10 @@ test "a panel with no cuts to offer has been asked about, until it's typed in" {
   for id in [wren, odo] { edits.rewrite(edit comic, id, "Why? ".repeat(25)) }
   asked = requests(comic)
   fix_cuts(edit comic, asked)
-  expect request_at(comic, tilt).is_fixed() and request_at(comic, tilt).struck.is_empty()
+  expect request_at(comic, tilt).status() is :nothing_struck
+    and request_at(comic, tilt).struck.is_empty()
   add_words(edit comic, odo, "No.")
-  expect not request_at(comic, tilt).is_fixed()
+  expect request_at(comic, tilt).status() is :unasked
 }
 
 test "fixed cuts outlast staging and layouts, and wait while their panel isn't crowded" {
@@ -63,7 +67,7 @@ test "fixed cuts outlast staging and layouts, and wait while their panel isn't c
   make_cuts(edit comic, agreed)
   expect comic.speech(wren)?.text == sample.story().speech(wren)?.text
   comic.pages[1].chosen_layout = :sandwich
-  expect request_at(comic, tilt).is_fixed()
+  expect request_at(comic, tilt).status() is :has_cuts(_)
   expect request_at(comic, tilt).struck == request_at(sample.story(), tilt).struck
 }
 

@@ -37,8 +37,8 @@ pub data Speech is Json {
   voice: Voice = :spoken,
   balloons: Balloons = [Balloon {}],
   tail: Spot? = none,
-  // The positions of the words that she wants the writer to cut, once the panel's cuts are fixed.
-  // `cuts.mark` writes this, and `cuts.marked` reads it.
+  // Its part in its panel's fixed cuts, as a `fixed_cuts.Entry` in saved form. Other files only
+  // set it to none, which drops them.
   struck: List<Int>? = none,
   // Whether a revised script has changed or added it, since she last cleared the marks.
   is_revised: Bool = false,

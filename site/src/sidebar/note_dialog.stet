@@ -69,7 +69,7 @@ view NoteDialog(on.close) {
       <button class="ghost" autofocus={@requests.is_empty()} on.click={on.close()}>"Close"</button>
       if not @requests.is_empty() {
         <button
-          disabled={@requests.all(request => not request.is_fixed() or request.struck.is_empty())}
+          disabled={not @requests.any(request => request.status() is :has_cuts(_))}
           on.click={make_cuts()}
         >
           "Writer agreed: make the cuts"
@@ -91,7 +91,7 @@ view Markup(request: Request) {
   <section class="markup">
     <header>
       <h3 class="kicker">{request.heading()}</h3>
-      if not request.is_fixed() { <span class="badge">"Not asked yet"</span> }
+      if request.status() is :unasked { <span class="badge">"Not asked yet"</span> }
     </header>
     // This has a row to itself, so that every panel's is the same width.
     <Bar percent={request.percent_after()}/>
