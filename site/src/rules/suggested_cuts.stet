@@ -5,6 +5,7 @@ import ./crowding
 import ./cuts { Cut }
 import ./geometry { Rect }
 import ./lettering
+import ./sentences
 import ./speeches { Speech }
 import ./words { Word }
 
@@ -104,7 +105,7 @@ fn proposals(speech: Speech) -> List<Proposal> {
       found.push(Proposal { loss: :filler, cuts: [Cut { speech: speech.id, word: at }] })
     }
 
-    if at + 1 == said.size or not parts_sentences(said, at) { continue }
+    if at + 1 == said.size or not sentences.are_parted_after(said, at) { continue }
     sentence = said[start..at + 1]
     if not sentence.any(it => it.has_emphasis() or it.asks()) {
       found.push(Proposal {
@@ -121,16 +122,6 @@ fn proposals(speech: Speech) -> List<Proposal> {
 
   // A later sentence may lean on an earlier one, so it goes first.
   found.reversed()
-}
-
-// Whether one sentence ends at this word and another starts after it. In doubt it says no, which
-// at worst offers two sentences as one.
-fn parts_sentences(said: [Word], at: Int) -> Bool {
-  word = said[at]
-  next = said[at + 1].initial() else return false
-  trails_off = word.initial() is none or word.text().contains("…") or word.text().contains("..")
-  uses_capitals = said[0].initial() is some(first) and unicode.is_upper(first)
-  word.ends_sentence() and not trails_off and not (uses_capitals and unicode.is_lower(next))
 }
 
 fn is_filler(word: Word, previous: Word, next: read Word?) -> Bool {

@@ -2,8 +2,6 @@
 import unicode
 import ./markup
 
-const titles: List<Text> = ["mr.", "mrs.", "ms.", "dr.", "st.", "prof.", "capt.", "sgt.", "lt."]
-
 pub data Letter { char: Char, is_bold: Bool = false }
 
 // Emphasis belongs to letters, since a writer may stress half of a word.
@@ -22,27 +20,6 @@ pub fn Word.has_emphasis(self) -> Bool { @letters.any(letter => letter.is_bold) 
 
 pub fn Word.asks(self) -> Bool {
   @letters.any(letter => letter.char is '?' | '？' | '؟' | '‽')
-}
-
-// A closing quote may follow the stop.
-pub fn Word.ends_sentence(self) -> Bool {
-  last =
-    @letters.last_where(letter => letter.char is not '"' | '”' | '’' | '\'' | ')') else return false
-  last.char is '.' | '!' | '?' | '…' and not @is_abbreviation()
-}
-
-// That's a title such as "Mr.", or initials such as "J." and "p.m.".
-fn Word.is_abbreviation(self) -> Bool {
-  spelled = unicode.lower(@text())
-  bare = unicode.split_prefix_where(spelled, char => not unicode.is_word_char(char)).1
-  stem = bare.strip_suffix(".") else return false
-  titles.has(bare)
-    or stem.split('.').all(part => part.chars.list() is [only] and unicode.is_letter(only))
-}
-
-// Its first letter or digit.
-pub fn Word.initial(self) -> Char? {
-  @letters.first_where(letter => unicode.is_word_char(letter.char))?.char
 }
 
 // The word in stretches that are each all bold or all plain.

@@ -4,6 +4,7 @@ import ../editor
 import ../proof/letters
 import ../rules/comics
 import ../rules/edits
+import ../rules/sentences
 import ../rules/speeches { Speech }
 import ../rules/stacks { Stack }
 import ../rules/words { Word }
@@ -91,7 +92,7 @@ view Splitter(said: List<Word>, on.split: Size) {
       } else {
         <button
           class="plain"
-          class.pause={word.ends_sentence()}
+          class.pause={sentences.may_end_at(word)}
           aria-label="Split after word {at + 1}, {word.text()}"
           on.click={on.split(at + 1)}
         >
