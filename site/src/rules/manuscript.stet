@@ -1,12 +1,12 @@
 // Reads a script as writers type them, with PAGE and PANEL headings and lines of NAME: words.
 // Whatever isn't dialogue is kept as a panel's description.
 import unicode
+import ./bare_text
 import ./comics { Comic, Page, Panel }
 import ./edits
 import ./headings { Folio, Heading }
 import ./layouts
 import ./speeches { Speech, Voice }
-import ./words
 
 const longest_name = 3
 const longest_name_in_capitals = 8
@@ -209,7 +209,7 @@ fn voice_for(name: Str, directions: [Text]) -> Voice {
 }
 
 fn voices_in(part: Str) -> List<Voice> {
-  said = words.bare_words(part)
+  said = bare_text.parted_at_punctuation(part)
   if said is ["cap"] { return [:narration] }
   denial = said.find_where(word => word is "no" | "not" | "without") else said.size
   said[..denial].filter_map(word => voice_named(word))

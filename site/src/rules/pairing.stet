@@ -1,6 +1,7 @@
 // Guesses which of her pages, panels and lines each one in a revised script stands for. Each guess
 // has an entry for everything in the script, with the position of hers, or none if it's new.
 import unicode
+import ./bare_text
 import ./comics { Page, Panel }
 import ./manuscript { Beat }
 import ./words { Word }
@@ -38,10 +39,8 @@ pub fn lines(mine: Panel, theirs: Beat) -> List<Int?> {
   pair(before, after, words_of_saying, (was, now) => before[was].name == after[now].name)
 }
 
-pub fn evenly_spaced(text: Str) -> Text { unicode.words(text).join(" ") }
-
 // Two names are the same speaker's if they have the same key.
-pub fn speaker_key(name: Str) -> Text { unicode.name_key(evenly_spaced(name)) }
+pub fn speaker_key(name: Str) -> Text { unicode.name_key(bare_text.evenly_spaced(name)) }
 
 fn saying(speaker: Str, text: Str) -> Saying {
   Saying { name: speaker_key(speaker), said: words.parse(text) }
@@ -49,35 +48,24 @@ fn saying(speaker: Str, text: Str) -> Saying {
 
 fn outline_of_panel(panel: Panel) -> Outline {
   Outline {
-    description: evenly_spaced(panel.description),
+    description: bare_text.evenly_spaced(panel.description),
     sayings: panel.speeches.map(speech => saying(speech.speaker, speech.text)),
   }
 }
 
 fn outline_of_beat(beat: Beat) -> Outline {
   Outline {
-    description: evenly_spaced(beat.description),
+    description: bare_text.evenly_spaced(beat.description),
     sayings: beat.lines.map(line => saying(line.speaker, line.text)),
   }
 }
 
 fn words_of_outline(outline: Outline) -> List<Text> {
-  bare_words(outline.description) + outline.sayings.flat_map(words_of_saying)
+  bare_text.parted_at_spaces(outline.description) + outline.sayings.flat_map(words_of_saying)
 }
 
-fn words_of_saying(it: Saying) -> List<Text> { bare_words("{it.name} {words.plain_text(it.said)}") }
-
-fn bare_words(text: Str) -> List<Text> {
-  unicode.words(unicode.name_key(text)).map(letters_and_digits).filter(word => not word.is_empty())
-}
-
-fn letters_and_digits(word: Str) -> Text {
-  var kept = ""
-  for char in unicode.nfc(word).chars {
-    if unicode.is_letter(char) or unicode.is_digit(char) { kept.push_char(char) }
-  }
-
-  kept
+fn words_of_saying(it: Saying) -> List<Text> {
+  bare_text.parted_at_spaces("{it.name} {words.plain_text(it.said)}")
 }
 
 // `will_do` is given the positions of two that are left over, hers first.

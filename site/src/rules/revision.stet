@@ -1,5 +1,6 @@
 // Takes in the writer's new draft. The comic gets the script's words and order, and keeps the
 // staging of whatever is paired. That also keeps its id, and all that's new gets an unused one.
+import ./bare_text
 import ./comics { Comic, Page, Panel }
 import ./geometry { Rect }
 import ./manuscript { Beat, Line, Manuscript }
@@ -152,8 +153,8 @@ fn pasted_over(speech: Speech, text: Str) -> Speech {
 
 // A title or a description. Hers stays unless the script has other words for it.
 fn worded(mine: Str, theirs: Str) -> Text {
-  spaced = pairing.evenly_spaced(theirs)
-  if spaced.is_empty() or spaced == pairing.evenly_spaced(mine) { mine } else { theirs }
+  spaced = bare_text.evenly_spaced(theirs)
+  if spaced.is_empty() or spaced == bare_text.evenly_spaced(mine) { mine } else { theirs }
 }
 
 fn next_id(terms: Terms, edit last_id: u32) -> Int {

@@ -1,5 +1,6 @@
 // Suggests which words a crowded panel could lose.
 import unicode
+import ./bare_text
 import ./comics { Panel }
 import ./crowding
 import ./cuts { Cut }
@@ -133,7 +134,7 @@ fn is_filler(word: Word, previous: Word, next: read Word?) -> Bool {
 
 // After such a word a filler does some work, as in "the very end" or "isn't just a rock".
 fn keeps_filler_after(word: Word) -> Bool {
-  match words.bare_words(word.text()) {
+  match bare_text.parted_at_punctuation(word.text()) {
     [.., "never" | "cannot"] => true
     [.., stem, "t"] => stem.ends_with("n")
     // These have to run straight on, unlike the "not" of "ready or not, just come".
@@ -145,5 +146,5 @@ fn keeps_filler_after(word: Word) -> Bool {
 
 // So it does before such a word, as in "just and merciful" or "thank you very much".
 fn keeps_filler_before(word: Word) -> Bool {
-  words.bare_words(word.text()) is ["and" | "or" | "much", ..]
+  bare_text.parted_at_punctuation(word.text()) is ["and" | "or" | "much", ..]
 }

@@ -273,6 +273,8 @@ pub fn write(words: [Word]) -> Text {
 
 // The words for a person to read, with stars for emphasis, and with no escapes.
 pub fn quote(words: [Word]) -> Text {
+  // The stars should stand just where the script has them, and only `with_markup` knows where
+  // that is. It always adds escapes, since it's proved to read back, so they're taken out again.
   var text = "", is_escape = false
   for char in with_markup(words) {
     is_escape = char == '\\' and not is_escape
@@ -408,11 +410,3 @@ pub fn spellings(text: Str) -> List<Text> { parse(text).map(word => word.text())
 
 // The words with no marks of emphasis.
 pub fn plain_text(words: [Word]) -> Text { words.map(word => word.text()).join(" ") }
-
-// A text's runs of letters and digits, in lower case, so "(V.O.) Caption!" has v, o and caption.
-pub fn bare_words(text: Str) -> List<Text> {
-  unicode
-    .split_where(text, char => not unicode.is_word_char(char))
-    .filter(run => not run.is_empty())
-    .map(run => unicode.lower(run))
-}
