@@ -4,6 +4,7 @@ import json { Json }
 import unicode
 import ./geometry { Rect }
 import ./layouts { Layout, Spot }
+import ./new_ids { Supply }
 import ./speeches { Speech }
 
 pub const least_radius = 30
@@ -13,7 +14,6 @@ pub type Radius = Int where least_radius <= it <= most_radius
 pub type Panels = List<Panel> where 1 <= it.size <= layouts.most_panels
 pub type Pages = List<Page> where it.size >= 1
 
-// Pages, panels, faces and speeches all take their ids from one series.
 pub data Face is Json { key id: Int, name: Text, spot: Spot, radius: Radius = 60 }
 
 pub data Panel is Json {
@@ -103,16 +103,14 @@ pub fn Comic.unused_ids(self, count: Size) -> List<Int> {
   }
 
   ids = @ids()
-  var used = Set.of(ids), id = u32.wrap(ids.max() else 0), found = List<Int>()
+  var supply = Supply(ids), found = List<Int>()
   for _ in 0..count {
-    invariant every taken in ids { used.has(taken) }
+    invariant identical(supply.existing, Set.of(ids))
     invariant every taken in found {
-      used.has(taken) and not ids.has(taken) and u32.of(taken) is not none
+      supply.given.has(taken) and not ids.has(taken) and u32.of(taken) is not none
     }
 
-    while used.has(Int(id)) { id = id +% 1 }
-    used.add(Int(id))
-    found.push(Int(id))
+    found.push(supply.next())
   }
 
   prove every unused in found { @place_of(unused) is none } by { finds_only_listed(self, unused) }

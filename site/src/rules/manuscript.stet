@@ -6,6 +6,7 @@ import ./comics { Comic, Page, Panel }
 import ./edits
 import ./headings { Folio, Heading }
 import ./layouts
+import ./new_ids { Supply }
 import ./speeches { Speech, Voice }
 
 const longest_name = 3
@@ -222,6 +223,10 @@ table voice_named(word: Str) -> Voice? {
   else                                   => none
 }
 
+pub fn Line.to_speech(self, id: Int) -> Speech {
+  Speech { ..Speech(id, @speaker, @text), voice: @voice }
+}
+
 pub fn Manuscript.line_count(self) -> Int {
   @pages.sum(beats => beats.sum(beat => beat.lines.size))
 }
@@ -240,28 +245,21 @@ pub fn Manuscript.fault(self) -> Text? {
 pub fn Manuscript.to_comic(self) -> Comic {
   require @fault() is none
 
-  var pages = List<Page>(), id = 0
+  // The pages and panels come first, since a balloon needs its panel's frame to find a place.
+  var ids = Supply([]), pages = List<Page>()
   for beats in @pages {
-    panels = List.filled_by(beats.size, turn => Panel {
-      id: id + turn + 1,
-      description: beats[turn].description,
-    })
-
+    id = ids.next()
+    panels = beats.map(beat => Panel { id: ids.next(), description: beat.description })
     pages.push(Page { id, panels })
-    id += beats.size + 1
   }
 
   var comic = Comic { title: @title, pages }
   for page, beats in @pages {
     for panel, beat in beats {
       for line in beat.lines {
-        comic.pages[page].panels[panel].speeches.push(Speech {
-          ..Speech(id, line.speaker, line.text),
-          voice: line.voice,
-        })
-
+        id = ids.next()
+        comic.pages[page].panels[panel].speeches.push(line.to_speech(id))
         edits.seat(edit comic, id, 0)
-        id += 1
       }
     }
   }

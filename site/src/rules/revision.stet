@@ -4,6 +4,7 @@ import ./bare_text
 import ./comics { Comic, Page, Panel }
 import ./geometry { Rect }
 import ./manuscript { Beat, Line, Manuscript }
+import ./new_ids { Supply }
 import ./pairing
 import ./seating
 import ./speeches { Speech }
@@ -12,9 +13,6 @@ import ./words
 
 pub type Scope = whole_comic | page(index: Int)
 
-// `used` has every id of the comic as it was, and `unticked` those of the lines to leave alone.
-data Terms { used: Set<Int>, unticked: Set<Int> }
-
 // Why the script can't be taken in, if it can't.
 pub fn fault(script: Manuscript, scope: Scope) -> Text? {
   if script.fault() is some(reason) { return reason }
@@ -22,7 +20,8 @@ pub fn fault(script: Manuscript, scope: Scope) -> Text? {
   "This script has {script.pages.size} pages. Paste just one, or choose “Whole comic”."
 }
 
-// New lines have no place until `seat_new_lines`, which is slow, and which a preview doesn't need.
+// `unticked` has the ids of the lines to leave alone. New lines have no place until
+// `seat_new_lines`, which is slow, and which a preview doesn't need.
 pub fn revise(comic: Comic, script: Manuscript, scope: Scope, unticked: Set<Int>) -> Comic {
   require fault(script, scope) is none
 
@@ -45,17 +44,15 @@ pub fn revise(comic: Comic, script: Manuscript, scope: Scope, unticked: Set<Int>
       and every at, page in comic.pages { at == index or result.pages[at] == page }
   }
 
-  used = comic.ids()
-  terms = Terms { used: Set.of(used), unticked }
-  var last_id = u32.wrap(used.max() else 0), revised = copy comic
+  var ids = Supply(comic.ids()), revised = copy comic
   match scope {
     :whole_comic => {
       revised.title = worded(comic.title, script.title)
-      revised.pages = revise_pages(comic.pages, script.pages, terms, edit last_id)
+      revised.pages = revise_pages(comic.pages, script.pages, unticked, edit ids)
     }
     :page(index) => {
       mine = comic.pages[index]
-      panels = revise_panels(mine.panels, script.pages[0], terms, edit last_id)
+      panels = revise_panels(mine.panels, script.pages[0], unticked, edit ids)
       revised.pages[index] = Page { ..mine, panels }
     }
   }
@@ -63,61 +60,69 @@ pub fn revise(comic: Comic, script: Manuscript, scope: Scope, unticked: Set<Int>
   revised
 }
 
-fn revise_pages(mine: [Page], theirs: [List<Beat>], terms: Terms, edit last_id: u32) -> List<Page> {
-  claim has_pages(result, theirs, terms.unticked) and keeps_pages(mine, result, terms)
+fn revise_pages(
+  mine: [Page],
+  theirs: [List<Beat>],
+  unticked: Set<Int>,
+  edit ids: Supply,
+) -> List<Page> {
+  claim has_pages(result, theirs, unticked)
+  claim keeps_pages(mine, result, Terms { used: old ids.existing, unticked })
+  claim identical(ids.existing, old ids.existing)
 
   partners = pairing.pages(mine, theirs)
   var pages = List<Page>()
   for at, beats in theirs {
     if partners[at] is some(was) {
-      panels = revise_panels(mine[was].panels, beats, terms, edit last_id)
+      panels = revise_panels(mine[was].panels, beats, unticked, edit ids)
       pages.push(Page { ..mine[was], panels })
     } else {
-      id = next_id(terms, edit last_id)
-      pages.push(Page { id, panels: revise_panels([], beats, terms, edit last_id) })
+      id = ids.next()
+      pages.push(Page { id, panels: revise_panels([], beats, unticked, edit ids) })
     }
   }
 
   pages
 }
 
-fn revise_panels(mine: [Panel], theirs: [Beat], terms: Terms, edit last_id: u32) -> List<Panel> {
-  claim has_panels(result, theirs, terms.unticked) and keeps_panels(mine, result, terms)
+fn revise_panels(
+  mine: [Panel],
+  theirs: [Beat],
+  unticked: Set<Int>,
+  edit ids: Supply,
+) -> List<Panel> {
+  claim has_panels(result, theirs, unticked)
+  claim keeps_panels(mine, result, Terms { used: old ids.existing, unticked })
+  claim identical(ids.existing, old ids.existing)
 
   partners = pairing.panels(mine, theirs)
   var panels = List<Panel>()
   for at, beat in theirs {
-    panel = if partners[at] is some(was) {
-      mine[was]
-    } else {
-      Panel { id: next_id(terms, edit last_id) }
-    }
+    panel = if partners[at] is some(was) { mine[was] } else { Panel { id: ids.next() } }
 
-    panels.push(revise_panel(panel, beat, terms, edit last_id))
+    panels.push(revise_panel(panel, beat, unticked, edit ids))
   }
 
   panels
 }
 
-fn revise_panel(mine: Panel, theirs: Beat, terms: Terms, edit last_id: u32) -> Panel {
-  claim has_lines(result, theirs, terms.unticked) and keeps_panel(mine, result, terms)
+fn revise_panel(mine: Panel, theirs: Beat, unticked: Set<Int>, edit ids: Supply) -> Panel {
+  claim has_lines(result, theirs, unticked)
+  claim keeps_panel(mine, result, Terms { used: old ids.existing, unticked })
+  claim identical(ids.existing, old ids.existing)
 
   partners = pairing.lines(mine, theirs)
   var said = List<Speech>()
   for at, line in theirs.lines {
     if partners[at] is some(was) {
       speech = mine.speeches[was]
-      said.push(if terms.unticked.has(speech.id) { speech } else { revise_line(speech, line) })
+      said.push(if unticked.has(speech.id) { speech } else { revise_line(speech, line) })
     } else {
-      said.push(new_line(next_id(terms, edit last_id), line))
+      said.push(Speech { ..line.to_speech(ids.next()), is_revised: true })
     }
   }
 
   Panel { ..mine, description: worded(mine.description, theirs.description), speeches: said }
-}
-
-fn new_line(id: Int, line: Line) -> Speech {
-  Speech { ..Speech(id, line.speaker, line.text), voice: line.voice, is_revised: true }
 }
 
 fn revise_line(mine: Speech, theirs: Line) -> Speech {
@@ -155,14 +160,6 @@ fn pasted_over(speech: Speech, text: Str) -> Speech {
 fn worded(mine: Str, theirs: Str) -> Text {
   spaced = bare_text.evenly_spaced(theirs)
   if spaced.is_empty() or spaced == bare_text.evenly_spaced(mine) { mine } else { theirs }
-}
-
-fn next_id(terms: Terms, edit last_id: u32) -> Int {
-  claim not terms.used.has(result)
-
-  last_id = last_id +% 1
-  while terms.used.has(Int(last_id)) { last_id = last_id +% 1 }
-  Int(last_id)
 }
 
 // Finds room for each line that had no balloon in `before`.
@@ -244,6 +241,9 @@ spec fn has_lines(panel: Panel, beat: Beat, unticked: Set<Int>) -> Bool {
     unticked.has(panel.speeches[turn].id) or panel.speeches[turn].words() == words.parse(line.text)
   }
 }
+
+// `used` has every id of the comic as it was, and `unticked` those of the lines to leave alone.
+spec data Terms { used: Set<Int>, unticked: Set<Int> }
 
 // The rest say that each thing has a new id, or else is one of hers from the same page or panel,
 // with its staging.

@@ -7,11 +7,8 @@ import ./speeches { Speech }
 const standing_spots = [2500, 7500, 5000, 1000, 9000].map(across => Spot { across, down: 7400 })
 
 pub fn add_page(edit comic: Comic) {
-  id = comic.unused_id()
-  comic.pages.push(Page { id, panels: [Panel { id }] })
-
-  // A second id can only be found once the first is in use.
-  comic.pages[comic.pages.size - 1].panels[0].id = comic.unused_id()
+  ids = comic.unused_ids(2)
+  comic.pages.push(Page { id: ids[0], panels: [Panel { id: ids[1] }] })
 }
 
 pub fn add_panel(edit comic: Comic, at: Place) {
