@@ -1,16 +1,14 @@
 // Reads a script as writers type them, with PAGE and PANEL headings and lines of NAME: words.
-// Whatever isn't dialogue is kept as a panel's description.
+// Whatever isn't dialogue is kept as a panel's description. This follows the script's structure,
+// and leaves single lines to headings.stet and cues.stet.
 import unicode
-import ./bare_text
 import ./comics { Comic, Page, Panel }
+import ./cues
 import ./edits
 import ./headings { Folio, Heading }
 import ./layouts
 import ./new_ids { Supply }
 import ./speeches { Speech, Voice }
-
-const longest_name = 3
-const longest_name_in_capitals = 8
 
 // A script that has been read, and not yet lettered.
 pub data Manuscript { title: Text = "", pages: List<List<Beat>> = [] }
@@ -134,93 +132,9 @@ fn append(edit text: Text, more: Str) {
   text.add(more)
 }
 
-// Reads a line such as "2. ODO (whispering): She woke up."
 fn dialogue(line: Str) -> Line? {
-  (cue, some(said)) = line.cut(':') else return none
-  (numbered_name, rest) = cue.cut('(')
-  name = without_line_number(numbered_name)
-  if name.is_empty() or is_time(cue, said) { return none }
-  (directions, rest_of_name) = take_directions(rest else "")
-  var speaker: Text = name
-  append(edit speaker, rest_of_name)
-  if not (is_short_name(name) or is_name_in_capitals(speaker)) { return none }
-  Line { speaker, voice: voice_for(name, directions), text: said.trim() }
-}
-
-// Digits that run straight on, as in "1ST COP", belong to the name.
-fn without_line_number(cue: Str) -> Str {
-  (marks, rest) = unicode.split_prefix_where(cue, char => char.is_digit() or char is '.' | ')')
-  gap = unicode.split_prefix_where(rest, char => char.is_space()).0
-  closed = unicode.split_suffix_where(marks, char => char.is_digit()).0
-  unicode.trim(if gap.is_empty() { cue[closed.size..] } else { rest })
-}
-
-// Given what follows the first parenthesis of a cue such as "ANN (off) AND BO (off, sadly)", this
-// returns the parts of its directions, and the rest of its name.
-fn take_directions(rest: Str) -> (List<Text>, Text) {
-  var parts: List<Text> = [""], outside = "", depth = 1
-  for char in rest.chars {
-    if char == '(' { depth += 1 }
-    outside.push_char(if depth == 0 { char } else { ' ' })
-    if char is ',' | '(' | ')' {
-      parts.push("")
-    } else if depth > 0 {
-      parts[parts.size - 1].push_char(char)
-    }
-
-    if char == ')' and depth > 0 { depth -= 1 }
-  }
-
-  has_name = outside.chars.list().any(unicode.is_word_char)
-  (parts, if has_name { unicode.words(outside).join(" ") } else { "" })
-}
-
-// A few words, none of them in lower case, so that a colon in a sentence doesn't start a speech.
-fn is_short_name(name: Str) -> Bool {
-  parts = unicode.words(name)
-  1 <= parts.size <= longest_name
-    and not parts.any(part => unicode.is_lower(part.chars.list()[0]))
-    and not is_figure_in_lower_case(name)
-}
-
-// That's such as "5pm" or "2nd", but not "2nd Cop".
-fn is_figure_in_lower_case(name: Str) -> Bool {
-  chars = name.chars.list()
-  chars.first() is some('0'..='9')
-    and chars.any(unicode.is_lower)
-    and not chars.any(unicode.is_upper)
-}
-
-// Writing that has no capitals, such as Hebrew, doesn't count, or its sentences would be names.
-fn is_name_in_capitals(name: Str) -> Bool {
-  letters = name.chars.list().filter(unicode.is_letter)
-  not letters.is_empty()
-    and letters.all(unicode.is_upper)
-    and unicode.words(name).size <= longest_name_in_capitals
-}
-
-fn is_time(before: Str, after: Str) -> Bool {
-  before.bytes.last() is some('0'..='9') and after.bytes.first() is some('0'..='9')
-}
-
-fn voice_for(name: Str, directions: [Text]) -> Voice {
-  if unicode.lower(name) is "cap" | "caption" | "narrator" | "narration" { return :narration }
-  named = directions.flat_map(part => voices_in(part))
-  [Voice.narration, :whisper, :thought].first_where(voice => named.has(voice)) else :spoken
-}
-
-fn voices_in(part: Str) -> List<Voice> {
-  said = bare_text.parted_at_punctuation(part)
-  if said is ["cap"] { return [:narration] }
-  denial = said.find_where(word => word is "no" | "not" | "without") else said.size
-  said[..denial].filter_map(word => voice_named(word))
-}
-
-table voice_named(word: Str) -> Voice? {
-  "caption" or "captions" or "narration" => :narration
-  "whisper" or "whispers" or "whispered" or "whispering" => :whisper
-  "thought" or "thoughts" or "think" or "thinks" or "thinking" => :thought
-  else                                   => none
+  (cue, said) = try cues.parse(line)
+  Line { speaker: cue.speaker, voice: cue.voice, text: said }
 }
 
 pub fn Line.to_speech(self, id: Int) -> Speech {
