@@ -7,6 +7,7 @@ import ./driving {
 import ./rules/comics { Comic }
 import ./rules/edits
 import ./rules/manuscript
+import ./rules/new_comic
 import ./rules/sample
 
 with test_tabs
@@ -185,7 +186,8 @@ test "a panel that had no cuts to offer still counts as asked when another's are
 fn open_note_for(lines: [Str]) -> BrowserTab {
   question = "BO: Why would you tell me that now, after all these years?"
   panels = lines.map(line => "PANEL 1\nANN: {line}\n{question}\n").join("")
-  tab = tab_with(manuscript.parse(panels + "PANEL 1\n".repeat(9 - lines.size)).to_comic())
+  script = manuscript.parse(panels + "PANEL 1\n".repeat(9 - lines.size))
+  tab = tab_with(new_comic.from_script(script))
   tab.click("Ask the writer for cuts")
   expect tab.count(css(".markup")) == lines.size
   tab

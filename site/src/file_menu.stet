@@ -10,6 +10,7 @@ import ./editor
 import ./revising/revision_dialog { RevisionDialog }
 import ./rules/comics { Comic }
 import ./rules/manuscript
+import ./rules/new_comic
 import ./rules/sample
 
 const example = """
@@ -121,7 +122,7 @@ view ImportDialog(edit draft: Text, on.offer: Arrival, on.close) {
   live script = manuscript.parse(@draft)
 
   fn letter() {
-    on.offer(Arrival { comic: @script.to_comic(), is_from_draft: true })
+    on.offer(Arrival { comic: new_comic.from_script(@script), is_from_draft: true })
   }
 
   action open_file(file: File) {

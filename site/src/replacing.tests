@@ -6,6 +6,7 @@ import ./driving {
 }
 import ./rules/comics { Comic }
 import ./rules/manuscript
+import ./rules/new_comic
 import ./rules/sample
 
 with test_tabs
@@ -19,7 +20,7 @@ fn brought_by(way: Way) -> Comic {
   match way {
     :blank => comics.blank()
     :sample => sample.story()
-    :script => manuscript.parse(script).to_comic()
+    :script => new_comic.from_script(manuscript.parse(script))
     :file => Comic { ..comics.blank(), title: "Theirs" }
   }
 }

@@ -2,12 +2,9 @@
 // Whatever isn't dialogue is kept as a panel's description. This follows the script's structure,
 // and leaves single lines to headings.stet and cues.stet.
 import unicode
-import ./comics { Comic, Page, Panel }
 import ./cues
-import ./edits
 import ./headings { Folio, Heading }
 import ./layouts
-import ./new_ids { Supply }
 import ./speeches { Speech, Voice }
 
 // A script that has been read, and not yet lettered.
@@ -153,30 +150,4 @@ pub fn Manuscript.fault(self) -> Text? {
 
   at = try @pages.find_where(beats => beats.size > layouts.most_panels)
   "Page {at + 1} has {@pages[at].size} panels, and a page holds up to {layouts.most_panels}."
-}
-
-// Letters the script, and finds a place for each balloon.
-pub fn Manuscript.to_comic(self) -> Comic {
-  require @fault() is none
-
-  // The pages and panels come first, since a balloon needs its panel's frame to find a place.
-  var ids = Supply([]), pages = List<Page>()
-  for beats in @pages {
-    id = ids.next()
-    panels = beats.map(beat => Panel { id: ids.next(), description: beat.description })
-    pages.push(Page { id, panels })
-  }
-
-  var comic = Comic { title: @title, pages }
-  for page, beats in @pages {
-    for panel, beat in beats {
-      for line in beat.lines {
-        id = ids.next()
-        comic.pages[page].panels[panel].speeches.push(line.to_speech(id))
-        edits.seat(edit comic, id, 0)
-      }
-    }
-  }
-
-  comic
 }

@@ -1,5 +1,6 @@
 import ./flags
 import ./lettering
+import ./new_comic
 
 const script = """
   Low Tide
@@ -42,7 +43,7 @@ test "dialogue needs no headings" {
 }
 
 test "a script is lettered cleanly, as a comic that can be saved" {
-  comic = parse(script).to_comic()
+  comic = new_comic.from_script(parse(script))
   expect lettering.letter_page(comic.pages[0]).flat_map(scene => flags.find(scene, 1)).is_empty()
   expect Set.of(comic.ids()).size == 8
 }

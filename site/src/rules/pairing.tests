@@ -1,14 +1,17 @@
 import ./manuscript
+import ./new_comic
 
 // Each script gets a last page of its own, since one that has no dialogue is refused.
 fn read(text: Str) -> manuscript.Manuscript { manuscript.parse("{text}\nPAGE 99\nEND: End.") }
 
+fn her_pages(script: manuscript.Manuscript) -> List<Page> { new_comic.from_script(script).pages }
+
 fn paired_lines(mine: Str, theirs: Str) -> List<Int?> {
-  lines(read("PAGE 1\n{mine}").to_comic().pages[0].panels[0], read("PAGE 1\n{theirs}").pages[0][0])
+  lines(her_pages(read("PAGE 1\n{mine}"))[0].panels[0], read("PAGE 1\n{theirs}").pages[0][0])
 }
 
 fn paired_panels(mine: Str, theirs: Str) -> List<Int?> {
-  panels(read("PAGE 1\n{mine}").to_comic().pages[0].panels, read("PAGE 1\n{theirs}").pages[0])
+  panels(her_pages(read("PAGE 1\n{mine}"))[0].panels, read("PAGE 1\n{theirs}").pages[0])
 }
 
 test paired_lines {
@@ -129,20 +132,20 @@ fn slowly<T: Equal>(
 }
 
 test "lines are paired as the slow model pairs them" (mine: Rows, theirs: Rows) {
-  panel = typed([[Cell { description: [], rows: mine }]]).to_comic().pages[0].panels[0]
+  panel = her_pages(typed([[Cell { description: [], rows: mine }]]))[0].panels[0]
   beat = typed([[Cell { description: [], rows: theirs }]]).pages[0][0]
   expect lines(panel, beat)
     == slowly(mine, theirs, in_row, (was, now) => mine[was].name == theirs[now].name)
 }
 
 test "panels are paired as the slow model pairs them" (mine: Cells, theirs: Cells) {
-  expect panels(typed([mine]).to_comic().pages[0].panels, typed([theirs]).pages[0])
+  expect panels(her_pages(typed([mine]))[0].panels, typed([theirs]).pages[0])
     == slowly(mine, theirs, in_cell, (was, now) => was == now)
 }
 
 test "pages are paired as the slow model pairs them" (mine: Sheets, others: Sheets) {
   // Two pages are seldom the same by chance.
   theirs = others + [mine[0]]
-  expect pages(typed(mine).to_comic().pages[..mine.size], typed(theirs).pages[..theirs.size])
+  expect pages(her_pages(typed(mine))[..mine.size], typed(theirs).pages[..theirs.size])
     == slowly(mine, theirs, cells => cells.flat_map(in_cell), (was, now) => was == now)
 }

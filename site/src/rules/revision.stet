@@ -99,7 +99,6 @@ fn revise_panels(
   var panels = List<Panel>()
   for at, beat in theirs {
     panel = if partners[at] is some(was) { mine[was] } else { Panel { id: ids.next() } }
-
     panels.push(revise_panel(panel, beat, unticked, edit ids))
   }
 

@@ -3,6 +3,7 @@ import ./edits
 import ./flags
 import ./layouts { Spot }
 import ./lettering
+import ./new_comic
 import ./sample
 import ./speeches { Voice }
 import ./staging { balloon_spots }
@@ -142,7 +143,7 @@ test "new lines find room around the faces and the balloons that stay" {
 test "a panel that's all new is staged as if it were lettered" {
   script = script_of(sample.story())
   expect balloon_spots(taken_in(comics.blank(), script))
-    == balloon_spots(manuscript.parse(script).to_comic())
+    == balloon_spots(new_comic.from_script(manuscript.parse(script)))
 }
 
 test "a line that she never typed in finds room, and one that she emptied keeps its place" {
