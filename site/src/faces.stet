@@ -4,6 +4,7 @@ import ./editor
 import ./rules/comics { Face, Place, Radius }
 import ./rules/geometry { Point }
 import ./rules/layouts { Spot }
+import ./rules/names
 import ./rules/structure
 import ./script/speech_row { NameField }
 
@@ -37,7 +38,7 @@ pub view FaceControls(face: Face) {
     )
   }
 
-  <h2 class="heading">"{comics.display_name(face.name)}’s face"</h2>
+  <h2 class="heading">"{names.display_name(face.name)}’s face"</h2>
   <p class="caption">
     "Their tails in this panel point here, and a balloon that covers it is flagged."
   </p>

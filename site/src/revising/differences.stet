@@ -1,6 +1,6 @@
 // Every difference that a revision makes, under its page and panel.
-import ../rules/comics
 import ../rules/fixed_cuts
+import ../rules/names
 import ../rules/preview { Change, Fate, LineEntry, PageEntry, PanelEntry, Preview }
 import ../rules/speeches { Speech }
 import ../rules/words { Word }
@@ -142,7 +142,7 @@ table label_of(fate: Fate) -> Str {
 }
 
 fn name_in(speech: Speech?) -> List<Word> {
-  preview.unlettered(comics.display_name((speech else return []).speaker))
+  preview.unlettered(names.display_name((speech else return []).speaker))
 }
 
 // A new line's voice is only worth a mention if it isn't plain speech.

@@ -1,9 +1,9 @@
 // The document: a script in pages and panels, together with where everything has been put. It's
 // one value, so Undo can't bring back the words without their positions.
 import json { Json }
-import unicode
 import ./geometry { Rect }
 import ./layouts { Layout, Spot }
+import ./names
 import ./new_ids { Supply }
 import ./speeches { Speech }
 
@@ -33,17 +33,8 @@ pub fn blank() -> Comic {
   Comic { title: "", pages: [Page { id: 1, panels: [Panel { id: 2 }] }] }
 }
 
-pub fn is_same_name(a: Str, b: Str) -> Bool {
-  unicode.equals_no_case(unicode.trim(a), unicode.trim(b))
-}
-
-// What the page calls a speaker or a face.
-pub fn display_name(name: Str) -> Text {
-  if name.is_blank() { "SOMEONE" } else { unicode.upper(unicode.trim(name)) }
-}
-
 pub fn Panel.face_of(self, speaker: Str) -> Face? {
-  @faces.first_where(face => is_same_name(face.name, speaker))
+  @faces.first_where(face => names.is_same_in_comic(face.name, speaker))
 }
 
 pub fn Panel.ids(self) -> List<Int> {
@@ -166,7 +157,7 @@ pub fn Comic.cast(self) -> List<Text> {
     for panel in page.panels {
       for name in panel.speeches.map(speech => speech.speaker)
           + panel.faces.map(face => face.name) {
-        if not name.is_blank() and not cast.any(known => is_same_name(known, name)) {
+        if not name.is_blank() and not cast.any(known => names.is_same_in_comic(known, name)) {
           cast.push(name)
         }
       }

@@ -1,6 +1,7 @@
 // The changes that the page makes to a comic's speeches. Each claims that it leaves every other
 // balloon where it was, and says what becomes of its own speech.
 import ./comics { Comic, Place }
+import ./names
 import ./seating
 import ./speeches { Speech, Voice }
 import ./typing { Run }
@@ -131,9 +132,9 @@ fn next_speaker(comic: Comic, place: Place, turn: Int) -> Text {
   panels = comic.pages[place.page].panels
   earlier =
     panels[..place.panel].flat_map(panel => panel.speeches) + panels[place.panel].speeches[..turn]
-  names = earlier.map(speech => speech.speaker).filter(name => not name.is_blank())
-  latest = names.last() else return ""
-  names.last_where(name => not comics.is_same_name(name, latest)) else latest
+  speakers = earlier.map(speech => speech.speaker).filter(name => not name.is_blank())
+  latest = speakers.last() else return ""
+  speakers.last_where(name => not names.is_same_in_comic(name, latest)) else latest
 }
 
 // Makes a speech number `turn` of a panel. Its balloons only move if that's another panel.

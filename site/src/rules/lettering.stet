@@ -2,6 +2,7 @@
 import ./comics { Page, Panel }
 import ./geometry { Oval, Point, Rect, Segment }
 import ./layouts
+import ./names
 import ./speeches { Speech, Voice }
 import ./stacks
 import ./words { Word }
@@ -108,7 +109,7 @@ pub fn letter_speech(speech: Speech, frame: Rect) -> List<Lettered> {
     lettered.push(Lettered {
       speech: speech.id,
       part,
-      speaker: comics.display_name(speech.speaker),
+      speaker: names.display_name(speech.speaker),
       voice: speech.voice,
       oval: stack.oval_at(speech.balloons[part].spot.point_in(frame)),
       lines: stack.lines,
@@ -120,7 +121,7 @@ pub fn letter_speech(speech: Speech, frame: Rect) -> List<Lettered> {
 
 fn head_of(face: comics.Face, frame: Rect) -> Head {
   oval = geometry.circle(face.spot.point_in(frame), face.radius)
-  Head { face: face.id, name: comics.display_name(face.name), oval }
+  Head { face: face.id, name: names.display_name(face.name), oval }
 }
 
 // A speech has one tail, which leaves whichever of its balloons is nearest to where it points.
@@ -135,7 +136,7 @@ fn tail_of(speech: Speech, balloons: [Lettered], speaker: Head?, frame: Rect) ->
   tip = if placed is none and speaker is some(head) { short_of(head.oval, root) } else { target }
   Tail {
     speech: speech.id,
-    speaker: comics.display_name(speech.speaker),
+    speaker: names.display_name(speech.speaker),
     voice: speech.voice,
     oval,
     line: Segment { from: root, to: clear_of(oval, tip) },

@@ -5,6 +5,7 @@ import ./cuts { Cut }
 import ./fixed_cuts { Status }
 import ./geometry { Rect }
 import ./lettering
+import ./names
 import ./speeches { Speech }
 import ./suggested_cuts
 import ./words { Word }
@@ -122,7 +123,7 @@ fn paragraph(request: Request) -> Text {
     phrases = struck_phrases(speech, request.struck).map(phrase => "“{words.quote(phrase)}”")
     if phrases.is_empty() { continue }
     kept = cuts.remaining(speech, request.struck)
-    lines.push("- {comics.display_name(speech.speaker)}: cut {phrases.join(" and ")}")
+    lines.push("- {names.display_name(speech.speaker)}: cut {phrases.join(" and ")}")
     lines.push(
       if kept.is_empty() {
         "  That’s the whole line."

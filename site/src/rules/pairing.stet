@@ -1,9 +1,9 @@
 // Guesses which of her pages, panels and lines each one in a revised script stands for. Each guess
 // has an entry for everything in the script, with the position of hers, or none if it's new.
-import unicode
 import ./bare_text
 import ./comics { Page, Panel }
 import ./manuscript { Beat }
+import ./names
 import ./words { Word }
 
 // A line and a panel, without their staging or anything that's only a way of typing them.
@@ -39,11 +39,8 @@ pub fn lines(mine: Panel, theirs: Beat) -> List<Int?> {
   pair(before, after, words_of_saying, (was, now) => before[was].name == after[now].name)
 }
 
-// Two names are the same speaker's if they have the same key.
-pub fn speaker_key(name: Str) -> Text { unicode.name_key(bare_text.evenly_spaced(name)) }
-
 fn saying(speaker: Str, text: Str) -> Saying {
-  Saying { name: speaker_key(speaker), said: words.parse(text) }
+  Saying { name: names.revision_key(speaker), said: words.parse(text) }
 }
 
 fn outline_of_panel(panel: Panel) -> Outline {

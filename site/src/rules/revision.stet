@@ -4,6 +4,7 @@ import ./bare_text
 import ./comics { Comic, Page, Panel }
 import ./geometry { Rect }
 import ./manuscript { Beat, Line, Manuscript }
+import ./names
 import ./new_ids { Supply }
 import ./pairing
 import ./seating
@@ -125,7 +126,7 @@ fn revise_panel(mine: Panel, theirs: Beat, unticked: Set<Int>, edit ids: Supply)
 }
 
 fn revise_line(mine: Speech, theirs: Line) -> Speech {
-  spec is_recast = pairing.speaker_key(mine.speaker) != pairing.speaker_key(theirs.speaker)
+  spec is_recast = names.revision_key(mine.speaker) != names.revision_key(theirs.speaker)
   spec is_reworded = mine.words() != words.parse(theirs.text)
   claim result.words() == words.parse(theirs.text) and keeps_line(mine, result)
   claim result.speaker == if is_recast { theirs.speaker } else { mine.speaker }
@@ -141,7 +142,7 @@ fn revise_line(mine: Speech, theirs: Line) -> Speech {
     pasted_over(mine, theirs.text)
   }
 
-  if pairing.speaker_key(mine.speaker) != pairing.speaker_key(theirs.speaker) {
+  if names.revision_key(mine.speaker) != names.revision_key(theirs.speaker) {
     speech = Speech { ..speech, speaker: theirs.speaker, voice: theirs.voice, tail: none }
   }
 
@@ -279,7 +280,7 @@ spec fn keeps_line(mine: Speech, speech: Speech) -> Bool {
   }
 
   is_same_cue = speech.voice == mine.voice
-    and pairing.speaker_key(speech.speaker) == pairing.speaker_key(mine.speaker)
+    and names.revision_key(speech.speaker) == names.revision_key(mine.speaker)
   if is_same_cue {
     speech == mine
   } else {

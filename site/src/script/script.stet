@@ -3,6 +3,7 @@ import extra/sortable
 import ../editor
 import ../rules/comics { Place }
 import ../rules/edits
+import ../rules/names
 import ../rules/speeches { Speech }
 import ./page_controls { AddPanel, PageControls }
 import ./panel_script { PanelScript, Section }
@@ -39,5 +40,5 @@ pub view Script() {
 }
 
 fn name_of(speech: Speech) -> Text {
-  "{comics.display_name(speech.speaker)}’s line “{speech.text}”"
+  "{names.display_name(speech.speaker)}’s line “{speech.text}”"
 }

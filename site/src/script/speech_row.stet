@@ -6,6 +6,7 @@ import ../editor
 import ../rules/comics { Place }
 import ../rules/edits
 import ../rules/layouts { Spot }
+import ../rules/names
 import ../rules/speeches { Speech, Voice }
 import ../rules/typing { Run }
 
@@ -96,7 +97,7 @@ pub view SpeechRow(speech: Speech, place: Place, turn: Int) {
 pub view NameField(id: HtmlName, label: Str, name: Str, on.rename: Text) {
   var is_typing = false
 
-  live others = editor.cast.filter(known => not comics.is_same_name(known, name))
+  live others = editor.cast.filter(known => not names.is_same_in_comic(known, name))
   live matches = @others.filter(known => unicode.lower(known).starts_with(unicode.lower(name)))
 
   <Combobox

@@ -2,8 +2,8 @@
 import icons { Icon }
 import ../editor
 import ../proof/letters
-import ../rules/comics
 import ../rules/edits
+import ../rules/names
 import ../rules/sentences
 import ../rules/speeches { Speech }
 import ../rules/stacks { Stack }
@@ -26,7 +26,7 @@ pub view BalloonControls(speech: Speech, part: Int) {
   fn release_tail() { editor.change(it => edits.release_tail(edit it, speech.id)) }
 
   <h2 class="heading">
-    "{comics.display_name(speech.speaker)}’s balloon"
+    "{names.display_name(speech.speaker)}’s balloon"
     if @count > 1 { ", {part + 1} of {@count}" }
   </h2>
   if @said.is_empty() {

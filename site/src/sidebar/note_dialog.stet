@@ -3,9 +3,9 @@ import icons { Icon }
 import widgets/dialog { Dialog }
 import widgets/toasts
 import ../editor
-import ../rules/comics
 import ../rules/crowding
 import ../rules/cuts { Cut }
+import ../rules/names
 import ../rules/note { Request }
 import ./chart { Bar }
 import ./emphasis { Emphasized }
@@ -97,7 +97,7 @@ view Markup(request: Request) {
     <Bar percent={request.percent_after()}/>
     for speech in request.panel.speeches {
       <p>
-        <span class="speaker">{comics.display_name(speech.speaker)}</span>
+        <span class="speaker">{names.display_name(speech.speaker)}</span>
         for at, word in speech.words() key at {
           cut = Cut { speech: speech.id, word: at }
           <button class="plain" aria-pressed={request.struck.has(cut)} on.click={toggle(cut)}>
