@@ -174,8 +174,6 @@ pub data Ends { leading: Size = 0, trailing: Size = 0 }
 // words have all gone goes too. `untouched` has the words that the edit is known to have left
 // alone, and `surviving` those that it's known to have left some letters of.
 pub fn Speech.rewrite(edit self, text: Str, untouched: Ends = Ends {}, surviving: Ends = Ends {}) {
-  claim self == Speech { ..old self, text, balloons: @balloons, struck: none }
-  claim every balloon in @balloons { (old @balloons).any(before => before.spot == balloon.spot) }
   claim is_rewritten(old self, self, text)
 
   (before, after) = (touched(@text, untouched), touched(text, untouched))
@@ -214,7 +212,6 @@ fn touched(text: Str, untouched: Ends) -> List<Text> {
 pub fn Speech.refill(edit self, text: Str, cuts: [Int]) {
   require cuts.size == @balloons.size - 1
   claim is_rewritten(old self, self, text)
-  claim every balloon in @balloons { (old @balloons).any(before => before.spot == balloon.spot) }
 
   // A balloon only goes if it's left with no words.
   claim if pieces.cut(words.parse(text), cuts) returns parts {
@@ -280,7 +277,6 @@ pub fn Speech.restack(edit self, part: Int, breaks: [Int]) {
 
 // Leaves a balloon its first `count` words, and gives the rest to a new one in the same spot.
 pub fn Speech.split(edit self, part: Int, count: Size) {
-  claim @text == old @text and @balloons.size == old @balloons.size + 1
   claim is_split(old self, self, part, count)
 
   said = @words_by_balloon()[part]
@@ -293,7 +289,6 @@ pub fn Speech.split(edit self, part: Int, count: Size) {
 // Gives a balloon the words of the one after it.
 pub fn Speech.join(edit self, part: Int) {
   require 0 <= part < @balloons.size - 1
-  claim @text == old @text and @balloons.size == old @balloons.size - 1
   claim is_joined(old self, self, part)
 
   _ = @balloons.remove(part + 1)
